@@ -1,0 +1,193 @@
+// The hotel through a whole list of arrivals. Stage 0 is the full hotel before anyone arrives, and
+// stage k is the hotel after k arrivals. To ask about an earlier stage, pass fewer arrivals.
+must only panic explicitly
+
+import ./arrivals { Arrival }
+import ./diagonals { Ticket }
+import ./formula { Positive }
+
+// An original guest is known by the room that they started in. `arrival` counts from 0.
+pub type Guest = original(room: Positive) | newcomer(arrival: Size, ticket: Ticket)
+
+// The first stage at which this guest has a room.
+pub fn Guest.first_stage(self) -> Int {
+  match self {
+    :original(_) => 0
+    :newcomer(arrival, _) => arrival + 1
+  }
+}
+
+pub fn is_staying(history: [Arrival], guest: Guest) -> Bool {
+  match guest {
+    :original(_) => true
+    :newcomer(arrival, ticket) => arrival < history.size and history[arrival].brings(ticket)
+  }
+}
+
+// Where the guest who has `room` at this stage ends up.
+spec fn carried(history: [Arrival], stage: Int, room: Int) -> Int {
+  decreases history.size - stage
+
+  if stage < 0 or stage >= history.size { return room }
+  carried(history, stage + 1, history[stage].moved(room))
+}
+
+pub spec fn final_room(history: [Arrival], guest: Guest) -> Int {
+  match guest {
+    :original(room) => carried(history, 0, room.value())
+    :newcomer(arrival, ticket) => {
+      if arrival >= history.size { return 0 }
+      carried(history, arrival + 1, history[arrival].seated(ticket))
+    }
+  }
+}
+
+// Follows a guest: returns their room at each stage, from their first to the last.
+pub fn journey(history: [Arrival], guest: Guest) -> List<Positive> {
+  require is_staying(history, guest)
+  claim result.size == history.size + 1 - guest.first_stage()
+  claim result[result.size - 1].value() == final_room(history, guest)
+
+  // Each room is on the way to the last, so by the lemmas below it's this guest's and nobody
+  // else's.
+  claim every at in 0..result.size {
+    carried(history, guest.first_stage() + at, result[at].value()) == final_room(history, guest)
+  }
+
+  first = guest.first_stage()
+  var rooms: List<Positive> = [
+    match guest {
+      :original(room) => room
+      :newcomer(arrival, ticket) => history[arrival].room_for(ticket)
+    },
+  ]
+
+  for stage in first..history.size {
+    invariant rooms.size == stage + 1 - first
+    invariant every at in 0..rooms.size {
+      carried(history, first + at, rooms[at].value()) == final_room(history, guest)
+    }
+
+    next = history[stage].move(rooms[stage - first])
+    rooms.push(next)
+  }
+
+  rooms
+}
+
+pub fn room_of(history: [Arrival], guest: Guest) -> Positive {
+  require is_staying(history, guest)
+  claim result.value() == final_room(history, guest)
+
+  rooms = journey(history, guest)
+  rooms[rooms.size - 1]
+}
+
+// Traces a room backward to its guest. Every room has one.
+pub fn guest_in(history: [Arrival], room: Positive) -> Guest {
+  claim is_staying(history, result)
+  claim final_room(history, result) == room.value()
+
+  var current = room
+  for stage in reverse 0..history.size {
+    invariant carried(history, stage, current.value()) == room.value()
+
+    match history[stage].source_of(current) {
+      :moved_from(before) => current = before
+      :arrived(ticket) => return :newcomer(stage, ticket)
+    }
+  }
+
+  :original(current)
+}
+
+proof fn rooms_stay_apart(history: [Arrival], stage: Int, a: Int, b: Int) {
+  require 0 <= stage <= history.size, a >= 1, b >= 1, a != b
+  decreases history.size - stage
+  claim carried(history, stage, a) != carried(history, stage, b)
+
+  if stage < history.size {
+    arrival = history[stage]
+    arrivals.residents_stay_apart(arrival, a, b)
+    arrivals.residents_stay_apart(arrival, b, a)
+    rooms_stay_apart(history, stage + 1, arrival.moved(a), arrival.moved(b))
+  }
+}
+
+// Whoever has `room` at this stage never meets someone who arrives later.
+proof fn stays_apart_from_later(
+  history: [Arrival],
+  stage: Int,
+  room: Int,
+  later: Int,
+  ticket: Ticket,
+) {
+  require 0 <= stage <= later < history.size, room >= 1, history[later].brings(ticket)
+  decreases later - stage
+  claim carried(history, stage, room) != carried(history, later + 1, history[later].seated(ticket))
+
+  arrival = history[stage]
+  arrivals.residents_stay_apart(arrival, room, room)
+  if stage < later {
+    stays_apart_from_later(history, stage + 1, arrival.moved(room), later, ticket)
+  } else {
+    arrivals.newcomers_take_vacated_rooms(arrival, ticket, room)
+    rooms_stay_apart(history, stage + 1, arrival.moved(room), arrival.seated(ticket))
+  }
+}
+
+proof fn ends_apart(history: [Arrival], a: Guest, b: Guest) {
+  require is_staying(history, a), is_staying(history, b), a != b
+  require a.first_stage() <= b.first_stage()
+  claim final_room(history, a) != final_room(history, b)
+
+  if a is :original(room) {
+    if b is :original(other) {
+      room.equals_by_value(other)
+      rooms_stay_apart(history, 0, room.value(), other.value())
+    }
+
+    if b is :newcomer(later, ticket) {
+      stays_apart_from_later(history, 0, room.value(), later, ticket)
+    }
+  }
+
+  if a is :newcomer(at, ticket) and b is :newcomer(later, other) {
+    arrival = history[at]
+    arrivals.newcomers_take_vacated_rooms(arrival, ticket, 1)
+    if at < later {
+      stays_apart_from_later(history, at + 1, arrival.seated(ticket), later, other)
+    } else {
+      arrivals.newcomers_take_vacated_rooms(arrival, other, 1)
+      arrivals.newcomers_stay_apart(arrival, ticket, other)
+      rooms_stay_apart(history, at + 1, arrival.seated(ticket), arrival.seated(other))
+    }
+  }
+}
+
+pub proof fn no_two_guests_share_a_room(history: [Arrival], a: Guest, b: Guest) {
+  require is_staying(history, a), is_staying(history, b), a != b
+  claim room_of(history, a) != room_of(history, b)
+  claim final_room(history, a) != final_room(history, b)
+
+  if a.first_stage() <= b.first_stage() {
+    ends_apart(history, a, b)
+  } else {
+    ends_apart(history, b, a)
+  }
+}
+
+pub proof fn every_room_is_full(history: [Arrival], room: Positive, guest: Guest, found: Positive) {
+  require guest == guest_in(history, room)
+  require is_staying(history, guest), found == room_of(history, guest)
+  claim found == room
+
+  room.equals_by_value(found)
+}
+
+pub proof fn tracing_recovers_the_guest(history: [Arrival], guest: Guest, found: Guest) {
+  require is_staying(history, guest), found == guest_in(history, room_of(history, guest))
+  claim found == guest
+
+  if found != guest { no_two_guests_share_a_room(history, found, guest) }
+}
