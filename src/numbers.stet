@@ -1,0 +1,48 @@
+// Numbers as a teacher writes and reads them.
+import big { Nat }
+import system
+import ./formula { Positive, positive }
+
+// A mistake in what the user wrote, with a message that says how to mend it.
+pub data Mistake { message: Text }
+
+const number_words: List<Text> = [
+  "one", "two", "three", "four", "five", "six", "seven", "eight", "nine", "ten", "eleven", "twelve",
+]
+
+// A few typed characters, such as 9^99999999999, could otherwise ask for more memory than there
+// is. This allows 10^1000000. Numbers that are written out in digits have no limit.
+const max_power_bits = 4_000_000
+
+// Reads a number such as five, 1200, 1,200 or 10^100.
+pub fn read(word: Str) -> Positive {
+  if number_words.find_where(known => known == word) is some(at) { return positive(at + 1) }
+
+  number = read_power(word) else fail Mistake {
+    message: "\"{word}\" isn't a whole number such as five, 1,200 or 10^100",
+  }
+  Positive.of(number.to_integer()) else fail Mistake { message: "numbers start from 1, not 0" }
+}
+
+fn read_power(word: Str) -> Nat? {
+  (left, right) = word.cut('^')
+  base = try read_digits(left)
+  exponent = try read_digits(right else return base)
+
+  bits = exponent.to_integer().mul_int(max(base.bit_length(), 1))
+  if bits.compare(positive(max_power_bits)) > 0 {
+    fail Mistake { message: "{word} is too large for a power, so write it out in digits" }
+  }
+
+  base.pow(exponent.to_integer().to_int() else panic("the exponent is at most max_power_bits"))
+}
+
+// Commas have to be in the usual places, so that "1,5" isn't taken for 15.
+fn read_digits(written: Str) -> Nat? {
+  digits = written.replace(",", "")
+  number = try Nat.parse_decimal(digits, system.no_limit)
+  if written == digits or written == digits.with_commas() { number } else { none }
+}
+
+// Writes every digit of a number, with commas between the thousands.
+pub fn exact(number: big.Integer) -> Text { number.decimal().with_commas() }

@@ -1,0 +1,25 @@
+expect read("five") == positive(5)
+expect read("twelve") == positive(12)
+expect read("1200") == positive(1200)
+expect read("1,200") == positive(1200)
+expect exact(read("2^64")) == "18,446,744,073,709,551,616"
+expect read("7^0") == positive(1)
+
+test "what isn't a whole number is refused" {
+  word = each("", "-1", "+1", "1.5", "1,5", ",100", "1e9", "2^", "^2", "2^2^2", "many", "٣")
+  expect read(word) fails Mistake { .. }
+}
+
+test "zero is refused" {
+  expect read(each("0", "000", "0^5")) fails Mistake { message: "numbers start from 1, not 0" }
+}
+
+test "a power that would fill the memory is refused" {
+  word = each("10^1000001", "9^99999999999999999999999")
+  expect read(word) fails Mistake { .. }
+}
+
+test "a number of thousands of digits is read back exactly" {
+  number = positive(7).pow(each(1, 30, 9_000))
+  expect read(exact(number)) == number
+}
