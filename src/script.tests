@@ -1,0 +1,56 @@
+test "the spec's own words are a script" {
+  expect read("five guests\nan endless bus\nendlessly many buses\n").history
+    == [:party(positive(5)), :buses(positive(1)), :endless_buses]
+}
+
+test "comments, blank lines, capitals and Windows' line ends are allowed" {
+  expect read("\u{feff}# Monday\r\n\r\n  A Guest # alone\r\n1,000 Buses\r\n").history
+    == [:party(positive(1)), :buses(positive(1000))]
+}
+
+test "an empty script is a hotel where nobody arrives" {
+  expect read("") == Script { history: [], followed: [] }
+}
+
+test "an arrival's description is a line that brings it" (arrival: Arrival) {
+  expect read(guests.describe_arrival(arrival)).history == [arrival]
+}
+
+test "guests are chosen by who they are or by their last room, anywhere in the script" {
+  expect read("trace room 14 as Ada  Lovelace\n5 guests\nfollow guest 1\na bus").followed == [
+    Followed { guest: :original(positive(2)), name: "Ada Lovelace", is_traced: true },
+    Followed { guest: :original(positive(1)), name: none, is_traced: false },
+  ]
+}
+
+test "a mistake is reported with its line" {
+  line = each(
+    "0 guests",
+    "-2 buses",
+    "endless buses",
+    "a train",
+    "5 guests please",
+    "follow",
+    "trace 7",
+    "trace room 0",
+    "follow guest 1 as",
+    "follow as Ada",
+    "follow arrival 1 guest 6",
+  )
+  expect read("5 guests\n\n{line}\n") fails BadLine { number: 3, .. }
+}
+
+test "a guest who is chosen twice is followed once" {
+  expect read("5 guests\nfollow guest 1\ntrace room 6 as Ada\nfollow guest 1 as Bob").followed
+    == [Followed { guest: :original(positive(1)), name: "Ada", is_traced: true }]
+}
+
+test "a damaged script is read or refused, without a panic" (position: u16, new_byte: u8?) {
+  var input = concat([
+    "5 guests # hi\n3 endless buses\nendlessly many buses\n",
+    "follow arrival 3, bus 10^2, seat 1,000 as Ada\ntrace room 9\n",
+  ])
+  index = Int(position) % input.size
+  if new_byte is some(byte) { input[index] = byte } else { input.truncate(index) }
+  _ = read(input.utf8_lossy()) catch _ { return }
+}
