@@ -45,7 +45,7 @@ pub fn Arrival.brings(self, ticket: Ticket) -> Bool {
 
 // Chooses how the guests who are already inside make room.
 pub fn Arrival.moving_rule(self) -> Formula {
-  claim every room: Int { result.at(room) == @moved(room) }
+  claim every room: Integer { result.at(room.value()) == @moved(room.value()) }
   claim if self is :party(size) { result.scale.value() == 1 and result.offset == size }
 
   match self {

@@ -20,7 +20,7 @@ pub spec fn Formula.at(self, n: Int) -> Int { @scale.value() * n + @offset.value
 
 // The formula that leaves everyone where they are.
 pub fn stay() -> Formula {
-  claim every n: Int { result.at(n) == n }
+  claim result.scale.value() == 1 and result.offset.value() == 0
 
   Formula { scale: positive(1), offset: Integer.from_int(0) }
 }
@@ -35,7 +35,7 @@ pub fn Formula.forward(self, n: Integer) -> Integer {
 pub fn Formula.backward(self, room: Integer) -> Positive? {
   claim if result is some(n) { @at(n.value()) == room.value() }
   claim if result is none {
-    every n: Int { n < 1 or @at(n) != room.value() }
+    every n: Positive { @at(n.value()) != room.value() }
   }
 
   division = divide(room.sub(@offset), @scale)
@@ -45,7 +45,7 @@ pub fn Formula.backward(self, room: Integer) -> Positive? {
 
 // Returns the one formula that does this one and then `next`.
 pub fn Formula.then(self, next: Formula) -> Formula {
-  claim every n: Int { result.at(n) == next.at(@at(n)) }
+  claim every n: Integer { result.at(n.value()) == next.at(@at(n.value())) }
 
   Formula { scale: next.scale.mul(@scale), offset: next.forward(@offset) }
 }

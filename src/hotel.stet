@@ -4,7 +4,7 @@ must only panic explicitly
 
 import ./arrivals { Arrival }
 import ./diagonals { Ticket }
-import ./formula { Positive }
+import ./formula { Formula, Positive }
 
 // An original guest is known by the room that they started in. `arrival` counts from 0.
 pub type Guest = original(room: Positive) | newcomer(arrival: Size, ticket: Ticket)
@@ -99,6 +99,64 @@ pub fn guest_in(history: [Arrival], room: Positive) -> Guest {
   }
 
   :original(current)
+}
+
+// How far apart two guests end up if they're neighbors at this stage.
+spec fn spread(history: [Arrival], stage: Int) -> Int {
+  decreases history.size - stage
+
+  if stage < 0 or stage >= history.size { return 1 }
+  spread(history, stage + 1) * (history[stage].moved(1) - history[stage].moved(0))
+}
+
+spec fn does_the_rest(history: [Arrival], stage: Int, move: Formula) -> Bool {
+  move.scale.value() == spread(history, stage) and move.offset.value() == carried(history, stage, 0)
+}
+
+// Composes the room changes. Returns a formula for each stage, which sends a room at that stage
+// straight to where its guest ends up.
+pub fn composed_moves(history: [Arrival]) -> List<Formula> {
+  claim result.size == history.size + 1
+  claim every stage in 0..result.size { does_the_rest(history, stage, result[stage]) }
+
+  var moves = List.filled(history.size + 1, formula.stay())
+  for stage in reverse 0..history.size {
+    invariant moves.size == history.size + 1
+    invariant every later in stage..moves.size { does_the_rest(history, later, moves[later]) }
+
+    moves[stage] = one_stage_earlier(history, stage, moves[stage + 1])
+  }
+
+  moves
+}
+
+fn one_stage_earlier(history: [Arrival], stage: Int, rest: Formula) -> Formula {
+  require 0 <= stage < history.size
+  proved require does_the_rest(history, stage + 1, rest)
+  claim does_the_rest(history, stage, result)
+
+  proof moves_are_linear(history, stage + 1, history[stage].moved(0))
+  history[stage].moving_rule().then(rest)
+}
+
+proof fn moves_are_linear(history: [Arrival], stage: Int, room: Int) {
+  require 0 <= stage <= history.size
+  decreases history.size - stage
+  claim carried(history, stage, room) == spread(history, stage) * room + carried(history, stage, 0)
+
+  if stage < history.size {
+    arrival = history[stage]
+    moves_are_linear(history, stage + 1, arrival.moved(room))
+    moves_are_linear(history, stage + 1, arrival.moved(0))
+    prove arrival.moved(room) == (arrival.moved(1) - arrival.moved(0)) * room + arrival.moved(0)
+  }
+}
+
+pub proof fn composed_moves_go_the_whole_way(history: [Arrival], stage: Int, room: Positive) {
+  require 0 <= stage <= history.size
+  claim composed_moves(history)[stage].at(room.value()) == carried(history, stage, room.value())
+
+  moves_are_linear(history, stage, room.value())
 }
 
 proof fn rooms_stay_apart(history: [Arrival], stage: Int, a: Int, b: Int) {

@@ -77,3 +77,8 @@ test "a guest with a huge ticket is traced back" (script: List<SmallArrival>, bu
   guest = Guest.newcomer(0, Ticket { bus: positive(10).pow(bus), seat: positive(3).pow(seat) })
   expect guest_in(history, room_of(history, guest)) == guest
 }
+
+test "the moves since each stage compose into one formula" {
+  expect composed_moves(lesson).map(move => "{move.scale}n+{move.offset}")
+    == ["4n+20", "4n+0", "2n+0", "1n+0"]
+}

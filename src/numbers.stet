@@ -18,9 +18,8 @@ const max_power_bits = 4_000_000
 pub fn read(word: Str) -> Positive {
   if number_words.find_where(known => known == word) is some(at) { return positive(at + 1) }
 
-  number = read_power(word) else fail Mistake {
-    message: "\"{word}\" isn't a whole number such as five, 1,200 or 10^100",
-  }
+  number = read_power(word)
+    else fail Mistake { message: "\"{word}\" isn't a whole number such as five, 1,200 or 10^100" }
   Positive.of(number.to_integer()) else fail Mistake { message: "numbers start from 1, not 0" }
 }
 

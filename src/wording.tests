@@ -1,0 +1,32 @@
+import ./hotel
+
+const lesson: List<Arrival> = [
+  :party(positive(5)),
+  :buses(positive(1)),
+  :buses(positive(3)),
+  :endless_buses,
+  :party(positive(1)),
+]
+
+test "each rule is written as formulas" {
+  expect lesson.map(arrival => "{rule(arrival).moving}; {rule(arrival).seating}") == [
+    "room n moves to room n + 5; guest g takes room g",
+    "room n moves to room 2n; seat s takes room 2s − 1",
+    "room n moves to room 4n; bus b, seat s takes room 4s + b − 4",
+    "room n moves to room 2n; bus b, seat s takes room 2q − 1, where {queue_formula}",
+    "room n moves to room n + 1; guest g takes room g",
+  ]
+}
+
+test "each group's moves are composed into one formula" {
+  moves = hotel.composed_moves(lesson)
+  groups = List.filled_by(6, stage => group(lesson, moves, stage))
+  expect groups.map(found => "{found.who}: {found.room}") == [
+    "original guest n: 16n + 81",
+    "arrival 1, guest g: 16g + 1",
+    "arrival 2, seat s: 16s − 7",
+    "arrival 3, bus b, seat s: 8s + 2b − 7",
+    "arrival 4, bus b, seat s: 2q",
+    "arrival 5, guest g: g",
+  ]
+}
