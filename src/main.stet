@@ -2,6 +2,8 @@
 import cli
 import io
 import system
+import ./guests
+import ./numbers
 import ./report
 import ./script { Script }
 
@@ -11,6 +13,11 @@ import ./script { Script }
 // "endlessly many buses". Give - as the script to read standard input.
 type Command =
   | explain(script: cli.FileOrDash)  // print each arrival's rule, forward and backward
+  // list the rooms of a guest, such as "arrival 2 seat 7"
+  | follow(script: cli.FileOrDash, guest: Words)
+  | trace(script: cli.FileOrDash, room: Text)  // find out who ends up in a room, and how
+
+type Words = List<Text> where it.size > 0
 
 Command is cli.Cli
 
@@ -30,6 +37,15 @@ fn print(text: Str) {
 fn run(command: Command) {
   match command {
     :explain(file) => print(report.explain(read_script(file)))
+    :follow(file, words) => {
+      history = read_script(file).history
+      guest = guests.read(history, words.join(" ")) catch e { fail Failure.mistake(e.message) }
+      print(report.follow(history, guest))
+    }
+    :trace(file, number) => {
+      room = numbers.read(number) catch e { fail Failure.mistake(e.message) }
+      print(report.trace_back(read_script(file).history, room))
+    }
   }
 }
 

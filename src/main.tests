@@ -55,3 +55,59 @@ test "a bad script exits with 1, and a missing one with 2" with scenarios {
       == CommandResult { exit_code: 2, stderr: "hotel: \"x\": no such file or folder\n" }
   })
 }
+
+test "follow lists a guest's rooms" with scenarios {
+  expected = """
+    original guest 1
+      at the start      room 1
+      after arrival 1   room 6
+      after arrival 2   room 12
+      after arrival 3   room 24
+
+    """
+  with_tool(() => {
+    expect run_command("follow lesson guest 1") == CommandResult { stdout: expected }
+    expect run_command("follow lesson 'arrival 2, seat 10^20'").stdout
+      .ends_with("after arrival 3   room 399,999,999,999,999,999,998\n")
+  })
+}
+
+test "trace goes back to where the guest came in" with scenarios {
+  expected = """
+    room 2,026
+      after arrival 3   room 2,026
+      after arrival 2   room 1,013
+      That's arrival 2, seat 507.
+
+    """
+  with_tool(() => {
+    expect run_command("trace lesson 2026") == CommandResult { stdout: expected }
+  })
+}
+
+test "explain ends with the guests that the script chooses" with scenarios {
+  expected = """
+
+    Ada: arrival 1, guest 1
+      after arrival 1   room 1
+
+    room 1,000
+      after arrival 1   room 1,000
+      at the start      room 999
+      That's original guest 999.
+
+    """
+  input = "a guest\nfollow arrival 1 guest 1 as Ada\ntrace room 1000"
+  with_tool(() => {
+    expect run_command("explain -", input: input).stdout.ends_with(expected)
+  })
+}
+
+test "a guest or a room that doesn't exist exits with 1" with scenarios {
+  with_tool(() => {
+    expect run_command("follow lesson arrival 1 guest 6")
+      == CommandResult { exit_code: 1, stderr: "hotel: arrival 1 is only 5 guests\n" }
+    expect run_command("trace lesson 0")
+      == CommandResult { exit_code: 1, stderr: "hotel: numbers start from 1, not 0\n" }
+  })
+}

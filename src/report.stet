@@ -1,10 +1,14 @@
 // What the command prints as text.
+import printf
+import ./arrivals { Arrival }
+import ./formula { Positive }
 import ./guests
-import ./hotel
+import ./hotel { Guest }
+import ./numbers { exact }
 import ./script { Script }
 import ./wording
 
-// Each arrival's rule, and then all of them composed.
+// Each arrival's rule, then all of them composed, and then the guests that the script follows.
 pub fn explain(lesson: Script) -> Text {
   var text = "The hotel starts full, with original guest n in room n.\n"
   for at, arrival in lesson.history {
@@ -28,5 +32,44 @@ pub fn explain(lesson: Script) -> Text {
     text.add("  {group.who.pad_end(24)}  room {group.room}\n")
   }
 
+  for followed in lesson.followed {
+    text.add("\n")
+    if followed.name is some(name) { text.add("{printf.replace_control_chars(name)}: ") }
+    text.add(
+      if followed.is_traced {
+        trace_back(lesson.history, hotel.room_of(lesson.history, followed.guest))
+      } else {
+        follow(lesson.history, followed.guest)
+      }
+    )
+  }
+
   text
+}
+
+// A guest's rooms, from their first to their last.
+pub fn follow(history: [Arrival], guest: Guest) -> Text {
+  require hotel.is_staying(history, guest)
+
+  "{guests.describe(history, guest)}\n" + journey_lines(history, guest).join("")
+}
+
+// The rooms of whoever ends up in this one, from their last to their first, and who they are.
+pub fn trace_back(history: [Arrival], room: Positive) -> Text {
+  guest = hotel.guest_in(history, room)
+  lines = journey_lines(history, guest).reversed().join("")
+  "room {exact(room)}\n{lines}  That's {guests.describe(history, guest)}.\n"
+}
+
+fn journey_lines(history: [Arrival], guest: Guest) -> List<Text> {
+  require hotel.is_staying(history, guest)
+
+  var lines = List<Text>()
+  for at, room in hotel.journey(history, guest) {
+    stage = guest.first_stage() + at
+    when = if stage == 0 { "at the start" } else { "after arrival {stage}" }
+    lines.push("  {when.pad_end(16)}  room {exact(room)}\n")
+  }
+
+  lines
 }
