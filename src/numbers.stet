@@ -45,3 +45,22 @@ fn read_digits(written: Str) -> Nat? {
 
 // Writes every digit of a number, with commas between the thousands.
 pub fn exact(number: big.Integer) -> Text { number.decimal().with_commas() }
+
+// Fits a number into three lines, each with this many groups of three digits. If it's too long for
+// that, the middle line says how many digits it has. It's never rounded.
+pub fn in_three_lines(number: big.Integer, groups_per_line: Int) -> List<Text> {
+  require groups_per_line > 0
+
+  written = exact(number)
+  groups = written.split(',').list()
+  if groups.size > 3 * groups_per_line {
+    digits = written.size - written.count(",")
+    return [
+      groups.first_items(groups_per_line).join(",") + "…",
+      "{digits.with_commas()} digits",
+      "…" + groups.last_items(groups_per_line).join(","),
+    ]
+  }
+
+  groups.chunks(groups_per_line).map(line => line.join(",")).join(",\n").lines().map(line => "{line}")
+}

@@ -23,3 +23,8 @@ test "a number of thousands of digits is read back exactly" {
   number = positive(7).pow(each(1, 30, 9_000))
   expect read(exact(number)) == number
 }
+
+expect in_three_lines(read("7"), 2) == ["7"]
+expect in_three_lines(read("2^40"), 2) == ["1,099,", "511,627,", "776"]
+expect in_three_lines(read("2^59"), 2) == ["576,460,", "752,303,", "423,488"]
+expect in_three_lines(read("2^60"), 2) == ["1,152…", "19 digits", "…846,976"]

@@ -1,0 +1,136 @@
+// The things in the picture: people, doors and folds. Each is drawn around its own origin.
+import big
+import markup
+import ./corridor { Part }
+import ./formula { Positive, positive }
+import ./numbers
+
+pub const night = "#171a33"
+pub const ink = "#241f33"
+pub const paper = "#fbf3df"
+pub const muted = "#a9aed3"
+pub const gold = "#ffcf4a"
+pub const digits_font = "DejaVu Sans Mono, Menlo, Consolas, monospace"
+
+// Heights in the corridor, in pixels from the top of the picture.
+const ceiling_y = 196
+const door_top_y = 300
+pub const floor_y = 412
+const carpet_end_y = 452
+
+const arrival_colors: List<Text> = [
+  "#ff8a70", "#6fdc9a", "#c7a2ff", "#5cc8ff", "#ff9ad1", "#c9e265", "#ffb45c",
+]
+
+// Everyone who first had a room at the same stage wears the same color.
+pub fn group_color(stage: Int) -> Str {
+  if stage == 0 { "#dfe4f0" } else { arrival_colors[(stage - 1) % arrival_colors.size] }
+}
+
+// A person standing at the origin, with `badge` on their coat. A followed guest also has a `tag`.
+pub fn person(stage: Int, badge: Str, tag: Text?) -> Html {
+  outline = if tag is none { ink } else { gold }
+  font_size = if badge.char_count() > 3 { 10 } else { 14 }
+  flag: Html = if tag is some(name) { name_flag(name) } else { "" }
+  """
+    <g fill="{group_color(stage)}" stroke="{outline}" stroke-width="2"><path d="M-17 0V-20Q-17 -34 0 -34T17 -20V0Z"/><circle cy="-43" r="10"/></g>
+    <text y="-9" font-size="{font_size}" font-weight="bold" text-anchor="middle" fill="{ink}">{badge}</text>{flag}
+    """
+}
+
+fn name_flag(name: Str) -> Html {
+  """
+    <path d="M-19 -81H19Q25 -81 25 -75V-68Q25 -62 19 -62H5L0 -56L-5 -62H-19Q-25 -62 -25 -68V-75Q-25 -81 -19 -81Z" fill="{gold}" stroke="{ink}"/>
+    <text y="-67" font-size="12" font-weight="bold" text-anchor="middle" fill="{ink}">{name}</text>
+    """
+}
+
+// Draws a part of the corridor from x = 0 to `width`.
+pub fn corridor_part(part: Part, width: Int) -> Html {
+  match part {
+    :door(room) => door(room, width)
+    :fold(first, last) => fold(last.sub(first).add_int(1), width)
+    :rest(_) => rest(width)
+  }
+}
+
+fn door(room: Positive, width: Int) -> Html {
+  lines = numbers.in_three_lines(room, 3)
+  is_short = room.compare(positive(1000)) < 0
+  plate_width = if is_short { 38 } else { width - 4 }
+  plate_top = door_top_y - 18 - 14 * lines.size
+  middle = width / 2
+  """
+    <rect y="{ceiling_y}" width="{width + 1}" height="{floor_y - ceiling_y}" fill="#ecd9b4"/>
+    <rect y="{ceiling_y}" width="{width + 1}" height="12" fill="#b98d5a"/>
+    <rect y="{floor_y}" width="{width + 1}" height="{carpet_end_y - floor_y}" fill="#9c2f45"/>
+    <rect y="{carpet_end_y - 9}" width="{width + 1}" height="2" fill="#d9a441"/>
+    <path d="M{middle} {ceiling_y + 12}v8" stroke="#7a5632" stroke-width="2"/><circle cx="{middle}" cy="{ceiling_y + 24}" r="6" fill="#fffbe6" stroke="#d9a441"/>
+    <path d="M{middle - 21} {floor_y}V{door_top_y + 20}a21 21 0 0 1 42 0V{floor_y}" fill="#3b2d4a" stroke="#7a5632" stroke-width="3"/>
+    <rect x="{middle - plate_width / 2}" y="{plate_top}" width="{plate_width}" height="{14 * lines.size + 9}" rx="4" fill="{paper}" stroke="#b98d5a"/>
+    {number_lines(lines, middle, plate_top + 17, if is_short { 15 } else { 12 })}
+    """
+}
+
+fn number_lines(lines: [Text], x: Int, y: Int, font_size: Int) -> Html {
+  spans: List<Html> =
+    List.filled_by(lines.size, at => { "<tspan x=\"{x}\" y=\"{y + 14 * at}\">{lines[at]}</tspan>" })
+  """
+    <text font-family="{digits_font}" font-size="{font_size}" font-weight="bold" text-anchor="middle" fill="{ink}">{spans}</text>
+    """
+}
+
+// The wall and the carpet, pleated like an accordion, with a label that counts the hidden rooms.
+fn fold(hidden: big.Integer, width: Int) -> Html {
+  pleats = 8
+  var shapes = List<Html>()
+  for at in 0..pleats {
+    left = width * at / pleats
+    right = width * (at + 1) / pleats
+    is_shaded = at % 2 == 0
+    (near, far) = if is_shaded { (0, 12) } else { (12, 0) }
+    shapes.push("""
+      <path d="M{left} {ceiling_y + near}L{right} {ceiling_y + far}V{floor_y + far}L{left} {floor_y + near}Z" fill="{if is_shaded { "#bfa67c" } else { "#f5e7c8" }}"/>
+      <path d="M{left} {floor_y + near}L{right} {floor_y + far}V{carpet_end_y + far}L{left} {carpet_end_y + near}Z" fill="{if is_shaded { "#6f1f31" } else { "#b03a52" }}"/>
+      """)
+  }
+
+  lines = numbers.in_three_lines(hidden, 2)
+  middle = width / 2
+  """
+    {shapes}<rect x="{middle - 31}" y="262" width="62" height="{14 * lines.size + 36}" rx="4" fill="{paper}" stroke="#b98d5a"/>
+    {number_lines(lines, middle, 278, 10)}
+    <text font-size="11" text-anchor="middle" fill="{ink}"><tspan x="{middle}" y="{278 + 14 * lines.size}">rooms</tspan><tspan x="{middle}" dy="12">folded</tspan></text>
+    """
+}
+
+// The corridor running on to a vanishing point, with a guest at every door.
+fn rest(width: Int) -> Html {
+  depth = width - 40
+  horizon_y = 340
+  var doors = List<Html>()
+
+  // Each door is smaller than the one before by the same ratio, so that together they fill `depth`.
+  ratio = 1.0 - 40.0 / F64(depth + 40)
+  var scale = 1.0
+  while scale > 0.06 {
+    x = F64(depth) * (1.0 - scale)
+    squash = scale * ratio
+    doors.push("""
+      <g transform="translate({x.to_fixed(1)} {horizon_y}) scale({(F64(depth) * (scale - squash) / 52.0).to_fixed(3)} {((scale + squash) / 2.0).to_fixed(3)})"><path d="M7 70V-20a19 21 0 0 1 38 0V70Z" fill="#3b2d4a"/><path d="M13 70V52q0-13 13-13t13 13V70Z" fill="#8d87a8"/><circle cx="26" cy="30" r="9" fill="#8d87a8"/></g>
+      """)
+    scale = squash
+  }
+
+  """
+    <rect y="{ceiling_y - 1}" width="{width}" height="{carpet_end_y - ceiling_y + 14}" fill="{night}"/>
+    <path d="M0 {ceiling_y}L{depth} {horizon_y}L0 {floor_y}Z" fill="#ecd9b4"/>
+    <path d="M0 {ceiling_y}L{depth} {horizon_y}L0 {ceiling_y + 12}Z" fill="#b98d5a"/>
+    <path d="M0 {floor_y}L{depth} {horizon_y}L0 {carpet_end_y}Z" fill="#9c2f45"/>{doors}
+    <text x="{depth + 20}" y="{horizon_y + 11}" font-size="36" text-anchor="middle" fill="{gold}">∞</text>
+    """
+}
+
+pub fn placed(x: Int, y: Int, drawing: Html) -> Html {
+  "<g transform=\"translate({x} {y})\">{drawing}</g>\n"
+}
