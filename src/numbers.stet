@@ -10,6 +10,9 @@ const number_words: List<Text> = [
   "one", "two", "three", "four", "five", "six", "seven", "eight", "nine", "ten", "eleven", "twelve",
 ]
 
+const digit_set = ascii_set("0123456789")
+const digit_or_comma_set = ascii_set("0123456789,")
+
 // A few typed characters, such as 9^99999999999, could otherwise ask for more memory than there
 // is. This allows 10^1000000. Numbers that are written out in digits have no limit.
 const max_power_bits = 4_000_000
@@ -63,4 +66,24 @@ pub fn in_three_lines(number: big.Integer, groups_per_line: Int) -> List<Text> {
   }
 
   groups.chunks(groups_per_line).map(line => line.join(",")).join(",\n").lines().map(line => "{line}")
+}
+
+// Shortens each very long number in a sentence to its two ends and its count of digits.
+pub fn abridge(sentence: Str) -> Text {
+  var short = "", rest = sentence
+  while rest.find_in(digit_set) is some(start) {
+    number = rest[start..rest.skip(start, digit_or_comma_set)].trim_suffix(",")
+    groups = number.split(',').list()
+    short.add(rest[..start])
+    if groups.size > 9 {
+      digits = (number.size - number.count(",")).with_commas()
+      short.add("[{groups[0]},{groups[1]}…{groups[groups.size - 1]}: {digits} digits]")
+    } else {
+      short.add(number)
+    }
+
+    rest = rest[start + number.size..]
+  }
+
+  short + rest
 }

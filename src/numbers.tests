@@ -28,3 +28,6 @@ expect in_three_lines(read("7"), 2) == ["7"]
 expect in_three_lines(read("2^40"), 2) == ["1,099,", "511,627,", "776"]
 expect in_three_lines(read("2^59"), 2) == ["576,460,", "752,303,", "423,488"]
 expect in_three_lines(read("2^60"), 2) == ["1,152…", "19 digits", "…846,976"]
+
+expect abridge("bus 1,000, seat {exact(read("2^100"))} → 2n")
+  == "bus 1,000, seat [1,267…376: 31 digits] → 2n"

@@ -1,0 +1,53 @@
+// The guests that the picture follows, with their room at every stage.
+import ./formula { Positive, positive }
+import ./guests
+import ./hotel { Guest }
+import ./numbers { exact }
+import ./script { Followed, Script }
+
+// `tag` is short enough to float above the guest's head. `rooms` starts at their first stage.
+pub data Star { guest: Guest, tag: Text, caption: Text, rooms: List<Positive> }
+
+const max_tag_chars = 6
+
+// If the script chooses nobody, the picture follows the guest who starts in room 1.
+pub fn stars(lesson: Script) -> List<Star> {
+  if lesson.followed.is_empty() {
+    first = Followed { guest: :original(positive(1)), name: none, is_traced: false }
+    return [star(lesson, 0, first)]
+  }
+
+  List.filled_by(lesson.followed.size, at => star(lesson, at, lesson.followed[at]))
+}
+
+fn star(lesson: Script, position: Int, followed: Followed) -> Star {
+  rooms = hotel.journey(lesson.history, followed.guest)
+  name = followed.name else letters(position)
+  var caption = "{name}: {guests.describe(lesson.history, followed.guest)}"
+  if followed.is_traced { caption.add(", traced from room {exact(rooms[rooms.size - 1])}") }
+  Star { guest: followed.guest, tag: shortened(name), caption, rooms }
+}
+
+// A to Z, then AA, AB and so on.
+fn letters(position: Int) -> Text {
+  last = "{Char(u8(Int('A') + position % 26))}"
+  if position < 26 { last } else { letters(position / 26 - 1) + last }
+}
+
+fn shortened(name: Str) -> Text {
+  if name.char_count() <= max_tag_chars { return name }
+  name.char_list()[..max_tag_chars - 1].map(char => "{char}").join("") + "…"
+}
+
+// The rooms that this guest has had, up to and including this stage.
+pub fn Star.rooms_until(self, stage: Int) -> [Positive] {
+  @rooms[..max(stage + 1 - @guest.first_stage(), 0)]
+}
+
+pub fn rooms_at(cast: [Star], stage: Int) -> List<Positive> {
+  cast.flat_map(each_star => copy each_star.rooms_until(stage).last_items(1))
+}
+
+pub fn tag_of(cast: [Star], guest: Guest) -> Text? {
+  (try cast.first_where(candidate => candidate.guest == guest)).tag
+}

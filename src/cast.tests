@@ -1,0 +1,12 @@
+test "with nobody chosen, the guest from room 1 is followed" {
+  expect stars(script.read("a bus")).map(found => found.caption) == ["A: original guest 1"]
+}
+
+test "a guest has no room until they arrive" {
+  cast = stars(script.read("a bus\na bus\nfollow guest 3\ntrace room 10 as Augustina"))
+  expect cast[1].caption == "Augustina: arrival 1, seat 3, traced from room 10"
+  expect tag_of(cast, cast[1].guest) == "Augus…"
+  expect List.filled_by(3, stage => "{rooms_at(cast, stage)}") == ["[3]", "[6, 5]", "[12, 10]"]
+}
+
+expect [0, 25, 26, 27, 702].map(position => letters(position)) == ["A", "Z", "AA", "AB", "AAA"]
