@@ -24,7 +24,10 @@ fn star(lesson: Script, position: Int, followed: Followed) -> Star {
   rooms = hotel.journey(lesson.history, followed.guest)
   name = followed.name else letters(position)
   var caption = "{name}: {guests.describe(lesson.history, followed.guest)}"
-  if followed.is_traced { caption.add(", traced from room {exact(rooms[rooms.size - 1])}") }
+  if followed.is_traced {
+    caption.add(", traced from room {exact(rooms[rooms.size - 1])}")
+  }
+
   Star { guest: followed.guest, tag: shortened(name), caption, rooms }
 }
 

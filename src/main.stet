@@ -4,6 +4,7 @@ import io
 import system
 import ./guests
 import ./numbers
+import ./picture
 import ./report
 import ./script { Script }
 
@@ -12,14 +13,20 @@ import ./script { Script }
 // A script has a line for each arrival, such as "5 guests", "an endless bus", "3 buses" or
 // "endlessly many buses". Give - as the script to read standard input.
 type Command =
-  | explain(script: cli.FileOrDash)  // print each arrival's rule, forward and backward
+  | draw(script: cli.FileOrDash, Drawing)  // make an animated SVG of the corridor
+  | explain(script: cli.FileOrDash)        // print each arrival's rule, forward and backward
   // list the rooms of a guest, such as "arrival 2 seat 7"
   | follow(script: cli.FileOrDash, guest: Words)
   | trace(script: cli.FileOrDash, room: Text)  // find out who ends up in a room, and how
 
+data Drawing {
+  out: cli.File?,  // where to save it, in place of printing it
+}
+
 type Words = List<Text> where it.size > 0
 
 Command is cli.Cli
+Drawing is cli.Cli { out as "-o --out FILE" }
 
 // The ways that a run can fail. Each one holds the message for the user.
 type Failure = mistake(Text) | read_failed(Text) | write_failed(Text)
@@ -34,8 +41,20 @@ fn print(text: Str) {
   io.with_stdout(add => add(text)) catch e { fail Failure.write_failed("{e}") }
 }
 
+fn draw(file: cli.FileOrDash, out: Path?) {
+  lesson = read_script(file)
+  if file.path() is some(source) and out is some(target) {
+    is_same = io.is_same_file(source, target) catch e { fail Failure.write_failed("{e}") }
+    if is_same { fail Failure.mistake("--out would overwrite the script") }
+  }
+
+  svg = picture.draw(lesson)
+  io.save_or_print(out, add => add(svg)) catch e { fail Failure.write_failed("{e}") }
+}
+
 fn run(command: Command) {
   match command {
+    :draw(file, options) => draw(file, options.out?.path())
     :explain(file) => print(report.explain(read_script(file)))
     :follow(file, words) => {
       history = read_script(file).history

@@ -1,5 +1,5 @@
 // These tests run the real main on a simulated machine.
-import server/scenarios { CommandResult, run_command }
+import server/scenarios { CommandResult, read_file, run_command }
 
 const lesson = "five guests\nan endless bus\nendlessly many buses\n"
 
@@ -109,5 +109,19 @@ test "a guest or a room that doesn't exist exits with 1" with scenarios {
       == CommandResult { exit_code: 1, stderr: "hotel: arrival 1 is only 5 guests\n" }
     expect run_command("trace lesson 0")
       == CommandResult { exit_code: 1, stderr: "hotel: numbers start from 1, not 0\n" }
+  })
+}
+
+test "draw prints its picture or saves it, but never over the script" with scenarios {
+  with_tool(() => {
+    printed = run_command("draw lesson").stdout
+    expect printed.starts_with("<svg ") and printed.ends_with("</svg>\n")
+    expect run_command("draw lesson -o hotel.svg") == CommandResult {}
+    expect read_file("hotel.svg") == printed
+
+    expect run_command("draw lesson -o ./lesson")
+      == CommandResult { exit_code: 1, stderr: "hotel: --out would overwrite the script\n" }
+    expect read_file("lesson") == lesson
+    expect run_command("draw lesson -o missing/hotel.svg").exit_code == 3
   })
 }

@@ -65,7 +65,11 @@ pub fn in_three_lines(number: big.Integer, groups_per_line: Int) -> List<Text> {
     ]
   }
 
-  groups.chunks(groups_per_line).map(line => line.join(",")).join(",\n").lines().map(line => "{line}")
+  groups.chunks(groups_per_line)
+    .map(line => line.join(","))
+    .join(",\n")
+    .lines()
+    .map(line => "{line}")
 }
 
 // Shortens each very long number in a sentence to its two ends and its count of digits.

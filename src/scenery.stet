@@ -95,12 +95,21 @@ fn fold(hidden: big.Integer, width: Int) -> Html {
       """)
   }
 
-  lines = numbers.in_three_lines(hidden, 2)
+  (groups_per_line, font_size, label_width) = if width < 104 { (2, 10, 62) } else { (3, 12, 96) }
+  lines = numbers.in_three_lines(hidden, groups_per_line)
   middle = width / 2
   """
-    {shapes}<rect x="{middle - 31}" y="262" width="62" height="{14 * lines.size + 36}" rx="4" fill="{paper}" stroke="#b98d5a"/>
-    {number_lines(lines, middle, 278, 10)}
-    <text font-size="11" text-anchor="middle" fill="{ink}"><tspan x="{middle}" y="{278 + 14 * lines.size}">rooms</tspan><tspan x="{middle}" dy="12">folded</tspan></text>
+    {backdrop(width)}{shapes}
+    <rect x="{middle - label_width / 2}" y="262" width="{label_width}" height="{14 * lines.size + 38}" rx="4" fill="{paper}" stroke="#b98d5a"/>
+    {number_lines(lines, middle, 279, font_size)}
+    <text font-size="12" text-anchor="middle" fill="{ink}"><tspan x="{middle}" y="{279 + 14 * lines.size}">rooms</tspan><tspan x="{middle}" dy="13">folded</tspan></text>
+    """
+}
+
+// Hides whatever a fold or the rest is drawn over.
+fn backdrop(width: Int) -> Html {
+  """
+    <rect y="{ceiling_y - 1}" width="{width}" height="{carpet_end_y - ceiling_y + 14}" fill="{night}"/>
     """
 }
 
@@ -123,7 +132,7 @@ fn rest(width: Int) -> Html {
   }
 
   """
-    <rect y="{ceiling_y - 1}" width="{width}" height="{carpet_end_y - ceiling_y + 14}" fill="{night}"/>
+    {backdrop(width)}
     <path d="M0 {ceiling_y}L{depth} {horizon_y}L0 {floor_y}Z" fill="#ecd9b4"/>
     <path d="M0 {ceiling_y}L{depth} {horizon_y}L0 {ceiling_y + 12}Z" fill="#b98d5a"/>
     <path d="M0 {floor_y}L{depth} {horizon_y}L0 {carpet_end_y}Z" fill="#9c2f45"/>{doors}

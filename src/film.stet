@@ -1,0 +1,72 @@
+// What all of the picture's scenes share: the arrivals, the followed guests and the frame.
+import markup
+import ./arrivals { Arrival }
+import ./cast { Star }
+import ./corridor { Part, Slot, Span }
+import ./guests
+import ./hotel { Guest }
+import ./panels
+import ./scenery
+import ./script { Script }
+
+pub const margin = 30
+const least_width = 1600
+const least_height = 900
+
+// Below the corridor, the street or the summary is on the left, and the cards are on the right.
+pub const lower_top = 496
+const cards_left = 880
+
+pub data Film { history: List<Arrival>, stars: List<Star>, width: Int, height: Int }
+
+// The frame grows if it needs to, so that every followed guest has a door and a card.
+pub fn plan(lesson: Script) -> Film {
+  stars = cast.stars(lesson)
+  var width = least_width
+  for stage in 0..=lesson.history.size {
+    row = parts_for(stars, max(stage - 1, 0), stage)
+    width = max(width, corridor.least_width(row) + 2 * margin)
+  }
+
+  height = max(least_height, lower_top + panels.cards_height(stars) + margin)
+  Film { history: lesson.history, stars, width, height }
+}
+
+fn parts_for(stars: [Star], before: Int, after: Int) -> List<Part> {
+  corridor.parts(cast.rooms_at(stars, before) + cast.rooms_at(stars, after))
+}
+
+// The corridor that has a door for each followed guest's room at both of these stages.
+pub fn Film.slots(self, before: Int, after: Int) -> List<Slot> {
+  within = Span { left: margin, width: @width - 2 * margin }
+  corridor.lay_out(parts_for(@stars, before, after), within)
+}
+
+pub fn Film.person(self, guest: Guest) -> Html {
+  scenery.person(guest.first_stage(), @badge(guest), cast.tag_of(@stars, guest))
+}
+
+// What a guest's coat says: their first room, their seat, or their bus and their seat.
+// A number that's too long for a coat is left out.
+fn Film.badge(self, guest: Guest) -> Text {
+  written = match guest {
+    :original(room) => "{room}"
+    :newcomer(at, ticket) => {
+      is_one_row = @history[at] is :party(_) or guests.is_one_bus(@history[at])
+      if is_one_row { "{ticket.seat}" } else { "{ticket.bus}·{ticket.seat}" }
+    }
+  }
+
+  if written.char_count() <= 4 { written } else { "…" }
+}
+
+pub fn Film.heading(self, title: Str, subtitle: Str) -> Html {
+  scenery.placed(margin, 0, panels.heading(title, subtitle, @width - 2 * margin))
+}
+
+// Where the lower half starts, so that it stays in the middle of a wide frame.
+pub fn Film.lower_left(self) -> Int { margin + (@width - least_width) / 2 }
+
+pub fn Film.cards(self, stage: Int) -> Html {
+  scenery.placed(@lower_left() + cards_left, lower_top, panels.cards(@stars, stage))
+}

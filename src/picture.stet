@@ -1,0 +1,47 @@
+// Puts the scenes together as one SVG file.
+import markup
+import ./film { Film }
+import ./guests
+import ./hotel
+import ./panels
+import ./scenery { placed }
+import ./script { Script }
+
+pub fn draw(lesson: Script) -> Text {
+  plan = film.plan(lesson)
+  page: Html = """
+    <svg xmlns="http://www.w3.org/2000/svg" viewBox="0 0 {plan.width} {plan.height}" style="background: #171a33" font-family="DejaVu Sans, Verdana, sans-serif">
+    <title>Room at the Infinite Hotel</title>
+    <rect width="{plan.width}" height="{plan.height}" fill="{scenery.night}"/>
+    <text x="{film.margin}" y="40" font-size="15" letter-spacing="4" fill="{scenery.gold}">ROOM AT THE INFINITE HOTEL</text>
+    {still(plan, plan.history.size)}
+    </svg>
+
+    """
+  page.xml()
+}
+
+// The full hotel at one stage, with everyone at their door.
+fn still(plan: Film, stage: Int) -> Html {
+  history = plan.history[..stage]
+  var walls = List<Html>(), people = List<Html>()
+  for slot in plan.slots(stage, stage) {
+    walls.push(placed(slot.span.left, 0, scenery.corridor_part(slot.part, slot.span.width)))
+    if slot.part is :door(room) {
+      guest = hotel.guest_in(history, room)
+      people.push(placed(slot.span.middle(), scenery.floor_y, plan.person(guest)))
+    }
+  }
+
+  heading = if history.last() is some(arrival) {
+    plan.heading(
+      "After arrival {stage} of {plan.history.size}: every room is full again",
+      "The hotel made room for {guests.describe_arrival(arrival)}. Nobody left, and nobody shares.",
+    )
+  } else {
+    plan.heading("Every room is full", "The corridor never ends, and room n holds guest n.")
+  }
+
+  summary = placed(plan.lower_left(), film.lower_top, panels.summary(history))
+  "{heading}{walls}{people}{summary}{plan.cards(stage)}"
+}

@@ -1,0 +1,19 @@
+import ./formula { positive }
+
+const lesson = "5 guests\na bus\nendlessly many buses\nfollow guest 1\ntrace room 10^20 as Ada"
+
+test "a still has a followed guest at the door with their room's number" {
+  plan = film.plan(script.read(lesson))
+  slot = plan.slots(3, 3).first_where(each_slot => each_slot.part == :door(positive(24)))
+  expect slot is some(door)
+    and still(plan, 3)
+      .text()
+      .contains(placed(door.span.middle(), scenery.floor_y, scenery.person(0, "1", "A")).text())
+}
+
+test "the frame grows to fit many followed guests" {
+  followed = List.filled_by(30, at => "follow guest 10^{at + 3}\n").join("")
+  plan = film.plan(script.read("a bus\n{followed}"))
+  expect plan.width > 60 * 150 and plan.height > 30 * 70
+  expect draw(script.read("a bus\n{followed}")).contains("0 0 {plan.width} {plan.height}")
+}
