@@ -120,3 +120,23 @@ pub fn find(slots: [Slot], room: Positive) -> Int {
 pub fn doors(slots: [Slot]) -> List<Positive> {
   slots.filter_map(slot => if slot.part is :door(room) { room } else { none })
 }
+
+// `open` has every door that `folded` has, and more. Returns the span of each of its slots once
+// it's been squeezed into `folded`.
+pub fn squeezed(open: [Slot], folded: [Slot]) -> List<Span> {
+  opened = stretched(folded, open)
+  open.map(slot => {
+    at = find(folded, slot.part.first_room())
+    (wide, narrow) = (opened[at], folded[at].span)
+    left = narrow.left + (slot.span.left - wide.left) * narrow.width / wide.width
+    right = narrow.left + (slot.span.right() - wide.left) * narrow.width / wide.width
+    Span { left, width: right - left }
+  })
+}
+
+// The other way around: the span that the rooms in each of `folded`'s slots take up in `open`.
+pub fn stretched(folded: [Slot], open: [Slot]) -> List<Span> {
+  var edges = folded.map(slot => open[find(open, slot.part.first_room())].span.left)
+  edges.push(open[open.size - 1].span.right())
+  List.filled_by(folded.size, at => Span { left: edges[at], width: edges[at + 1] - edges[at] })
+}

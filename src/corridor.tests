@@ -37,3 +37,21 @@ test "a hidden room is found in its fold" {
   expect slots[find(slots, positive(each(13, 49)))].part == :fold(positive(13), positive(49))
   expect slots[find(slots, positive(10).pow(each(2, 99)))].part == :rest(positive(51))
 }
+
+type NearbyRoom = Int where 1 <= it <= 30
+
+test "folding hides only the extra doors, each inside its fold" (
+  kept: List<NearbyRoom>,
+  extra: List<NearbyRoom>,
+) {
+  within = Span { left: 30, width: 3000 }
+  folded = lay_out(parts(kept.map(room => positive(room))), within)
+  open = lay_out(parts((kept + extra).map(room => positive(room))), within)
+  for at, span in squeezed(open, folded) {
+    home = folded[find(folded, open[at].part.first_room())]
+    expect home.span.left <= span.left <= span.right() <= home.span.right()
+    if home.part is :door(_) { expect open[at].part == home.part and span == home.span }
+  }
+
+  expect stretched(folded, open).sum(span => span.width) == within.width
+}
