@@ -1,11 +1,16 @@
 // Puts the scenes together as one SVG file.
 import markup
+import ./arrival_scene
 import ./film { Film }
 import ./guests
 import ./hotel
+import ./motion { Scene }
 import ./panels
 import ./scenery { placed }
 import ./script { Script }
+
+const still_length = 4000
+const last_still_length = 8000
 
 pub fn draw(lesson: Script) -> Text {
   plan = film.plan(lesson)
@@ -14,11 +19,27 @@ pub fn draw(lesson: Script) -> Text {
     <title>Room at the Infinite Hotel</title>
     <rect width="{plan.width}" height="{plan.height}" fill="{scenery.night}"/>
     <text x="{film.margin}" y="40" font-size="15" letter-spacing="4" fill="{scenery.gold}">ROOM AT THE INFINITE HOTEL</text>
-    {still(plan, plan.history.size)}
+    {motion.play(scenes(plan))}
     </svg>
 
     """
   page.xml()
+}
+
+// A still of each stage, with each arrival's scene between two of them.
+fn scenes(plan: Film) -> List<(Scene, Html)> {
+  var drawn = List<(Scene, Html)>()
+  for stage in 0..=plan.history.size {
+    if stage > 0 {
+      scene = Scene { number: drawn.size, length: arrival_scene.length }
+      drawn.push((scene, arrival_scene.draw(plan, stage, scene)))
+    }
+
+    length = if stage == plan.history.size { last_still_length } else { still_length }
+    drawn.push((Scene { number: drawn.size, length }, still(plan, stage)))
+  }
+
+  drawn
 }
 
 // The full hotel at one stage, with everyone at their door.

@@ -1,4 +1,5 @@
-import ./formula { positive }
+import ./arrivals { Arrival }
+import ./formula { Positive, positive }
 
 const lesson = "5 guests\na bus\nendlessly many buses\nfollow guest 1\ntrace room 10^20 as Ada"
 
@@ -16,4 +17,14 @@ test "the frame grows to fit many followed guests" {
   plan = film.plan(script.read("a bus\n{followed}"))
   expect plan.width > 60 * 150 and plan.height > 30 * 70
   expect draw(script.read("a bus\n{followed}")).contains("0 0 {plan.width} {plan.height}")
+}
+
+test "any script can be drawn, with two scenes for each arrival" (
+  arrivals: List<Arrival>,
+  rooms: List<Positive>,
+) {
+  history = arrivals.first_items(3)
+  lines = history.map(arrival => guests.describe_arrival(arrival))
+    + rooms.first_items(4).map(room => "trace room {room}")
+  expect scenes(film.plan(script.read(lines.join("\n")))).size == 2 * history.size + 1
 }

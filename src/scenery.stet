@@ -15,25 +15,25 @@ pub const digits_font = "DejaVu Sans Mono, Menlo, Consolas, monospace"
 // Heights in the corridor, in pixels from the top of the picture.
 const ceiling_y = 196
 const door_top_y = 300
+const horizon_y = 340
 pub const floor_y = 412
 const carpet_end_y = 452
 
 const arrival_colors: List<Text> = [
-  "#ff8a70", "#6fdc9a", "#c7a2ff", "#5cc8ff", "#ff9ad1", "#c9e265", "#ffb45c",
+  "#ff8a70", "#6fdc9a", "#c7a2ff", "#5fdcdc", "#ff9ad1", "#c9e265", "#ffb45c",
 ]
 
 // Everyone who first had a room at the same stage wears the same color.
 pub fn group_color(stage: Int) -> Str {
-  if stage == 0 { "#dfe4f0" } else { arrival_colors[(stage - 1) % arrival_colors.size] }
+  if stage == 0 { "#8db9ff" } else { arrival_colors[(stage - 1) % arrival_colors.size] }
 }
 
 // A person standing at the origin, with `badge` on their coat. A followed guest also has a `tag`.
 pub fn person(stage: Int, badge: Str, tag: Text?) -> Html {
-  outline = if tag is none { ink } else { gold }
   font_size = if badge.char_count() > 3 { 10 } else { 14 }
   flag: Html = if tag is some(name) { name_flag(name) } else { "" }
   """
-    <g fill="{group_color(stage)}" stroke="{outline}" stroke-width="2"><path d="M-17 0V-20Q-17 -34 0 -34T17 -20V0Z"/><circle cy="-43" r="10"/></g>
+    <g fill="{group_color(stage)}" stroke="{ink}" stroke-width="2"><path d="M-17 0V-20Q-17 -34 0 -34T17 -20V0Z"/><circle cy="-43" r="10"/></g>
     <text y="-9" font-size="{font_size}" font-weight="bold" text-anchor="middle" fill="{ink}">{badge}</text>{flag}
     """
 }
@@ -45,12 +45,13 @@ fn name_flag(name: Str) -> Html {
     """
 }
 
-// Draws a part of the corridor from x = 0 to `width`.
-pub fn corridor_part(part: Part, width: Int) -> Html {
+// Draws a part of the corridor from x = 0 to `width`. `distant_motion` animates the guests who are
+// seen in the distance.
+pub fn corridor_part(part: Part, width: Int, distant_motion: Html = "") -> Html {
   match part {
     :door(room) => door(room, width)
     :fold(first, last) => fold(last.sub(first).add_int(1), width)
-    :rest(_) => rest(width)
+    :rest(_) => rest(width, distant_motion)
   }
 }
 
@@ -114,30 +115,48 @@ fn backdrop(width: Int) -> Html {
 }
 
 // The corridor running on to a vanishing point, with a guest at every door.
-fn rest(width: Int) -> Html {
+fn rest(width: Int, distant_motion: Html) -> Html {
   depth = width - 40
-  horizon_y = 340
-  var doors = List<Html>()
+  var doors = "", people = ""
 
   // Each door is smaller than the one before by the same ratio, so that together they fill `depth`.
-  ratio = 1.0 - 40.0 / F64(depth + 40)
+  ratio = F64(depth) / F64(depth + 44)
   var scale = 1.0
-  while scale > 0.06 {
-    x = F64(depth) * (1.0 - scale)
-    squash = scale * ratio
-    doors.push("""
-      <g transform="translate({x.to_fixed(1)} {horizon_y}) scale({(F64(depth) * (scale - squash) / 52.0).to_fixed(3)} {((scale + squash) / 2.0).to_fixed(3)})"><path d="M7 70V-20a19 21 0 0 1 38 0V70Z" fill="#3b2d4a"/><path d="M13 70V52q0-13 13-13t13 13V70Z" fill="#8d87a8"/><circle cx="26" cy="30" r="9" fill="#8d87a8"/></g>
-      """)
-    scale = squash
+  while scale > 0.08 {
+    next = scale * ratio
+    doors.add(arch(depth, scale, next, 0.78, 0.0, 112.0))
+    people.add(
+      arch(depth, scale, next, 0.6, 0.0, 33.0) + arch(depth, scale, next, 0.34, 35.0, 52.0)
+    )
+    scale = next
   }
 
   """
     {backdrop(width)}
     <path d="M0 {ceiling_y}L{depth} {horizon_y}L0 {floor_y}Z" fill="#ecd9b4"/>
     <path d="M0 {ceiling_y}L{depth} {horizon_y}L0 {ceiling_y + 12}Z" fill="#b98d5a"/>
-    <path d="M0 {floor_y}L{depth} {horizon_y}L0 {carpet_end_y}Z" fill="#9c2f45"/>{doors}
+    <path d="M0 {floor_y}L{depth} {horizon_y}L0 {carpet_end_y}Z" fill="#9c2f45"/>
+    <path d="{doors}" fill="#3b2d4a"/><g>{distant_motion}<path d="{people}" fill="#9d97b8"/></g>
     <text x="{depth + 20}" y="{horizon_y + 11}" font-size="36" text-anchor="middle" fill="{gold}">∞</text>
     """
+}
+
+// A point on the receding wall. `scale` is how small things look there, and `height` is above the
+// floor, at full size.
+fn distant_point(depth: Int, scale: F64, height: F64) -> Text {
+  y = F64(horizon_y) + (F64(floor_y - horizon_y) - height) * scale
+  "{(F64(depth) * (1.0 - scale)).to_fixed(1)} {y.to_fixed(1)}"
+}
+
+// A path with a round top, in the middle of the wall between the scales `near` and `far`.
+fn arch(depth: Int, near: F64, far: F64, breadth: F64, bottom: F64, top: F64) -> Text {
+  inset = (near - far) * (1.0 - breadth) / 2.0
+  (left, right) = (near - inset, far + inset)
+  shoulder = max(top - 26.0 * breadth, bottom)
+  crown = top + 9.0 * breadth
+  "M{distant_point(depth, left, bottom)}L{distant_point(depth, left, shoulder)}"
+    + "C{distant_point(depth, left, crown)} {distant_point(depth, right, crown)} "
+    + "{distant_point(depth, right, shoulder)}L{distant_point(depth, right, bottom)}Z"
 }
 
 pub fn placed(x: Int, y: Int, drawing: Html) -> Html {

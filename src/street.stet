@@ -59,13 +59,6 @@ pub fn draw(arrival: Arrival, color: Str) -> Html {
 
 fn sidewalk(size: Positive, color: Str) -> Html {
   waiting = min(shown_or_next(size, shown_seats), shown_seats)
-  suitcases: List<Html> = List.filled_by(waiting, at => {
-    (x, y) = seat_spot(1, at + 1)
-    """
-      <path d="M{x + 20} {y}v-15h15v15Zm4 -15v-4h7v4" fill="#7a5632" stroke="#b98d5a" stroke-width="2"/>
-      """
-  })
-
   more: Html = if size == positive(waiting) {
     ""
   } else {
@@ -74,7 +67,7 @@ fn sidewalk(size: Positive, color: Str) -> Html {
 
   """
     <rect y="66" width="{street_width}" height="12" rx="4" fill="#4a4f7a"/>
-    <text x="8" y="56" font-size="20" font-weight="bold" fill="{color}">party</text>{suitcases}{more}
+    <text x="8" y="56" font-size="20" font-weight="bold" fill="{color}">party</text>{more}
     """
 }
 

@@ -1,0 +1,234 @@
+// The scene in which one arrival comes in. It starts just as the still before it looks, and ends
+// as the next one does.
+import markup
+import ./arrivals { Arrival }
+import ./cast
+import ./corridor { Slot, Span }
+import ./film { Film }
+import ./formula { Positive }
+import ./guests
+import ./motion { Curve, Key, Scene }
+import ./panels
+import ./scenery { floor_y, placed }
+import ./street
+import ./walks { Walk }
+import ./wording
+
+// The corridor unfolds, the guests inside all move at once, the newcomers follow in order, and
+// then the corridor folds up again.
+const unfolded_time = 1400
+const moving_time = 2800
+const moved_time = 4800
+const seating_time = 5800
+const last_seating_time = 9000
+const folding_time = 10_800
+pub const length = 12_000
+
+const seating_duration = 1200
+const fade_duration = 300
+const drive_distance = 160.0
+
+// The corridor while people walk (`open`), and as it is before and after.
+data Corridors {
+  before: List<Slot>,
+  open: List<Slot>,
+  after: List<Slot>,
+  spans_before: List<Span>,
+  spans_after: List<Span>,
+}
+
+// Draws the arrival that leads to this stage.
+pub fn draw(plan: Film, stage: Int, scene: Scene) -> Html {
+  require 1 <= stage <= plan.history.size
+
+  arrival = plan.history[stage - 1]
+  before = plan.slots(stage - 1, stage - 1)
+  open = plan.slots(stage - 1, stage)
+  after = plan.slots(stage, stage)
+  corridors = Corridors {
+    spans_before: corridor.squeezed(open, before),
+    spans_after: corridor.squeezed(open, after),
+    before,
+    open,
+    after,
+  }
+
+  cards: Html = """
+    {plan.cards(stage - 1)}<g>{scene.fade(appearing(moved_time))}{plan.cards(stage)}</g>
+    """
+  Html.join([
+    captions(plan, stage, scene),
+    walls(corridors, scene),
+    vehicles(plan, arrival, stage, scene),
+    cards,
+    people(plan, stage, corridors, scene),
+  ])
+}
+
+fn appearing(time: Int) -> List<Key> { [(time - fade_duration, 0.0), (time, 1.0)] }
+
+fn captions(plan: Film, stage: Int, scene: Scene) -> Html {
+  arrival = plan.history[stage - 1]
+  rule = wording.rule(arrival)
+  title = "Arrival {stage} of {plan.history.size}: {guests.describe_arrival(arrival)}"
+  moving = panels.line("1. {rule.moving}", film.margin, 168, 24, scenery.paper, 490)
+  seating = panels.line("2. {rule.seating}", 560, 168, 24, scenery.group_color(stage), 1010)
+  """
+    {plan.heading(title, rule.idea)}
+    <g>{scene.fade(appearing(unfolded_time + fade_duration))}{moving}</g>
+    <g>{scene.fade(appearing(seating_time - fade_duration))}{seating}</g>
+    """
+}
+
+// The open corridor is squeezed at each end of the scene, and covered then by the folds of the
+// corridor before or after.
+fn walls(corridors: Corridors, scene: Scene) -> Html {
+  var drawn = List<Html>()
+  for at, slot in corridors.open {
+    spans = [
+      (0, corridors.spans_before[at]),
+      (unfolded_time, slot.span),
+      (folding_time, slot.span),
+      (length, corridors.spans_after[at]),
+    ]
+    drawn.push(moving_part(slot, spans, [], scene))
+  }
+
+  for at, wide in corridor.stretched(corridors.before, corridors.open) {
+    slot = corridors.before[at]
+    if slot.part is :door(_) { continue }
+    spans = [(0, slot.span), (unfolded_time, wide)]
+    drawn.push(moving_part(slot, spans, [(0, 1.0), (unfolded_time, 0.0)], scene))
+  }
+
+  for at, wide in corridor.stretched(corridors.after, corridors.open) {
+    slot = corridors.after[at]
+    if slot.part is :door(_) { continue }
+    spans = [(folding_time, wide), (length, slot.span)]
+    drawn.push(moving_part(slot, spans, [(folding_time, 0.0), (length, 1.0)], scene))
+  }
+
+  Html.join(drawn)
+}
+
+fn moving_part(slot: Slot, spans: [(Int, Span)], opacity: [Key], scene: Scene) -> Html {
+  home = slot.span
+  slide = scene.slide(spans.map(((time, span)) => (time, F64(span.left - home.left))))
+  stretch = scene.stretch(spans.map(((time, span)) => (time, F64(span.width) / F64(home.width))))
+
+  // The guests in the distance are on the move too, so they aren't shown at their doors meanwhile.
+  away = scene.fade([
+    (moving_time, 1.0),
+    (moving_time + fade_duration, 0.0),
+    (last_seating_time, 0.0),
+    (folding_time, 1.0),
+  ])
+  part = scenery.corridor_part(slot.part, home.width, away)
+  placed(home.left, 0, "{slide}{stretch}{scene.fade(opacity)}{part}")
+}
+
+fn vehicles(plan: Film, arrival: Arrival, stage: Int, scene: Scene) -> Html {
+  slide = scene.slide([(0, drive_distance), (unfolded_time, 0.0)])
+  fade = scene.fade([(0, 0.0), (unfolded_time, 1.0), (folding_time, 1.0), (length, 0.0)])
+  drawing = street.draw(arrival, scenery.group_color(stage))
+  placed(plan.lower_left(), film.lower_top, "{slide}{fade}{drawing}")
+}
+
+// Where a walk starts or ends. `drift` is how far to the right of that it is at the nearer end of
+// the scene, and `is_seen_at_rest` whether someone there can be seen then.
+data Spot { x: Int, y: Int, is_seen: Bool, drift: F64, is_seen_at_rest: Bool }
+
+fn room_spot(room: Positive, open: [Slot], folded: [Slot], squeezed: [Span]) -> Spot {
+  at = corridor.find(open, room)
+  span = open[at].span
+  x = if open[at].part is :rest(_) { span.left + 40 } else { span.middle() }
+  Spot {
+    x,
+    y: floor_y,
+    is_seen: open[at].part is :door(_),
+    drift: F64(squeezed[at].middle() - x),
+    is_seen_at_rest: folded[corridor.find(folded, room)].part is :door(_),
+  }
+}
+
+fn people(plan: Film, stage: Int, corridors: Corridors, scene: Scene) -> Html {
+  tickets = street.shown_tickets(plan.history[stage - 1])
+  doors = corridor.doors(corridors.open)
+  all = walks.during_last(plan.history[..stage], doors, tickets)
+  whole_queue = all.sum(walk => turn_length(walk, doors))
+  var queue = 0, trails = List<Html>(), crowd = List<Html>(), stars = List<Html>()
+  for walk in all {
+    var departs = moving_time, arrives = moved_time
+    start = match walk.source {
+      :moved_from(room) => room_spot(room, corridors.open, corridors.before, corridors.spans_before)
+      :arrived(ticket) => {
+        departs = seating_time + (last_seating_time - seating_time) * queue / whole_queue
+        arrives = departs + seating_duration
+        (x, y) = street.spot(ticket)
+        Spot {
+          x: plan.lower_left() + x,
+          y: film.lower_top + y,
+          is_seen: tickets.has(ticket),
+          drift: drive_distance,
+          is_seen_at_rest: false,
+        }
+      }
+    }
+
+    queue += turn_length(walk, doors)
+    end = room_spot(walk.room, corridors.open, corridors.after, corridors.spans_after)
+    drawn = walker(plan.person(walk.guest), start, end, departs, arrives, scene)
+    if cast.tag_of(plan.stars, walk.guest) is none {
+      crowd.push(drawn)
+    } else {
+      stars.push(drawn)
+      trails.push(trail(start, end, departs, scene))
+    }
+  }
+
+  "{trails}{crowd}{stars}"
+}
+
+// Newcomers come in one by one, and those who are bound for a fold hurry.
+fn turn_length(walk: Walk, doors: [Positive]) -> Int {
+  if walk.source is :moved_from(_) { 0 } else if doors.has(walk.room) { 6 } else { 1 }
+}
+
+// Along the corridor that's a hop, and from the street it's a climb that ends straight at the door.
+fn route(start: Spot, end: Spot) -> Curve {
+  (x, y) = (end.x - start.x, end.y - start.y)
+  if y == 0 {
+    Curve { bend_x: x / 2, bend_y: -min(60 + x / 2, 260), x, y }
+  } else {
+    Curve { bend_x: x, bend_y: y / 4, x, y }
+  }
+}
+
+fn opacity(is_seen: Bool) -> F64 {
+  if is_seen { 1.0 } else { 0.0 }
+}
+
+fn walker(person: Html, start: Spot, end: Spot, departs: Int, arrives: Int, scene: Scene) -> Html {
+  slide =
+    scene.slide([(0, start.drift), (unfolded_time, 0.0), (folding_time, 0.0), (length, end.drift)])
+  fade = scene.fade([
+    (0, opacity(start.is_seen_at_rest)),
+    (unfolded_time, opacity(start.is_seen)),
+    (departs, opacity(start.is_seen)),
+    (departs + fade_duration, 1.0),
+    (arrives - fade_duration, 1.0),
+    (arrives, opacity(end.is_seen)),
+    (folding_time, opacity(end.is_seen)),
+    (length, opacity(end.is_seen_at_rest)),
+  ])
+  travel = scene.travel(route(start, end), departs, arrives)
+  placed(start.x, start.y, "{slide}{fade}<g>{travel}{person}</g>")
+}
+
+// A dotted line that shows where a followed guest goes.
+fn trail(start: Spot, end: Spot, departs: Int, scene: Scene) -> Html {
+  fade = scene.fade(appearing(departs) + [(folding_time - fade_duration, 1.0), (folding_time, 0.0)])
+  placed(start.x, start.y - 24, """
+    {fade}<path d="{route(start, end).path()}" fill="none" stroke="#e8890c" stroke-width="4" stroke-linecap="round" stroke-dasharray="0 9"/>
+    """)
+}

@@ -1,0 +1,21 @@
+import ./formula { positive }
+import ./script
+
+test "a walk to a folded room ends unseen in its fold, and one to a door ends there" {
+  plan = film.plan(script.read("a bus\nfollow guest 100"))
+  (open, after) = (plan.slots(0, 1), plan.slots(1, 1))
+  spots = [50, 100, 200].map(room => {
+    room_spot(positive(room), open, after, corridor.squeezed(open, after))
+  })
+
+  expect spots.map(spot => spot.is_seen) == [false, true, true]
+  expect spots.map(spot => spot.is_seen_at_rest) == [false, false, true]
+  expect spots[0].x < spots[1].x < spots[2].x
+}
+
+test "a scene shows its arrival's rule" {
+  plan = film.plan(script.read("5 guests\n3 buses"))
+  drawn = draw(plan, 2, Scene { number: 3, length }).text()
+  expect drawn.contains(">Arrival 2 of 2: 3 endless buses<")
+  expect drawn.contains("room n moves to room 4n<") and drawn.contains("takes room 4s + b − 4<")
+}

@@ -1,0 +1,20 @@
+const scene = Scene { number: 3, length: 2000 }
+
+test "a value holds before its first key and after its last" {
+  expect scene.fade([(500, 0.0), (1000, 1.0)])
+    .text()
+    .contains("values=\"0;0;1;1\" keyTimes=\"0;0.25;0.5;1\"")
+}
+
+test "what never changes isn't animated" {
+  expect scene.slide([(500, 0.0), (1000, 0.0)]).text() == ""
+}
+
+test "the scenes play in a loop, and only the last shows without animation" {
+  blank: Html = ""
+  played = play(List.filled_by(3, number => (Scene { number, length: 1000 }, blank)))
+  expect played[0].text().contains("begin=\"0s;scene2.end\"")
+  expect played[2].text().contains("begin=\"scene1.end\"")
+  expect played.map(group => group.text().starts_with("<g display=\"none\">"))
+    == [true, true, false]
+}
