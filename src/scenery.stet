@@ -33,15 +33,17 @@ pub fn person(stage: Int, badge: Str, tag: Text?) -> Html {
   font_size = if badge.char_count() > 3 { 10 } else { 14 }
   flag: Html = if tag is some(name) { name_flag(name) } else { "" }
   """
-    <g fill="{group_color(stage)}" stroke="{ink}" stroke-width="2"><path d="M-17 0V-20Q-17 -34 0 -34T17 -20V0Z"/><circle cy="-43" r="10"/></g>
-    <text y="-9" font-size="{font_size}" font-weight="bold" text-anchor="middle" fill="{ink}">{badge}</text>{flag}
+    <g class="guest"><g fill="{group_color(stage)}" stroke="{ink}" stroke-width="2"><path d="M-17 0V-20Q-17 -34 0 -34T17 -20V0Z"/><circle cy="-43" r="10"/></g>
+    <text y="-9" font-size="{font_size}" font-weight="bold" text-anchor="middle" fill="{ink}">{badge}</text>{flag}</g>
     """
 }
 
 fn name_flag(name: Str) -> Html {
+  // The width is fixed, so that wide letters can't spill out of the flag.
+  width = min(9 * name.char_count(), 44)
   """
     <path d="M-19 -81H19Q25 -81 25 -75V-68Q25 -62 19 -62H5L0 -56L-5 -62H-19Q-25 -62 -25 -68V-75Q-25 -81 -19 -81Z" fill="{gold}" stroke="{ink}"/>
-    <text y="-67" font-size="12" font-weight="bold" text-anchor="middle" fill="{ink}">{name}</text>
+    <text y="-67" textLength="{width}" lengthAdjust="spacingAndGlyphs" font-size="12" font-weight="bold" text-anchor="middle" fill="{ink}">{name}</text>
     """
 }
 
@@ -49,8 +51,8 @@ fn name_flag(name: Str) -> Html {
 // seen in the distance.
 pub fn corridor_part(part: Part, width: Int, distant_motion: Html = "") -> Html {
   match part {
-    :door(room) => door(room, width)
-    :fold(first, last) => fold(last.sub(first).add_int(1), width)
+    :door(room) => "<g class=\"door\">{door(room, width)}</g>"
+    :fold(first, last) => "<g class=\"fold\">{fold(last.sub(first).add_int(1), width)}</g>"
     :rest(_) => rest(width, distant_motion)
   }
 }
