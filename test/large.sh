@@ -1,0 +1,23 @@
+#!/bin/sh
+# Runs huge numbers and long scripts through the built program, $PROGRAM, in an empty folder.
+set -eu
+
+printf 'five guests\nan endless bus\nendlessly many buses\n' > lesson
+
+# Original guest 10^1000000 ends up in room 4 × 10^1000000 + 20, and is traced back from there.
+"$PROGRAM" follow lesson guest 10^1000000 > followed
+room=$(tail -n 1 followed | sed 's/.* //')
+printf '%s\n' "$room" | tr -d , > digits
+[ "$(wc -c < digits)" -eq 1000002 ]
+grep -qx '40*20' digits
+
+printf 'trace room %s\n' "$room" | cat lesson - | "$PROGRAM" explain - | tail -n 1 > traced
+printf "  That's %s.\n" "$(head -n 1 followed)" | cmp - traced
+
+echo 'follow guest 10^100000' | cat lesson - | "$PROGRAM" draw - -o huge.svg
+grep -qF '>100,001 digits<' huge.svg
+
+# 300 arrivals.
+for _ in $(seq 100); do cat lesson; done > long
+"$PROGRAM" draw long -o long.svg
+grep -qF 'After arrival 300 of 300' long.svg
