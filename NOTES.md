@@ -14,3 +14,23 @@
 5. Tracing a room backward always recovers the original guest.
 6. The picture tells the truth: each guest walks to the room that the formulas give, a followed
    guest's room is never folded away, and each fold counts exactly the rooms that it hides.
+
+## Other rules that a user would notice
+- A party of 0, or 0 buses, is a mistake. A script with no arrivals is allowed.
+- A power such as 10^1000000 is refused if its exponent times its base's bits is over 4,000,000, so
+  that a typing slip can't fill the memory. A number written in digits has no limit.
+- Number words go up to twelve. Commas in a number have to be between the thousands.
+- Capitals don't matter, except in names. A `#` starts a comment anywhere, even in a name.
+- `follow` and `trace` lines may be anywhere in a script, and are about the whole of it.
+- A guest who is chosen twice is followed once, under the first name given.
+- If the script chooses nobody, the picture follows original guest 1. Guests with no name are
+  tagged with a letter, by their order. A tag shows six characters, and the guest's card the whole name.
+- Printed text has every digit. In the picture, a number that doesn't fit shows its two ends and
+  how many digits it has, and is never rounded. Hovering over a card's room shows all of it.
+- A coat whose number is longer than four characters shows "…". Colors repeat after seven arrivals.
+- A single room between two doors gets a door and not a fold.
+- The picture is 1600 by 900, and grows to fit more chosen guests. Its list of composed formulas has
+  the original guests and the last six arrivals.
+- The animation takes 16 seconds for each arrival, and loops. A viewer that doesn't animate shows
+  the hotel after the last arrival.
+- `draw` replaces its `--out` file all at once, and refuses to replace the script.
