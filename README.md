@@ -57,7 +57,7 @@ These are proved for every list of arrivals, with numbers of any size:
 - A finite party moves everyone along by exactly its size.
 - The rooms that are worked out for a guest are exactly those that the table above gives, and the
   composed moves lead to the same rooms as the moves one by one.
-- Tracing a guest's room backward gives that same guest.
+- Tracing a guest's room backward gives that same guest. Following and tracing always come to an end.
 - The corridor is divided into doors, folds and its endless end with no room left out or repeated.
 
 Reading scripts, writing numbers and formulas as text, and the drawing are only tested. That

@@ -40,12 +40,14 @@ pub fn ticket_at(wanted: Positive) -> Ticket {
   var diagonal = wanted.mul_int(2).magnitude.sqrt().to_integer()
   while count_before(diagonal.add_int(1)).compare(wanted) < 0 {
     invariant diagonal.value() >= 0
+    decreases wanted.value() - triangle(diagonal.value())
 
     diagonal = diagonal.add_int(1)
   }
 
   while count_before(diagonal).compare(wanted) >= 0 {
     invariant diagonal.value() >= 0 and wanted.value() <= triangle(diagonal.value() + 1)
+    decreases diagonal.value()
 
     diagonal = diagonal.sub_int(1)
   }

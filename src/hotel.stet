@@ -45,6 +45,7 @@ pub spec fn final_room(history: [Arrival], guest: Guest) -> Int {
 // Follows a guest: returns their room at each stage, from their first to the last.
 pub fn journey(history: [Arrival], guest: Guest) -> List<Positive> {
   require is_staying(history, guest)
+  claim terminates
   claim result.size == history.size + 1 - guest.first_stage()
   claim result[result.size - 1].value() == final_room(history, guest)
 
@@ -85,6 +86,7 @@ pub fn room_of(history: [Arrival], guest: Guest) -> Positive {
 
 // Traces a room backward to its guest. Every room has one.
 pub fn guest_in(history: [Arrival], room: Positive) -> Guest {
+  claim terminates
   claim is_staying(history, result)
   claim final_room(history, result) == room.value()
 
