@@ -106,6 +106,4 @@ pub proof fn newcomers_stay_apart(arrival: Arrival, a: Ticket, b: Ticket) {
   claim if arrival.seated(a) == arrival.seated(b) { a == b }
 
   diagonals.nobody_shares_a_place(a, b)
-  a.bus.equals_by_value(b.bus)
-  a.seat.equals_by_value(b.seat)
 }

@@ -45,13 +45,6 @@ pub fn parts(chosen: [Positive]) -> List<Part> {
 
   var found: List<Part> = [:rest(positive(1))]
   for room in shown {
-    invariant found.size >= 1 and found[0].first_room().value() == 1
-    invariant every at in 1..found.size {
-      found[at - 1].is_followed_by(found[at].first_room().value())
-    }
-
-    invariant found[found.size - 1] is :rest(_)
-
     // Each door is cut from the front of what's left.
     next = found[found.size - 1].first_room()
     if room.compare(next) < 0 { continue }

@@ -92,6 +92,7 @@ pub fn guest_in(history: [Arrival], room: Positive) -> Guest {
 
   var current = room
   for stage in reverse 0..history.size {
+    // Whoever has `current` at this stage is the guest who ends up in `room`.
     invariant carried(history, stage, current.value()) == room.value()
 
     match history[stage].source_of(current) {
@@ -123,7 +124,6 @@ pub fn composed_moves(history: [Arrival]) -> List<Formula> {
 
   var moves = List.filled(history.size + 1, formula.stay())
   for stage in reverse 0..history.size {
-    invariant moves.size == history.size + 1
     invariant every later in stage..moves.size { does_the_rest(history, later, moves[later]) }
 
     moves[stage] = one_stage_earlier(history, stage, moves[stage + 1])
@@ -150,7 +150,6 @@ proof fn moves_are_linear(history: [Arrival], stage: Int, room: Int) {
     arrival = history[stage]
     moves_are_linear(history, stage + 1, arrival.moved(room))
     moves_are_linear(history, stage + 1, arrival.moved(0))
-    prove arrival.moved(room) == (arrival.moved(1) - arrival.moved(0)) * room + arrival.moved(0)
   }
 }
 
@@ -168,8 +167,6 @@ proof fn rooms_stay_apart(history: [Arrival], stage: Int, a: Int, b: Int) {
 
   if stage < history.size {
     arrival = history[stage]
-    arrivals.residents_stay_apart(arrival, a, b)
-    arrivals.residents_stay_apart(arrival, b, a)
     rooms_stay_apart(history, stage + 1, arrival.moved(a), arrival.moved(b))
   }
 }
@@ -187,11 +184,9 @@ proof fn stays_apart_from_later(
   claim carried(history, stage, room) != carried(history, later + 1, history[later].seated(ticket))
 
   arrival = history[stage]
-  arrivals.residents_stay_apart(arrival, room, room)
   if stage < later {
     stays_apart_from_later(history, stage + 1, arrival.moved(room), later, ticket)
   } else {
-    arrivals.newcomers_take_vacated_rooms(arrival, ticket, room)
     rooms_stay_apart(history, stage + 1, arrival.moved(room), arrival.seated(ticket))
   }
 }
@@ -214,11 +209,11 @@ proof fn ends_apart(history: [Arrival], a: Guest, b: Guest) {
 
   if a is :newcomer(at, ticket) and b is :newcomer(later, other) {
     arrival = history[at]
-    arrivals.newcomers_take_vacated_rooms(arrival, ticket, 1)
+
+    // Either one was inside when the other came, or they came together and got different rooms.
     if at < later {
       stays_apart_from_later(history, at + 1, arrival.seated(ticket), later, other)
     } else {
-      arrivals.newcomers_take_vacated_rooms(arrival, other, 1)
       arrivals.newcomers_stay_apart(arrival, ticket, other)
       rooms_stay_apart(history, at + 1, arrival.seated(ticket), arrival.seated(other))
     }
@@ -230,6 +225,7 @@ pub proof fn no_two_guests_share_a_room(history: [Arrival], a: Guest, b: Guest) 
   claim room_of(history, a) != room_of(history, b)
   claim final_room(history, a) != final_room(history, b)
 
+  // The lemma takes the earlier guest first.
   if a.first_stage() <= b.first_stage() {
     ends_apart(history, a, b)
   } else {
