@@ -1,4 +1,5 @@
 // The guests that the picture follows, with their room at every stage.
+import ./arrivals { Arrival }
 import ./formula { Positive, positive }
 import ./guests
 import ./hotel { Guest }
@@ -10,8 +11,21 @@ pub data Star { guest: Guest, tag: Text, caption: Text, rooms: List<Positive> }
 
 const max_tag_chars = 6
 
+// Whether each star is a guest of this hotel, and has that guest's own rooms.
+pub spec fn is_true_to(cast: [Star], history: [Arrival]) -> Bool {
+  every member in cast {
+    hotel.is_staying(history, member.guest)
+      and hotel.is_journey(history, member.guest, member.rooms)
+  }
+}
+
 // If the script chooses nobody, the picture follows the guest who starts in room 1.
 pub fn stars(lesson: Script) -> List<Star> {
+  claim is_true_to(result, lesson.history)
+  claim every at, followed in lesson.followed {
+    at < result.size and result[at].guest == followed.guest
+  }
+
   if lesson.followed.is_empty() {
     first = Followed { guest: :original(positive(1)), name: none, is_traced: false }
     return [star(lesson, 0, first)]
@@ -21,6 +35,9 @@ pub fn stars(lesson: Script) -> List<Star> {
 }
 
 fn star(lesson: Script, position: Int, followed: Followed) -> Star {
+  claim result.guest == followed.guest and hotel.is_staying(lesson.history, result.guest)
+  claim hotel.is_journey(lesson.history, result.guest, result.rooms)
+
   rooms = hotel.journey(lesson.history, followed.guest)
   name = followed.name else letters(position)
   var caption = "{name}: {guests.describe(lesson.history, followed.guest)}"
@@ -48,6 +65,11 @@ pub fn Star.rooms_until(self, stage: Int) -> [Positive] {
 }
 
 pub fn rooms_at(cast: [Star], stage: Int) -> List<Positive> {
+  claim every member in cast {
+    at = stage - member.guest.first_stage()
+    if at >= 0 { at < member.rooms.size and result.has(member.rooms[at]) }
+  }
+
   cast.flat_map(each_star => copy each_star.rooms_until(stage).last_items(1))
 }
 

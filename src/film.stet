@@ -17,10 +17,21 @@ const least_height = 900
 pub const lower_top = 496
 const cards_left = 880
 
-pub data Film { history: List<Arrival>, stars: List<Star>, width: Int, height: Int }
+pub type Film {
+  pub readonly history: List<Arrival>,
+  pub readonly stars: List<Star>,
+  pub readonly width: Int,
+  pub readonly height: Int,
+}
+  claim cast.is_true_to(@stars, @history)
 
 // The frame grows if it needs to, so that every followed guest has a door and a card.
 pub fn plan(lesson: Script) -> Film {
+  claim result.history == lesson.history
+  claim every followed in lesson.followed {
+    any star in result.stars { star.guest == followed.guest }
+  }
+
   stars = cast.stars(lesson)
   var width = least_width
   for stage in 0..=lesson.history.size {
@@ -36,8 +47,22 @@ fn parts_for(stars: [Star], before: Int, after: Int) -> List<Part> {
   corridor.parts(cast.rooms_at(stars, before) + cast.rooms_at(stars, after))
 }
 
+// Whether each followed guest who has arrived by this stage has a door to their room then.
+spec fn Film.shows_its_stars(self, row: [Part], stage: Int) -> Bool {
+  every star in @stars {
+    if star.guest.first_stage() <= stage {
+      corridor.has_door(row, hotel.final_room(@history[..stage], star.guest))
+    }
+  }
+}
+
 // The corridor that has a door for each followed guest's room at both of these stages.
 pub fn Film.slots(self, before: Int, after: Int) -> List<Slot> {
+  require 0 <= before <= after <= @history.size
+  claim corridor.is_whole(corridor.parts_of(result))
+  claim @shows_its_stars(corridor.parts_of(result), before)
+  claim @shows_its_stars(corridor.parts_of(result), after)
+
   within = Span { left: margin, width: @width - 2 * margin }
   corridor.lay_out(parts_for(@stars, before, after), within)
 }

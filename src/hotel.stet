@@ -42,10 +42,19 @@ pub spec fn final_room(history: [Arrival], guest: Guest) -> Int {
   }
 }
 
+// Whether `rooms` has this guest's room at each stage, from their first to the last.
+pub spec fn is_journey(history: [Arrival], guest: Guest, rooms: [Positive]) -> Bool {
+  first = guest.first_stage()
+  rooms.size == history.size + 1 - first and every at in 0..rooms.size {
+    rooms[at].value() == final_room(history[..first + at], guest)
+  }
+}
+
 // Follows a guest: returns their room at each stage, from their first to the last.
 pub fn journey(history: [Arrival], guest: Guest) -> List<Positive> {
   require is_staying(history, guest)
   claim terminates
+  claim is_journey(history, guest, result)
   claim result.size == history.size + 1 - guest.first_stage()
   claim result[result.size - 1].value() == final_room(history, guest)
 
@@ -69,6 +78,9 @@ pub fn journey(history: [Arrival], guest: Guest) -> List<Positive> {
       carried(history, first + at, rooms[at].value()) == final_room(history, guest)
     }
 
+    invariant is_journey(history[..stage], guest, rooms)
+
+    proof one_more_arrival(history[..stage + 1], guest)
     next = history[stage].move(rooms[stage - first])
     rooms.push(next)
   }
@@ -102,6 +114,29 @@ pub fn guest_in(history: [Arrival], room: Positive) -> Guest {
   }
 
   :original(current)
+}
+
+proof fn last_move_comes_last(history: [Arrival], stage: Int, room: Int) {
+  require 0 <= stage < history.size
+  decreases history.size - stage
+  claim carried(history, stage, room)
+    == history[history.size - 1].moved(carried(history[..history.size - 1], stage, room))
+
+  if stage + 1 < history.size {
+    last_move_comes_last(history, stage + 1, history[stage].moved(room))
+  }
+}
+
+// An arrival moves each guest who's inside from the room that they had before it.
+pub proof fn one_more_arrival(history: [Arrival], guest: Guest) {
+  require guest.first_stage() < history.size
+  claim final_room(history, guest)
+    == history[history.size - 1].moved(final_room(history[..history.size - 1], guest))
+
+  match guest {
+    :original(room) => last_move_comes_last(history, 0, room.value())
+    :newcomer(at, ticket) => last_move_comes_last(history, at + 1, history[at].seated(ticket))
+  }
 }
 
 // How far apart two guests end up if they're neighbors at this stage.
