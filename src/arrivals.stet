@@ -71,12 +71,17 @@ pub fn Arrival.room_for(self, ticket: Ticket) -> Positive {
   }
 }
 
+// Whether someone comes from this source, and takes this room.
+pub spec fn Arrival.fills(self, room: Int, source: Source) -> Bool {
+  match source {
+    :moved_from(before) => @moved(before.value()) == room
+    :arrived(ticket) => @brings(ticket) and @seated(ticket) == room
+  }
+}
+
 // Runs the arrival backward. It has an answer for every room, so no room is left empty.
 pub fn Arrival.source_of(self, room: Positive) -> Source {
-  claim match result {
-    :moved_from(before) => @moved(before.value()) == room.value()
-    :arrived(ticket) => @brings(ticket) and @seated(ticket) == room.value()
-  }
+  claim @fills(room.value(), result)
 
   if @moving_rule().backward(room) is some(before) { return :moved_from(before) }
   match self {
@@ -106,4 +111,19 @@ pub proof fn newcomers_stay_apart(arrival: Arrival, a: Ticket, b: Ticket) {
   claim if arrival.seated(a) == arrival.seated(b) { a == b }
 
   diagonals.nobody_shares_a_place(a, b)
+}
+
+pub proof fn a_room_has_one_source(arrival: Arrival, room: Int, a: Source, b: Source) {
+  require arrival.fills(room, a), arrival.fills(room, b)
+  claim a == b
+
+  match (a, b) {
+    (:moved_from(one), :moved_from(other)) => {
+      residents_stay_apart(arrival, one.value(), other.value())
+      one.equals_by_value(other)
+    }
+    (:arrived(one), :arrived(other)) => newcomers_stay_apart(arrival, one, other)
+    (:arrived(ticket), :moved_from(before)) | (:moved_from(before), :arrived(ticket)) =>
+      newcomers_take_vacated_rooms(arrival, ticket, before.value())
+  }
 }

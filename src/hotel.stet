@@ -27,6 +27,7 @@ pub fn is_staying(history: [Arrival], guest: Guest) -> Bool {
 // Where the guest who has `room` at this stage ends up.
 spec fn carried(history: [Arrival], stage: Int, room: Int) -> Int {
   decreases history.size - stage
+  claim if room >= 1 { result >= 1 }
 
   if stage < 0 or stage >= history.size { return room }
   carried(history, stage + 1, history[stage].moved(room))
@@ -136,6 +137,15 @@ pub proof fn one_more_arrival(history: [Arrival], guest: Guest) {
   match guest {
     :original(room) => last_move_comes_last(history, 0, room.value())
     :newcomer(at, ticket) => last_move_comes_last(history, at + 1, history[at].seated(ticket))
+  }
+}
+
+pub proof fn every_guest_has_a_room(history: [Arrival], guest: Guest) {
+  require is_staying(history, guest)
+  claim final_room(history, guest) >= 1
+
+  if guest is :newcomer(at, ticket) {
+    arrivals.newcomers_take_vacated_rooms(history[at], ticket, 1)
   }
 }
 
