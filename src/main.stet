@@ -62,7 +62,7 @@ fn run(command: Command) {
       print(report.follow(history, guest))
     }
     :trace(file, number) => {
-      room = numbers.read(number) catch e { fail Failure.mistake(e.message) }
+      room = numbers.read(number.lower_ascii()) catch e { fail Failure.mistake(e.message) }
       print(report.trace_back(read_script(file).history, room))
     }
   }

@@ -85,6 +85,13 @@ test "trace goes back to where the guest came in" with scenarios {
   })
 }
 
+test "capitals don't matter on the command line" with scenarios {
+  with_tool(() => {
+    expect run_command("trace lesson Five") == run_command("trace lesson 5")
+    expect run_command("follow lesson GUEST Five") == run_command("follow lesson guest 5")
+  })
+}
+
 test "explain ends with the guests that the script chooses" with scenarios {
   expected = """
 
