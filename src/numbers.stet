@@ -17,8 +17,61 @@ const digit_or_comma_set = ascii_set("0123456789,")
 // is. This allows 10^1000000. Numbers that are written out in digits have no limit.
 const max_power_bits = 4_000_000
 
+// What a number word stands for. This is kept apart from `number_words`, which it checks.
+spec fn word_value(word: [u8]) -> Int? {
+  match word {
+    "one" => 1
+    "two" => 2
+    "three" => 3
+    "four" => 4
+    "five" => 5
+    "six" => 6
+    "seven" => 7
+    "eight" => 8
+    "nine" => 9
+    "ten" => 10
+    "eleven" => 11
+    "twelve" => 12
+    else => none
+  }
+}
+
+spec fn without_commas(written: [u8]) -> [u8] { written.filter(c => c != ',') }
+
+spec fn digits_value(written: [u8]) -> Int? {
+  digits = without_commas(written)
+  if digits.size == 0 or not every c in digits { '0' <= c <= '9' } { return none }
+  value_of_digits(digits, 10)
+}
+
+spec fn power_value(word: [u8]) -> Int? {
+  (left, right) = word.cut('^')
+  base = try digits_value(left)
+  written_exponent = right else return base
+  exponent = try digits_value(written_exponent)
+  big.power(base, exponent)
+}
+
+// Whether this word stands for this number.
+pub spec fn spells(word: [u8], number: Int) -> Bool {
+  (word_value(word) else power_value(word)) == number
+}
+
+// Whether this word has the number's digits, with the usual commas or with none.
+spec fn writes_out(word: [u8], number: Int) -> Bool {
+  number >= 1 and (word == decimal(number) or word == decimal_with_commas(number))
+}
+
 // Reads a number such as five, 1200, 1,200 or 10^100.
 pub fn read(word: Str) -> Positive {
+  claim if succeeds { spells(word, result.value()) }
+  claim if word_value(word) is not none { succeeds }
+
+  // Whatever `exact` prints is read back, at any size.
+  claim every number: Positive {
+    if writes_out(word, number.value()) { succeeds and result.value() == number.value() }
+  }
+
   if number_words.find_where(known => known == word) is some(at) { return positive(at + 1) }
 
   number = read_power(word)
@@ -27,6 +80,13 @@ pub fn read(word: Str) -> Positive {
 }
 
 fn read_power(word: Str) -> Nat? {
+  claim if succeeds and result is some(number) { power_value(word) == number.value() }
+  claim every number: Positive {
+    if writes_out(word, number.value()) {
+      succeeds and result is some(found) and found.value() == number.value()
+    }
+  }
+
   (left, right) = word.cut('^')
   base = try read_digits(left)
   exponent = try read_digits(right else return base)
@@ -41,13 +101,41 @@ fn read_power(word: Str) -> Nat? {
 
 // Commas have to be in the usual places, so that "1,5" isn't taken for 15.
 fn read_digits(written: Str) -> Nat? {
+  claim if result is some(number) { digits_value(written) == number.value() }
+  claim every number: Positive {
+    if writes_out(written, number.value()) {
+      result is some(found) and found.value() == number.value()
+    }
+  } by {
+    decimal_without_commas(number.value())
+    decimal_back(number.value())
+  }
+
+  proof replacing_drops_commas(written)
   digits = written.replace(",", "")
   number = try Nat.parse_decimal(digits, system.no_limit)
   if written == digits or written == digits.with_commas() { number } else { none }
 }
 
+proof fn replacing_drops_commas(written: [u8]) {
+  decreases written.size
+  claim written.replace(",", "") == without_commas(written)
+
+  if written.find_bytes(",") is some(at) {
+    replacing_drops_commas(written[at + 1..])
+    prove written == written[..at] + [','] + written[at + 1..]
+    prove every c in written[..at] { c != ',' }
+  } else {
+    prove every c in written { c != ',' }
+  }
+}
+
 // Writes every digit of a number, with commas between the thousands.
-pub fn exact(number: big.Integer) -> Text { number.decimal().with_commas() }
+pub fn exact(number: big.Integer) -> Text {
+  claim result == decimal_with_commas(number.value())
+
+  number.decimal().with_commas()
+}
 
 // Fits a number into three lines, each with this many groups of three digits. If it's too long for
 // that, the middle line says how many digits it has. It's never rounded.

@@ -19,6 +19,20 @@ test "a power that would fill the memory is refused" {
   expect read(word) fails Mistake { .. }
 }
 
+test "the largest powers that are allowed are read" {
+  expect read("1^4,000,000") == positive(1)
+  expect read("1^4,000,001") fails Mistake { .. }
+  expect read("2^2000000").magnitude.bit_length() == 2_000_001
+  expect read("2^2000001") fails Mistake { .. }
+}
+
+test "a comma is allowed only between the thousands" {
+  at = each(0..=7)
+  word = "1234567"[..at] + "," + "1234567"[at..]
+  expect read(word) fails Mistake { .. }
+  expect read("1,234,567^2") == positive(1_234_567 * 1_234_567)
+}
+
 test "a number of thousands of digits is read back exactly" {
   number = positive(7).pow(each(1, 30, 9_000))
   expect read(exact(number)) == number
