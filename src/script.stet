@@ -17,7 +17,7 @@ pub fn read(text: Str) -> Script {
     every followed in result.followed { hotel.is_staying(result.history, followed.guest) }
   }
 
-  lines = text.trim_prefix("\u{feff}").lines().map(line => line.cut('#').0.trim())
+  lines = lines_of(text)
 
   // The arrivals come first, since a guest can be named above the line that brings them.
   var history = List<Arrival>()
@@ -44,6 +44,13 @@ pub fn read(text: Str) -> Script {
   }
 
   Script { history, followed }
+}
+
+// The script's lines, without their comments. A lone CR ends a line too, or else one comment would
+// hide all the arrivals after it.
+fn lines_of(text: Str) -> List<Text> {
+  plain = text.replace("\r\n", "\n").replace("\r", "\n")
+  plain.lines().map(line => "{line.cut('#').0.trim()}")
 }
 
 fn names_a_guest(line: Str) -> Bool { guests.words_of(line) is ["follow" | "trace", ..] }

@@ -8,6 +8,13 @@ test "comments, blank lines, capitals and Windows' line ends are allowed" {
     == [:party(positive(1)), :buses(positive(1000))]
 }
 
+test "a comment ends with its line, however lines end" {
+  end = each("\n", "\r\n", "\r")
+  expect read("# Monday{end}5 guests{end}a bus{end}").history
+    == [:party(positive(5)), :buses(positive(1))]
+  expect read("# Monday{end}{end}a train{end}") fails BadLine { number: 3, .. }
+}
+
 test "an empty script is a hotel where nobody arrives" {
   expect read("") == Script { history: [], followed: [] }
 }
