@@ -4,18 +4,51 @@ import ./arrivals { Arrival }
 import ./diagonals { Ticket }
 import ./formula { Positive, positive }
 import ./hotel { Guest }
-import ./numbers { Mistake, exact }
+import ./numbers { Mistake, exact, spells }
+
+pub spec fn words_in(phrase: [u8]) -> List<List<u8>> {
+  phrase.word_list().map(word => (word.strip_suffix(",") else word).lower_ascii())
+}
 
 // Splits a phrase into words in lower case, without the commas that end them.
 pub fn words_of(phrase: Str) -> List<Text> {
+  claim result == words_in(phrase)
+
   phrase.words().map(word => word.trim_suffix(",").lower_ascii())
+}
+
+// Whether these words are a name for this guest.
+pub spec fn names(words: [[u8]], guest: Guest) -> Bool {
+  match words {
+    ["guest", number] | ["original", "guest", number] =>
+      guest is :original(room) and spells(number, room.value())
+    ["arrival", number, ..] =>
+      guest is :newcomer(at, ticket) and spells(number, at + 1) and names_ticket(words[2..], ticket)
+    else => false
+  }
+}
+
+spec fn names_ticket(words: [[u8]], ticket: Ticket) -> Bool {
+  match words {
+    ["guest" | "seat", seat] => ticket.bus.value() == 1 and spells(seat, ticket.seat.value())
+    ["bus", bus, "seat", seat] =>
+      spells(bus, ticket.bus.value()) and spells(seat, ticket.seat.value())
+    else => false
+  }
 }
 
 // Reads a name such as "guest 7" or "arrival 3 bus 2 seat 9", and checks that this guest exists.
 pub fn read(history: [Arrival], phrase: Str) -> Guest {
-  claim if succeeds { hotel.is_staying(history, result) }
+  claim if succeeds {
+    hotel.is_staying(history, result) and names(words_in(phrase), result)
+  }
 
-  words = words_of(phrase)
+  read_words(history, words_of(phrase))
+}
+
+pub fn read_words(history: [Arrival], words: [Text]) -> Guest {
+  claim if succeeds { hotel.is_staying(history, result) and names(words, result) }
+
   match words {
     ["guest", room] | ["original", "guest", room] => :original(numbers.read(room))
     ["arrival", number, ..] => read_newcomer(history, numbers.read(number), words[2..])
