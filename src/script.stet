@@ -1,9 +1,9 @@
 // Reads a teacher's script, which has an arrival or a guest to follow on each line.
 import ./arrivals { Arrival }
 import ./formula { positive }
-import ./guests
+import ./guests { words_in }
 import ./hotel { Guest }
-import ./numbers { Mistake }
+import ./numbers { Mistake, spells }
 
 // `is_traced` means that the teacher chose the guest by the room that they end up in.
 pub data Followed { guest: Guest, name: Text?, is_traced: Bool }
@@ -12,7 +12,37 @@ pub data Script { history: List<Arrival>, followed: List<Followed> }
 
 pub data BadLine { number: Int, message: Text }
 
+spec fn is_choice(line: [u8]) -> Bool { words_in(line) is ["follow" | "trace", ..] }
+
+// Every line that has words is an arrival, unless it chooses a guest.
+spec fn is_arrival(line: [u8]) -> Bool { words_in(line).size > 0 and not is_choice(line) }
+
+// Whether this line is a way to write this arrival.
+spec fn brings(line: [u8], arrival: Arrival) -> Bool {
+  match arrival {
+    :party(size) => match words_in(line) {
+      ["a", "guest"] => size.value() == 1
+      [number, "guest" | "guests"] => spells(number, size.value())
+      else => false
+    }
+    :buses(count) => match words_in(line) {
+      ["a", "bus"] | ["an", "endless", "bus"] => count.value() == 1
+      [number, "bus" | "buses"] | [number, "endless", "bus" | "buses"] =>
+        spells(number, count.value())
+      else => false
+    }
+    :endless_buses => words_in(line) is ["endlessly", "many", "buses"]
+  }
+}
+
+// Whether there's one arrival for each line that has one, in the order written, and no other.
+spec fn are_arrivals_of(history: [Arrival], lines: [Text]) -> Bool {
+  written = lines.filter(line => is_arrival(line))
+  history.size == written.size and every at in 0..history.size { brings(written[at], history[at]) }
+}
+
 pub fn read(text: Str) -> Script {
+  claim if succeeds { are_arrivals_of(result.history, lines_of(text)) }
   claim if succeeds {
     every followed in result.followed { hotel.is_staying(result.history, followed.guest) }
   }
@@ -20,12 +50,7 @@ pub fn read(text: Str) -> Script {
   lines = lines_of(text)
 
   // The arrivals come first, since a guest can be named above the line that brings them.
-  var history = List<Arrival>()
-  for at, line in lines {
-    if line.is_empty() or names_a_guest(line) { continue }
-    arrival = read_arrival(line) catch e { fail BadLine { number: at + 1, message: e.message } }
-    history.push(arrival)
-  }
+  history = read_arrivals(lines)
 
   var followed = List<Followed>()
   for at, line in lines {
@@ -55,7 +80,24 @@ fn lines_of(text: Str) -> List<Text> {
 
 fn names_a_guest(line: Str) -> Bool { guests.words_of(line) is ["follow" | "trace", ..] }
 
+fn read_arrivals(lines: [Text]) -> List<Arrival> {
+  claim if succeeds { are_arrivals_of(result, lines) }
+
+  var history = List<Arrival>()
+  for at, line in lines {
+    invariant are_arrivals_of(history, lines[..at])
+
+    if line.is_empty() or names_a_guest(line) { continue }
+    arrival = read_arrival(line) catch e { fail BadLine { number: at + 1, message: e.message } }
+    history.push(arrival)
+  }
+
+  history
+}
+
 fn read_arrival(line: Str) -> Arrival {
+  claim if succeeds { is_arrival(line) and brings(line, result) }
+
   match guests.words_of(line) {
     ["endlessly", "many", "buses"] => :endless_buses
     ["a", "guest"] => :party(positive(1))

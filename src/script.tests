@@ -23,6 +23,23 @@ test "an arrival's description is a line that brings it" (arrival: Arrival) {
   expect read(guests.describe_arrival(arrival)).history == [arrival]
 }
 
+table Filler | text: Str {
+  nothing    | ""
+  blank      | "\n \t\n"
+  comment    | "# 3 buses\r"
+  choice     | "follow guest 2 as a bus\r\n"
+}
+
+test "every arrival is kept in order, whatever is between them" (
+  lines: List<(Filler, Arrival, Bool)>,
+) {
+  written = lines.map(((filler, arrival, has_comment)) => {
+    filler.text + guests.describe_arrival(arrival) + if has_comment { "#a guest" } else { "" }
+  })
+
+  expect read(written.join("\n")).history == lines.map(line => line.1)
+}
+
 test "guests are chosen by who they are or by their last room, anywhere in the script" {
   expect read("trace room 14 as Ada  Lovelace\n5 guests\nfollow guest 1\na bus").followed == [
     Followed { guest: :original(positive(2)), name: "Ada Lovelace", is_traced: true },
