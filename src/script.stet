@@ -41,8 +41,35 @@ spec fn are_arrivals_of(history: [Arrival], lines: [Text]) -> Bool {
   history.size == written.size and every at in 0..history.size { brings(written[at], history[at]) }
 }
 
+// Whether this line names this guest, or the room that they end up in.
+spec fn chooses(line: [u8], history: [Arrival], guest: Guest) -> Bool {
+  all = words_in(line)
+  words = all[..all.find_where(word => word == "as") else all.size]
+  match words {
+    ["follow", ..] => guests.names(words[1..], guest)
+    ["trace", "room", room] => spells(room, hotel.final_room(history, guest))
+    else => false
+  }
+}
+
+// Whether each line that chooses a guest has them followed, and nobody else is.
+spec fn are_choices_of(followed: [Followed], history: [Arrival], lines: [Text]) -> Bool {
+  (every line in lines {
+    if is_choice(line) {
+      any chosen in followed { chooses(line, history, chosen.guest) }
+    }
+  })
+    and every chosen in followed {
+      any line in lines { chooses(line, history, chosen.guest) }
+    }
+}
+
 pub fn read(text: Str) -> Script {
   claim if succeeds { are_arrivals_of(result.history, lines_of(text)) }
+  claim if succeeds {
+    are_choices_of(result.followed, result.history, lines_of(text))
+  }
+
   claim if succeeds {
     every followed in result.followed { hotel.is_staying(result.history, followed.guest) }
   }
@@ -51,23 +78,7 @@ pub fn read(text: Str) -> Script {
 
   // The arrivals come first, since a guest can be named above the line that brings them.
   history = read_arrivals(lines)
-
-  var followed = List<Followed>()
-  for at, line in lines {
-    if not names_a_guest(line) { continue }
-    next = read_followed(history, line) catch e {
-      fail BadLine { number: at + 1, message: e.message }
-    }
-
-    // A traced room may well turn out to hold a guest who's already followed.
-    if followed.find_where(earlier => earlier.guest == next.guest) is some(found) {
-      if followed[found].name is none { followed[found].name = next.name }
-      if next.is_traced { followed[found].is_traced = true }
-    } else {
-      followed.push(next)
-    }
-  }
-
+  followed = read_choices(history, lines)
   Script { history, followed }
 }
 
@@ -112,19 +123,50 @@ fn read_arrival(line: Str) -> Arrival {
   }
 }
 
+fn read_choices(history: [Arrival], lines: [Text]) -> List<Followed> {
+  claim if succeeds { are_choices_of(result, history, lines) }
+  claim if succeeds {
+    every chosen in result { hotel.is_staying(history, chosen.guest) }
+  }
+
+  var followed = List<Followed>()
+  for at, line in lines {
+    invariant are_choices_of(followed, history, lines[..at])
+
+    if not names_a_guest(line) { continue }
+    next = read_followed(history, line) catch e {
+      fail BadLine { number: at + 1, message: e.message }
+    }
+
+    // A traced room may well turn out to hold a guest who's already followed.
+    if followed.find_where(earlier => earlier.guest == next.guest) is some(found) {
+      if followed[found].name is none { followed[found].name = next.name }
+      if next.is_traced { followed[found].is_traced = true }
+    } else {
+      followed.push(next)
+    }
+  }
+
+  followed
+}
+
 // Reads "follow GUEST" or "trace room NUMBER", either of which may end with "as NAME".
 fn read_followed(history: [Arrival], line: Str) -> Followed {
-  written = line.words().list()
-  end = written.find_where(word => word.equals_no_case_ascii("as")) else written.size
+  claim if succeeds {
+    hotel.is_staying(history, result.guest) and chooses(line, history, result.guest)
+  }
+
+  (written, words) = (line.words().list(), guests.words_of(line))
+  end = words.find_where(word => word == "as") else words.size
   if end == written.size - 1 { fail Mistake { message: "expected a name after \"as\"" } }
   name: Text? = if end < written.size { written[end + 1..].join(" ") } else { none }
 
-  match guests.words_of(written[..end].join(" ")) {
+  match words[..end] {
     ["trace", "room", room] => {
       Followed { guest: hotel.guest_in(history, numbers.read(room)), name, is_traced: true }
     }
     ["follow", ..] => {
-      Followed { guest: guests.read(history, written[1..end].join(" ")), name, is_traced: false }
+      Followed { guest: guests.read_words(history, words[1..end]), name, is_traced: false }
     }
     else => fail Mistake { message: "expected a line such as \"trace room 100\"" }
   }
