@@ -12,6 +12,12 @@ pub data Script { history: List<Arrival>, followed: List<Followed> }
 
 pub data BadLine { number: Int, message: Text }
 
+// A script's lines, without a byte order mark, comments or the spaces around them.
+spec fn lines_in(text: [u8]) -> List<List<u8>> {
+  plain = text.replace("\r\n", "\n").replace("\r", "\n")
+  (plain.strip_prefix("\u{feff}") else plain).line_list().map(line => line.cut('#').0.trim())
+}
+
 spec fn is_choice(line: [u8]) -> Bool { words_in(line) is ["follow" | "trace", ..] }
 
 // Every line that has words is an arrival, unless it chooses a guest.
@@ -85,6 +91,8 @@ pub fn read(text: Str) -> Script {
 // The script's lines, without their comments. A lone CR ends a line too, or else one comment would
 // hide all the arrivals after it.
 fn lines_of(text: Str) -> List<Text> {
+  claim result == lines_in(text)
+
   plain = text.replace("\r\n", "\n").replace("\r", "\n")
   plain.lines().map(line => "{line.cut('#').0.trim()}")
 }
