@@ -1,0 +1,56 @@
+"""The hotel in Python's own big integers, for the scripts that check the built program."""
+import math
+import os
+import subprocess
+
+# An arrival is ("guests", k), ("buses", k) or ("buses", None), for endlessly many. A guest is
+# (stage, bus, seat), where an original guest has stage 0 and their first room as a seat.
+
+
+def guest_in(history, room):
+    for stage, (kind, k) in reversed(list(enumerate(history, 1))):
+        if kind == "guests":
+            if room <= k:
+                return stage, 1, room
+            room -= k
+        elif k is not None:
+            room, bus = divmod(room, k + 1)
+            if bus:
+                return stage, bus, room + 1
+        elif room % 2:
+            ahead = room // 2
+            diagonal = (math.isqrt(8 * ahead + 1) - 1) // 2
+            bus = ahead - diagonal * (diagonal + 1) // 2 + 1
+            return stage, bus, diagonal + 2 - bus
+        else:
+            room //= 2
+    return 0, 1, room
+
+
+def has_one_row(history, stage):
+    return stage == 0 or history[stage - 1][0] == "guests" or history[stage - 1][1] == 1
+
+
+def name_of(history, guest):
+    stage, bus, seat = guest
+    if stage == 0:
+        return f"original guest {seat:,}"
+    if history[stage - 1][0] == "guests":
+        return f"arrival {stage}, guest {seat:,}"
+    return f"arrival {stage}, {'' if has_one_row(history, stage) else f'bus {bus:,}, '}seat {seat:,}"
+
+
+def hotel(script, command, *arguments):
+    return subprocess.run(
+        [os.environ["PROGRAM"], command, "-", *arguments],
+        input=script, stdout=subprocess.PIPE, encoding="utf-8", check=True,
+    ).stdout
+
+
+def script_of(history):
+    return "".join(f"{k or 'endlessly many'} {kind}\n" for kind, k in history)
+
+
+def any_history(rng, sizes):
+    kinds = [rng.choice(["guests", "buses", "endless"]) for _ in range(rng.randint(1, 5))]
+    return [("buses", None) if kind == "endless" else (kind, rng.choice(sizes)) for kind in kinds]
