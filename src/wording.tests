@@ -18,6 +18,18 @@ test "each rule is written as formulas" {
   ]
 }
 
+test "each rule is written backward too" {
+  expect lesson.map(arrival => "{rule(arrival).moved_from}; {rule(arrival).arrived_from}") == [
+    "a room r above 5 came from room r − 5; any other room r holds guest r",
+    "an even room r came from room r / 2; an odd room r holds seat (r + 1) / 2",
+    "a room r that's a multiple of 4 came from room r / 4; "
+      + "any other room r holds bus r mod 4, seat r / 4 rounded up",
+    "an even room r came from room r / 2; "
+      + "an odd room r holds whoever has place q = (r + 1) / 2 in the queue",
+    "a room r above 1 came from room r − 1; any other room r holds guest r",
+  ]
+}
+
 test "each group's moves are composed into one formula" {
   moves = hotel.composed_moves(lesson)
   groups = List.filled_by(6, stage => group(lesson, moves, stage))

@@ -1,15 +1,82 @@
 #!/usr/bin/env python3
 """Checks what the built program prints against Python's own big integers."""
+import math
 import random
 import re
+from fractions import Fraction
 
 from reference import any_history, guest_in, hotel, name_of, script_of
 
 
 def evaluate(formula, **letters):
-    """Works out a formula just as it's printed, such as 1,024s + 2b − 7."""
-    plain = formula.replace(",", "").replace("−", "-").replace("/", "//")
-    return eval(re.sub(r"(?<=[\d)])(?=[a-z(])", "*", plain), {}, letters)
+    """Works out a formula just as it's printed, such as 1,024s + 2b − 7. Unless it says to round,
+    its divisions have to come out whole."""
+    if formula.endswith(" rounded up"):
+        return math.ceil(exact_value(formula.removesuffix(" rounded up"), letters))
+    value = exact_value(formula, letters)
+    assert value.denominator == 1, (formula, letters)
+    return int(value)
+
+
+def exact_value(formula, letters):
+    plain = formula.replace(",", "").replace("−", "-").replace(" mod ", " % ")
+    plain = re.sub(r"(?<=[\d)])(?=[a-z(])", "*", plain)
+    return Fraction(eval(re.sub(r"\d+", r"F(\g<0>)", plain), {"F": Fraction}, letters))
+
+
+def is_among(rooms, r):
+    """Whether a phrase such as "an even room r" is about this room."""
+    if above := re.fullmatch(r"a room r above (.*)", rooms):
+        return r > evaluate(above[1])
+    if step := re.fullmatch(r"a room r that's a multiple of (.*)", rooms):
+        return r % evaluate(step[1]) == 0
+    return r % 2 == {"an even room r": 0, "an odd room r": 1}[rooms]
+
+
+def newcomer_in(who, r):
+    """Works out a phrase such as "bus r mod 4, seat r / 4 rounded up", as a value for each letter."""
+    if place := re.fullmatch(r"whoever has place q = (.*) in the queue", who):
+        return {"q": evaluate(place[1], r=r)}
+    named = (part.split(" ", 1) for part in who.split(", "))
+    return {{"guest": "g", "bus": "b", "seat": "s"}[word]: evaluate(rest, r=r) for word, rest in named}
+
+
+def check_rule(arrival, printed, r):
+    """Runs a printed rule backward from room r, and then forward again."""
+    moved, seated, queue, movers, before, others, who = re.search(
+        r"forward +room n moves to room (.*)\n"
+        r".* takes room (.*?)(?:, where q = (.*))?\n"
+        r" +backward +(.*) came from room (.*)\n"
+        r" +(.*) holds (.*)\n",
+        printed,
+    ).groups()
+    stage, bus, seat = guest_in([arrival], r)
+    assert is_among(movers, r) == (stage == 0)
+    assert others == "any other room r" or is_among(others, r) == (stage == 1)
+    if stage == 0:
+        assert evaluate(before, r=r) == seat and evaluate(moved, n=seat) == r
+        return
+
+    letters = newcomer_in(who, r)
+    assert evaluate(seated, **letters) == r
+    if queue:
+        assert letters == {"q": evaluate(queue, b=bus, s=seat)}
+    elif arrival[0] == "guests":
+        assert letters == {"g": seat}
+    else:
+        assert letters == ({"s": seat} if arrival[1] == 1 else {"b": bus, "s": seat})
+
+
+def check_rules(history):
+    rules = hotel(script_of(history), "explain").split("\nArrival ")[1:]
+    for arrival, printed in zip(history, rules, strict=True):
+        # A rule changes sides at a party's size, and at each multiple of the buses' step.
+        k = arrival[1] or 1
+        edges = [k, k + 1, 7 * (k + 1), 10**300 * (k + 1)]
+        rooms = [*range(1, 40), *(edge + by for edge in edges for by in range(-2, 3))]
+        for r in rooms:
+            if r >= 1:
+                check_rule(arrival, printed, r)
 
 
 def check_text(history, room):
@@ -24,6 +91,9 @@ def check_text(history, room):
     composed = re.findall(r"room (.*)", explained.split("Where everyone ends up")[1])
     assert evaluate(composed[stage], n=seat, g=seat, s=seat, b=bus, q=place) == room
 
+
+SIZES = [1, 2, 3, 5, 12, 999, 1000, 2**64 - 1, 2**64, 10**90]
+check_rules([(kind, k) for kind in ["guests", "buses"] for k in SIZES] + [("buses", None)])
 
 rng = random.Random(1924)
 for _ in range(60):
