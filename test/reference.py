@@ -27,6 +27,32 @@ def guest_in(history, room):
     return 0, 1, room
 
 
+def moved(arrival, room):
+    kind, k = arrival
+    return room + k if kind == "guests" else room * ((k or 1) + 1)
+
+
+def seated(arrival, bus, seat):
+    kind, k = arrival
+    if kind == "guests":
+        return seat
+    if k is None:
+        return 2 * (math.comb(bus + seat - 1, 2) + bus) - 1
+    return (k + 1) * (seat - 1) + bus
+
+
+def rooms_of(history, guest):
+    """A guest's room at each stage from their first, or no rooms if they haven't come yet."""
+    stage, bus, seat = guest
+    if stage > len(history):
+        return []
+    rooms = [seated(history[stage - 1], bus, seat) if stage else seat]
+    for arrival in history[stage:]:
+        rooms.append(moved(arrival, rooms[-1]))
+    assert guest_in(history, rooms[-1]) == guest
+    return rooms
+
+
 def has_one_row(history, stage):
     return stage == 0 or history[stage - 1][0] == "guests" or history[stage - 1][1] == 1
 
