@@ -4,43 +4,32 @@ import random
 import re
 import xml.etree.ElementTree as xml
 
-from reference import any_history, guest_in, has_one_row, hotel, name_of, rooms_of, script_of
+from frames import SVG, end_of, is_hidden, keys_of, origin, shown_groups, value_at, visible
+from reference import any_history, guest_in, has_one_row, hotel, moved, name_of, rooms_of
+from reference import script_of, seated
 
-SVG = "{http://www.w3.org/2000/svg}"
 FLOOR_Y = 412
+TRAIL_HEIGHT = 24
+SHOWN_BUSES, SHOWN_SEATS = 4, 12
+
+# Times in an arrival's scene, while the corridor is unfolded.
+BEFORE_WALKS, AFTER_WALKS = 0.2, 0.9
 
 
-def value_at(animation, fraction):
-    """An animation's value, at a time when it's at a key or between two equal ones."""
-    times = [float(time) for time in animation.get("keyTimes").split(";")]
-    values = (animation.get("values") or animation.get("keyPoints")).split(";")
-    assert times == sorted(times) and len(times) == len(values)
-    earlier = max(at for at, time in enumerate(times) if time <= fraction)
-    assert times[earlier] == fraction or values[earlier] == values[earlier + 1]
-    return float(values[earlier].split()[0])
+def texts_on(drawing):
+    return [text.text for text in drawing.iter(SVG + "text")]
 
 
-def visible(group, fraction, x=0.0, y=0.0):
-    """Yields each door, fold and guest that's showing at this time, with where it is."""
-    if offset := re.fullmatch(r"translate\((\S+) (\S+)\)", group.get("transform", "")):
-        x, y = x + float(offset[1]), y + float(offset[2])
-    for child in group:
-        if child.tag == SVG + "animate" and value_at(child, fraction) == 0:
-            return
-        if child.tag == SVG + "animateTransform" and child.get("type") == "translate":
-            x += value_at(child, fraction)
-        if child.tag == SVG + "animateMotion" and value_at(child, fraction) == 1:
-            x, y = (a + float(b) for a, b in zip((x, y), child.get("path").split()[-2:]))
-    if group.get("class"):
-        yield group.get("class"), x, y, group
-    else:
-        for child in group.findall(SVG + "g"):
-            yield from visible(child, fraction, x, y)
+def texts_for(history, guest, tags):
+    """What's on a guest's coat, and on their tag if they have one."""
+    stage, bus, seat = guest
+    badge = str(seat) if has_one_row(history, stage) else f"{bus}·{seat}"
+    return [badge if len(badge) <= 4 else "…"] + ([tags[guest]] if guest in tags else [])
 
 
 def guests_in_corridor(scene, fraction):
     return sorted(
-        (x, [text.text for text in drawing.iter(SVG + "text")])
+        (x, texts_on(drawing))
         for kind, x, y, drawing in visible(scene, fraction)
         if kind == "guest" and y == FLOOR_Y
     )
@@ -59,9 +48,9 @@ def check_number(lines, number, most_digits):
 
 
 def corridor_for(history, stages, tags):
-    """The first and last room of each door and fold, if it shows the followed guests at these stages."""
-    followed = {room for stage in stages for guest in tags for room in rooms_of(history[:stage], guest)[-1:]}
-    doors = sorted({*range(1, 13), *followed})
+    """Each door's and fold's first and last room, with the followed guests at these stages."""
+    journeys = [rooms_of(history[:stage], guest) for stage in stages for guest in tags]
+    doors = sorted({*range(1, 13), *(rooms[-1] for rooms in journeys if rooms)})
     parts = [(1, 1)]
     for before, room in zip(doors, doors[1:]):
         if before + 1 < room:
@@ -79,6 +68,10 @@ def lines_on(part):
     return [line.text for line in part.find(SVG + "text")]
 
 
+def middle_of(part):
+    return int(part.find(SVG + "text")[0].get("x"))
+
+
 def check_corridor(scene, fraction, history, tags, parts):
     """Goes along the corridor, and expects the right guest, and only them, at each door."""
     expected = []
@@ -88,10 +81,8 @@ def check_corridor(scene, fraction, history, tags, parts):
             check_number(lines_on(drawing), last - first + 1, most_digits=18)
             continue
         check_number(lines_on(drawing), first, most_digits=27)
-        stage, bus, seat = guest = guest_in(history, first)
-        badge = str(seat) if has_one_row(history, stage) else f"{bus}·{seat}"
-        texts = [badge if len(badge) <= 4 else "…"] + ([tags[guest]] if guest in tags else [])
-        expected.append((x + int(drawing.find(SVG + "text")[0].get("x")), texts))
+        texts = texts_for(history, guest_in(history, first), tags)
+        expected.append((x + middle_of(drawing), texts))
 
     assert guests_in_corridor(scene, fraction) == expected
     shown_tags = {texts[1] for _, texts in expected if len(texts) > 1}
@@ -105,6 +96,98 @@ def check_no_jump(scene, fraction, still):
     assert all((kind, x, lines_on(drawing)) in shown for kind, x, _, drawing in walls(still, 0))
 
 
+def room_spot(shown_walls, parts, room):
+    """The middle of a room's door or fold, or a little way into the endless end."""
+    for (_, x, _, drawing), (first, last) in zip(shown_walls, parts):
+        if first <= room <= last:
+            return x + middle_of(drawing), FLOOR_Y
+    _, x, _, door = shown_walls[-1]
+    return x + 2 * middle_of(door) + 40, FLOOR_Y
+
+
+def row_of_spots(bus, left, ground):
+    return {(bus, at + 1): (left + 124 + 56 * at, ground) for at in range(SHOWN_SEATS + 1)}
+
+
+def seat_spots(scene, arrival):
+    """Reads off the street's drawing where each (bus, seat) waits. One past the last bus or seat
+    that's shown stands for all the later ones."""
+    spots = {}
+    for x, y, group in shown_groups(scene, BEFORE_WALKS):
+        for label in group.findall(SVG + "text"):
+            if label.text == "party":
+                spots |= row_of_spots(1, x, y + int(group.find(SVG + "rect").get("y")))
+            elif bus := re.fullmatch(r"bus (\d)", label.text or ""):
+                for seat, window in enumerate(group.find(SVG + "g"), 1):
+                    middle = int(window.get("x")) + int(window.get("width")) / 2
+                    sill = int(window.get("y")) + int(window.get("height"))
+                    spots[int(bus[1]), seat] = x + middle, y + sill
+            elif (label.text or "").startswith("⋮  ") and arrival[0] == "buses":
+                spots |= row_of_spots(SHOWN_BUSES + 1, x, y + int(label.get("y")) + 14)
+    return spots
+
+
+def tickets_of(arrival, buses, seats):
+    """Each (bus, seat) of these that the arrival has."""
+    kind, k = arrival
+    if kind == "guests":
+        return [(1, seat) for seat in seats if seat <= k]
+    return [(bus, seat) for bus in buses for seat in seats if k is None or bus <= k]
+
+
+def expected_walks(scene, history, tags, parts):
+    """Yields (start, end, is seen at the start, is seen at the end, texts) for each guest who
+    leaves a door, reaches one or waits in sight."""
+    arrival = history[-1]
+    waiting = tickets_of(arrival, range(1, SHOWN_BUSES + 1), range(1, SHOWN_SEATS + 1))
+    doors = {first for first, last in parts if first == last}
+    shown_walls, street = walls(scene, BEFORE_WALKS), seat_spots(scene, arrival)
+    reached = [moved(arrival, door) for door in doors] + [seated(arrival, *who) for who in waiting]
+    for room in doors.union(reached):
+        is_new, bus, number = guest_in([arrival], room)
+        if is_new:
+            start = street[min(bus, SHOWN_BUSES + 1), min(number, SHOWN_SEATS + 1)]
+        else:
+            start = room_spot(shown_walls, parts, number)
+        is_seen = (bus, number) in waiting if is_new else number in doors
+        texts = texts_for(history, guest_in(history, room), tags)
+        yield start, room_spot(shown_walls, parts, room), is_seen, room in doors, texts
+
+
+def check_walks(scene, history, tags, parts):
+    """Expects each guest to walk from their own door or seat to their own room, and the followed
+    guests to do so along their dotted paths."""
+    walks, routes, trails = [], [], []
+    hops, climbs = set(), set()
+    for group in scene.findall(SVG + "g"):
+        start = origin(group, BEFORE_WALKS)
+        if (path := group.find(SVG + "path[@stroke-dasharray]")) is not None:
+            foot = start[0], start[1] + TRAIL_HEIGHT
+            trails.append((foot, path.get("d"), group.find(SVG + "animate")))
+        if (motion := group.find(f"{SVG}g/{SVG}animateMotion")) is None:
+            continue
+
+        (_, departs, arrives, _), progress = keys_of(motion)
+        assert progress == [0, 0, 1, 1] and BEFORE_WALKS < departs < arrives < AFTER_WALKS
+        (hops if start[1] == FLOOR_Y else climbs).add((departs, arrives))
+        assert not is_hidden(group, (departs + arrives) / 2)
+
+        across, down = end_of(motion.get("path"))
+        x, y = origin(group, AFTER_WALKS)
+        seen = [not is_hidden(group, time) for time in [BEFORE_WALKS, AFTER_WALKS]]
+        walks.append((start, (x + across, y + down), *seen, texts_on(group)))
+        if len(texts_on(group)) > 1:
+            routes.append((start, motion.get("path"), departs, arrives))
+
+    assert sorted(walks) == sorted(expected_walks(scene, history, tags, parts))
+    for (*route, departs, arrives), (*trail, fade) in zip(routes, trails, strict=True):
+        assert trail == route and value_at(fade, departs) == value_at(fade, arrives) == 1
+
+    # So that no room ever holds two, those inside move at once, and before any newcomer sets out.
+    [(_, all_moved)] = hops
+    assert all_moved <= min(climbs)[0]
+
+
 def check_picture(history, guests):
     tags = {guest: f"T{at}" for at, guest in enumerate(guests)}
     followed = "".join(f"follow {name_of(history, who)} as {tag}\n" for who, tag in tags.items())
@@ -115,8 +198,9 @@ def check_picture(history, guests):
 
     for stage, scene in enumerate(scenes[1::2], 1):
         parts = corridor_for(history, [stage - 1, stage], tags)
-        check_corridor(scene, 0.2, history[:stage - 1], tags, parts)
-        check_corridor(scene, 0.9, history[:stage], tags, parts)
+        check_corridor(scene, BEFORE_WALKS, history[:stage - 1], tags, parts)
+        check_corridor(scene, AFTER_WALKS, history[:stage], tags, parts)
+        check_walks(scene, history[:stage], tags, parts)
         check_no_jump(scene, 0, scenes[2 * stage - 2])
         check_no_jump(scene, 1, scenes[2 * stage])
 
@@ -132,9 +216,15 @@ for _ in range(25):
     history = any_history(rng, [1, 2, 5, 2**64, 10**40])
     stages = [rng.randint(0, len(history)) for _ in range(rng.randint(1, 4))]
     sizes = [10**2, 10**19, 10**28, 10**60, 10**160, 10**1100]
-    check_picture(history, [guest_in(history[:stage], rng.randrange(1, rng.choice(sizes))) for stage in stages])
+    guests = [guest_in(history[:stage], rng.randrange(1, rng.choice(sizes))) for stage in stages]
+    check_picture(history, guests)
 
 # Doors and folds on each side of the longest that fit. Rounding would spoil the nines.
-for digits in [18, 27, 28, 29]:
-    for rooms in [[10**digits - 1], [10**digits - 2, 10**digits], [10**digits + 12], [10**digits + 13]]:
+for edge in [10**18, 10**27, 10**28, 10**29]:
+    for rooms in [[edge - 1], [edge - 2, edge], [edge + 12], [edge + 13]]:
         check_picture([("guests", 1), ("buses", 1)], [(0, 1, room) for room in rooms])
+
+# Newcomers on each side of the last bus and the last seat that are shown.
+for arrival in [("buses", k) for k in [1, 4, 5, None]] + [("guests", 12), ("guests", 14)]:
+    tickets = tickets_of(arrival, [1, 4, 5, 10**30], [1, 12, 13, 14, 10**30])
+    check_picture([arrival], [(1, bus, seat) for bus, seat in tickets])
