@@ -12,6 +12,12 @@ test "a still has a followed guest at the door with their room's number" {
       .contains(placed(door.span.middle(), scenery.floor_y, scenery.person(0, "1", "A")).text())
 }
 
+test "with no arrivals, the picture is one still" {
+  drawn = draw(script.read(""))
+  expect drawn.contains(">Every room is full<") and drawn.contains(">A: original guest 1<")
+  expect not drawn.contains("<set") and not drawn.contains("<animate")
+}
+
 test "the frame grows to fit many followed guests" {
   followed = List.filled_by(30, at => "follow guest 10^{at + 3}\n").join("")
   plan = film.plan(script.read("a bus\n{followed}"))

@@ -188,19 +188,88 @@ def check_walks(scene, history, tags, parts):
     assert all_moved <= min(climbs)[0]
 
 
+def abridged(text):
+    """A line of text as the picture has it, with each number of over 27 digits shortened."""
+
+    def shorten(number):
+        groups = number[0].split(",")
+        return f"[{groups[0]},{groups[1]}…{groups[-1]}: {len(''.join(groups)):,} digits]"
+
+    return re.sub(r"\d{1,3}(,\d{3}){9,}", shorten, text)
+
+
+def lines_in(scene, fraction):
+    shown = shown_groups(scene, fraction)
+    return [text.text or "" for _, _, group in shown for text in group.findall(SVG + "text")]
+
+
+def check_formulas(still, scene, history):
+    """Expects the formulas that `explain` prints, which printed_text.py works out."""
+    rules, composed = hotel(script_of(history), "explain").split("Where everyone ends up\n")
+    groups = re.findall(r"  (.*?) +room (.*)", composed)
+    lines = lines_in(still, 0)
+    rows = [(who, room) for who, room in zip(lines, lines[1:]) if room.startswith("is in room ")]
+    listed = groups[:1] + groups[1:][-6:]
+    assert rows == [(who, abridged(f"is in room {room}")) for who, room in listed]
+
+    moving, seating = re.findall(r"forward +(.*)\n +(.*)", rules)[-1]
+    captions = {abridged(f"1. {moving}"), abridged(f"2. {seating}")}
+    assert captions <= set(lines_in(scene, AFTER_WALKS))
+
+
+def check_cards(scene, fraction, history, whole_history, tags):
+    """Expects each followed guest's card to name them, and to have their rooms so far."""
+    shown = [group for _, _, group in shown_groups(scene, fraction)]
+
+    # A newer card is drawn over an older one.
+    cards = [group for group in shown if group.find(SVG + "circle[@r='9']") is not None]
+    for card, (guest, tag) in zip(cards[-len(tags):], tags.items(), strict=True):
+        caption, body = card.findall(SVG + "text")
+        assert caption.text == abridged(f"{tag}: {name_of(whole_history, guest)}")
+        rooms = rooms_of(history, guest)
+        if not rooms:
+            assert body.text == "not here yet"
+            continue
+
+        hover, earlier, *more = body
+        assert hover.text == f"room {rooms[-1]:,}"
+        check_number([earlier.tail] + [line.text for line in more], rooms[-1], most_digits=153)
+        steps = [f"{room:,} → " for room in rooms[:-1]]
+        if len("".join(steps)) + len(f"{rooms[-1]:,}") <= 64:
+            assert (earlier.text or "") == "".join(steps)
+        elif earlier.text:
+            assert earlier.text in ["… → " + "".join(steps[at + 1:]) for at in range(len(steps))]
+
+
+def check_timing(scenes):
+    """Expects the scenes to play in order and then again, each with its own animations."""
+    for number, scene in enumerate(scenes):
+        show = scene.find(SVG + "set[@id]")
+        begin = f"scene{number - 1}.end" if number else f"0s;scene{len(scenes) - 1}.end"
+        assert (show.get("id"), show.get("begin")) == (f"scene{number}", begin)
+        for animation in scene.findall(".//*[@keyTimes]"):
+            assert animation.get("begin") == f"scene{number}.begin"
+            assert animation.get("dur") == show.get("dur")
+
+
 def check_picture(history, guests):
     tags = {guest: f"T{at}" for at, guest in enumerate(guests)}
     followed = "".join(f"follow {name_of(history, who)} as {tag}\n" for who, tag in tags.items())
     scenes = xml.fromstring(hotel(script_of(history) + followed, "draw")).findall(SVG + "g")
     assert len(scenes) == 2 * len(history) + 1
+    check_timing(scenes)
     for stage, still in enumerate(scenes[::2]):
         check_corridor(still, 0, history[:stage], tags, corridor_for(history, [stage], tags))
+        check_cards(still, 0, history[:stage], history, tags)
 
     for stage, scene in enumerate(scenes[1::2], 1):
         parts = corridor_for(history, [stage - 1, stage], tags)
         check_corridor(scene, BEFORE_WALKS, history[:stage - 1], tags, parts)
         check_corridor(scene, AFTER_WALKS, history[:stage], tags, parts)
         check_walks(scene, history[:stage], tags, parts)
+        check_cards(scene, BEFORE_WALKS, history[:stage - 1], history, tags)
+        check_cards(scene, AFTER_WALKS, history[:stage], history, tags)
+        check_formulas(scenes[2 * stage], scene, history[:stage])
         check_no_jump(scene, 0, scenes[2 * stage - 2])
         check_no_jump(scene, 1, scenes[2 * stage])
 
@@ -228,3 +297,6 @@ for edge in [10**18, 10**27, 10**28, 10**29]:
 for arrival in [("buses", k) for k in [1, 4, 5, None]] + [("guests", 12), ("guests", 14)]:
     tickets = tickets_of(arrival, [1, 4, 5, 10**30], [1, 12, 13, 14, 10**30])
     check_picture([arrival], [(1, bus, seat) for bus, seat in tickets])
+
+# More arrivals than the list of composed formulas has space for.
+check_picture([("guests", 5), ("buses", 3), ("buses", None)] * 3, [(0, 1, 1), (8, 2, 10**50)])
