@@ -5,7 +5,7 @@ import random
 import re
 from fractions import Fraction
 
-from reference import any_history, guest_in, hotel, name_of, script_of
+from reference import any_history, guest_in, hotel, name_of, rooms_of, script_of
 
 
 def evaluate(formula, **letters):
@@ -34,11 +34,12 @@ def is_among(rooms, r):
 
 
 def newcomer_in(who, r):
-    """Works out a phrase such as "bus r mod 4, seat r / 4 rounded up", as a value for each letter."""
+    """Works out a phrase such as "bus r mod 4, seat r / 4 rounded up", for each letter."""
     if place := re.fullmatch(r"whoever has place q = (.*) in the queue", who):
         return {"q": evaluate(place[1], r=r)}
+    letters = {"guest": "g", "bus": "b", "seat": "s"}
     named = (part.split(" ", 1) for part in who.split(", "))
-    return {{"guest": "g", "bus": "b", "seat": "s"}[word]: evaluate(rest, r=r) for word, rest in named}
+    return {letters[word]: evaluate(formula, r=r) for word, formula in named}
 
 
 def check_rule(arrival, printed, r):
@@ -82,8 +83,15 @@ def check_rules(history):
 def check_text(history, room):
     script = script_of(history)
     stage, bus, seat = guest = guest_in(history, room)
-    assert hotel(script, "trace", str(room)).endswith(f"That's {name_of(history, guest)}.\n")
-    assert hotel(script, "follow", name_of(history, guest)).endswith(f" room {room:,}\n")
+    name = name_of(history, guest)
+    steps = [
+        f"  {f'after arrival {at}' if at else 'at the start':16}  room {had:,}\n"
+        for at, had in enumerate(rooms_of(history, guest), stage)
+    ]
+    assert steps[-1].endswith(f" room {room:,}\n")
+    assert hotel(script, "follow", name) == f"{name}\n{''.join(steps)}"
+    traced = f"room {room:,}\n{''.join(reversed(steps))}  That's {name}.\n"
+    assert hotel(script, "trace", str(room)) == traced
 
     explained = hotel(script, "explain")
     queue = re.search(r"where q = (.*)", explained)
@@ -101,7 +109,6 @@ for _ in range(60):
     room = rng.randrange(1, 10 ** rng.choice([1, 3, 20, 600]))
     check_text(history, room)
 
-    # A random room nearly always holds a late arrival, so try an original guest's too.
-    for kind, k in history:
-        room = room + k if kind == "guests" else room * ((k or 1) + 1)
-    check_text(history, room)
+    # A random room nearly always holds a late arrival, so try the guest who had it earlier too.
+    for stage in range(len(history)):
+        check_text(history, rooms_of(history, guest_in(history[:stage], room))[-1])
