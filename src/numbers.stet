@@ -167,7 +167,7 @@ pub fn abridge(sentence: Str) -> Text {
     number = rest[start..rest.skip(start, digit_or_comma_set)].trim_suffix(",")
     groups = number.split(',').list()
     short.add(rest[..start])
-    if groups.size > 9 {
+    if groups.size > 9 and groups[1..].all(group => group.size == 3) {
       digits = (number.size - number.count(",")).with_commas()
       short.add("[{groups[0]},{groups[1]}…{groups[groups.size - 1]}: {digits} digits]")
     } else {
