@@ -1,5 +1,5 @@
 // These tests run the real main on a simulated machine.
-import server/scenarios { CommandResult, read_file, run_command }
+import server/scenarios { CommandResult, check_all_or_nothing, read_file, run_command }
 
 const lesson = "five guests\nan endless bus\nendlessly many buses\n"
 
@@ -131,4 +131,13 @@ test "draw prints its picture or saves it, but never over the script" with scena
     expect read_file("lesson") == lesson
     expect run_command("draw lesson -o missing/hotel.svg").exit_code == 3
   })
+}
+
+test "draw replaces its file all at once, whatever fails" with scenarios {
+  scenarios.run(
+    main,
+    autostart: false,
+    files: [("quiet", "# Nobody"), ("hotel.svg", "old")],
+    () => { check_all_or_nothing("draw quiet -o hotel.svg") },
+  )
 }

@@ -27,3 +27,9 @@ expect_text err 'no such file or folder'
 
 expect_exit 0 "$PROGRAM" --help
 expect_text out usage
+
+expect_exit 2 "$PROGRAM" trace lesson
+
+# Output that's lost isn't a success.
+expect_exit 3 sh -c '"$PROGRAM" explain lesson > /dev/full'
+expect_exit 3 sh -c '"$PROGRAM" draw lesson > /dev/full'
