@@ -51,16 +51,42 @@ bus·seat. Up to about five chosen guests fit well on a projector.
 
 ## What's proved, and what's tested
 
-These are proved for every list of arrivals, with numbers of any size:
+These are proved for every script, with numbers of any size. They're about runs that give an answer,
+and say nothing of one that runs out of memory.
+
+The hotel:
 - No two guests ever share a room.
 - After each arrival every guest has a room, and every room has a guest.
 - A finite party moves everyone along by exactly its size.
 - The rooms that are worked out for a guest are exactly those that the table above gives, and the
   composed moves lead to the same rooms as the moves one by one.
-- Tracing a guest's room backward gives that same guest. Following and tracing always come to an end.
-- The corridor is divided into doors, folds and its endless end with no room left out or repeated.
+- Tracing a guest's room backward gives that same guest. Working out a guest's rooms, or a room's
+  guest, always comes to an end.
 
-Reading scripts, writing numbers and formulas as text, and the drawing are only tested. That
-includes each chosen guest having a door, and each guest walking to the right one. The tests compare
-the program with a porter who hands out rooms without formulas, and check its printed formulas and
-its animation against Python's integers.
+What you write:
+- If a script is accepted, its arrivals are just those on its lines, in the order written. The
+  guests who are followed are just those that its lines choose, apart from guest 1 in a picture that
+  would have nobody.
+- A number that's accepted is read as its own value, and a guest's name as that guest.
+- A number that's written out in full has its own digits, and is read back as the same number.
+
+The picture's plan:
+- The corridor is divided into doors, folds and its endless end with no room left out or repeated.
+- The first twelve rooms have doors, and so does each followed guest's room at every stage. Any
+  other room is folded away, unless it's alone between two of those.
+- Each walk takes its guest from the room or the seat that they had to the room that they get, and
+  no two end in the same room. Each door that's asked about has a walk from it and a walk to it.
+
+The proofs stop there. These are only tested:
+- That a well-written script is accepted, the messages for one that isn't, and which name goes with
+  which guest.
+- Putting the numbers into sentences and formulas. Python works out the printed formulas forward and
+  backward, and checks each line that `follow` and `trace` print.
+- Turning the plan into SVG, which includes each fold's count and the shortening of long numbers.
+  Python reads the animation before and after the walks, with rooms of up to about 1,100 digits. It
+  checks each door, fold, card and formula, where each guest sets out and arrives, and the dotted
+  paths. No test opens it in a browser, or looks at its colors.
+- The command line, its exit codes, and that a picture is saved whole or not at all.
+
+The tests also compare the hotel with a porter who hands out rooms without formulas. That the
+corridor fits the picture's width is checked each time it's drawn.
