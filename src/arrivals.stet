@@ -119,6 +119,7 @@ pub proof fn a_room_has_one_source(arrival: Arrival, room: Int, a: Source, b: So
 
   match (a, b) {
     (:moved_from(one), :moved_from(other)) => {
+      // Two guests who move to the same room came from the same one.
       residents_stay_apart(arrival, one.value(), other.value())
       one.equals_by_value(other)
     }

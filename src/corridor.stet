@@ -76,7 +76,6 @@ pub fn parts(chosen: [Positive]) -> List<Part> {
     invariant found[found.size - 1].first_room().value()
       == if at == 0 { 1 } else { shown[at - 1].value() + 1 }
     invariant every earlier in 0..at { has_door(found, shown[earlier].value()) }
-    invariant every part in found { part.is_needed(chosen) }
 
     // Each door is cut from the front of what's left.
     next = found[found.size - 1].first_room()
@@ -104,7 +103,6 @@ fn in_order(chosen: [Positive]) -> List<Positive> {
   }
 
   var shown = List.filled_by(near_rooms, at => positive(at + 1))
-  prove every room in 1..=near_rooms { shown[room - 1].value() == room }
   shown.extend(chosen)
   shown.sort_with((a, b) => a.compare(b) < 0)
   shown

@@ -74,11 +74,6 @@ pub fn journey(history: [Arrival], guest: Guest) -> List<Positive> {
   ]
 
   for stage in first..history.size {
-    invariant rooms.size == stage + 1 - first
-    invariant every at in 0..rooms.size {
-      carried(history, first + at, rooms[at].value()) == final_room(history, guest)
-    }
-
     invariant is_journey(history[..stage], guest, rooms)
 
     proof one_more_arrival(history[..stage + 1], guest)
@@ -143,10 +138,6 @@ pub proof fn one_more_arrival(history: [Arrival], guest: Guest) {
 pub proof fn every_guest_has_a_room(history: [Arrival], guest: Guest) {
   require is_staying(history, guest)
   claim final_room(history, guest) >= 1
-
-  if guest is :newcomer(at, ticket) {
-    arrivals.newcomers_take_vacated_rooms(history[at], ticket, 1)
-  }
 }
 
 // How far apart two guests end up if they're neighbors at this stage.

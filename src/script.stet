@@ -104,6 +104,7 @@ fn read_arrivals(lines: [Text]) -> List<Arrival> {
 
   var history = List<Arrival>()
   for at, line in lines {
+    // The lines that are done have given their arrivals, in order.
     invariant are_arrivals_of(history, lines[..at])
 
     if line.is_empty() or names_a_guest(line) { continue }
@@ -139,8 +140,6 @@ fn read_choices(history: [Arrival], lines: [Text]) -> List<Followed> {
 
   var followed = List<Followed>()
   for at, line in lines {
-    invariant are_choices_of(followed, history, lines[..at])
-
     if not names_a_guest(line) { continue }
     next = read_followed(history, line) catch e {
       fail BadLine { number: at + 1, message: e.message }

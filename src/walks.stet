@@ -111,7 +111,6 @@ proof fn the_guest_came_from_the_source(history: [Arrival], walk: Walk) {
     arrivals.a_room_has_one_source(arrival, walk.room.value(), walk.source, :arrived(ticket))
   } else {
     hotel.one_more_arrival(history, walk.guest)
-    hotel.every_guest_has_a_room(earlier, walk.guest)
     had = hotel.final_room(earlier, walk.guest)
     match walk.source {
       :moved_from(room) => arrivals.residents_stay_apart(arrival, had, room.value())
