@@ -64,28 +64,28 @@ The hotel:
   guest, always comes to an end.
 
 What you write:
-- If a script is accepted, its arrivals are just those on its lines, in the order written. The
-  guests who are followed are just those that its lines choose, apart from guest 1 in a picture that
-  would have nobody.
+- If a script is accepted, its arrivals are just those on its lines, in the order written. Its
+  chosen guests are just those that its lines follow or trace.
 - A number that's accepted is read as its own value, and a guest's name as that guest.
 - A number that's written out in full has its own digits, and is read back as the same number.
 
 The picture's plan:
 - The corridor is divided into doors, folds and its endless end with no room left out or repeated.
-- The first twelve rooms have doors, and so does each followed guest's room at every stage. Any
-  other room is folded away, unless it's alone between two of those.
+- The first twelve rooms have doors, and so does each chosen guest's room at every stage.
+- A room that the corridor isn't asked to show gets a door only if it's alone between two that are.
 - Each walk takes its guest from the room or the seat that they had to the room that they get, and
-  no two end in the same room. Each door that's asked about has a walk from it and a walk to it.
+  no two end in the same room. For any doors and seats, the walks include one from each, and one to
+  each door.
 
 The proofs stop there. These are only tested:
 - That a well-written script is accepted, the messages for one that isn't, and which name goes with
   which guest.
 - Putting the numbers into sentences and formulas. Python works out the printed formulas forward and
   backward, and checks each line that `follow` and `trace` print.
-- Turning the plan into SVG, which includes each fold's count and the shortening of long numbers.
-  Python reads the animation before and after the walks, with rooms of up to about 1,100 digits. It
-  checks each door, fold, card and formula, where each guest sets out and arrives, and the dotted
-  paths. No test opens it in a browser, or looks at its colors.
+- That each scene asks for the right doors and seats, and turning the plan into SVG, which includes
+  each fold's count and the shortening of long numbers. Python reads the animation before and after
+  the walks, with rooms of over 1,000 digits. It checks each door, fold, card and formula, where each
+  guest sets out and arrives, and the dotted paths. No test opens the picture in a browser.
 - The command line, its exit codes, and that a picture is saved whole or not at all.
 
 The tests also compare the hotel with a porter who hands out rooms without formulas. That the
