@@ -5,8 +5,8 @@ import re
 import xml.etree.ElementTree as xml
 
 from frames import SVG, end_of, is_hidden, keys_of, origin, shown_groups, value_at, visible
-from reference import any_history, guest_in, has_one_row, hotel, moved, name_of, rooms_of
-from reference import script_of, seated
+from reference import any_history, guest_in, hotel, moved, name_of, rooms_of, script_of, seated
+from reference import texts_for
 
 FLOOR_Y = 412
 TRAIL_HEIGHT = 24
@@ -18,13 +18,6 @@ BEFORE_WALKS, AFTER_WALKS = 0.2, 0.9
 
 def texts_on(drawing):
     return [text.text for text in drawing.iter(SVG + "text")]
-
-
-def texts_for(history, guest, tags):
-    """What's on a guest's coat, and on their tag if they have one."""
-    stage, bus, seat = guest
-    badge = str(seat) if has_one_row(history, stage) else f"{bus}·{seat}"
-    return [badge if len(badge) <= 4 else "…"] + ([tags[guest]] if guest in tags else [])
 
 
 def guests_in_corridor(scene, fraction):

@@ -66,6 +66,13 @@ def name_of(history, guest):
     return f"arrival {stage}, {'' if has_one_row(history, stage) else f'bus {bus:,}, '}seat {seat:,}"
 
 
+def texts_for(history, guest, tags):
+    """What's on a guest's coat, and on their tag if they have one."""
+    stage, bus, seat = guest
+    badge = str(seat) if has_one_row(history, stage) else f"{bus}·{seat}"
+    return [badge if len(badge) <= 4 else "…"] + ([tags[guest]] if guest in tags else [])
+
+
 def hotel(script, command, *arguments):
     return subprocess.run(
         [os.environ["PROGRAM"], command, "-", *arguments],

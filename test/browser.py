@@ -1,0 +1,66 @@
+#!/usr/bin/env python3
+"""Opens what the built program draws in Chromium, and checks what a class would see there."""
+import json
+import os
+import shutil
+import subprocess
+import sys
+import xml.etree.ElementTree as xml
+from pathlib import Path
+
+from reference import guest_in, hotel, name_of, rooms_of, script_of, texts_for
+
+# Times are in seconds. A still comes first, and then each arrival's scene and its still.
+STILL, SCENE, LAST_STILL = 4, 12, 8
+BEFORE_WALKS, AFTER_WALKS = 2.4, 10.5
+
+
+def frames_of(script, times):
+    """What's showing at each of these times, as measure.js reports it."""
+    probe = f"const times = {times};\n{Path(__file__).with_name('measure.js').read_text()}"
+    page = Path("picture.svg").absolute()
+    drawn = hotel(script, "draw").replace("</svg>", f"<script><![CDATA[{probe}]]></script></svg>")
+    page.write_text(drawn, encoding="utf-8")
+    flags = ["--headless", "--dump-dom", "--virtual-time-budget=1000", "--user-data-dir=profile"]
+    if os.environ.get("STET_NO_BROWSER_SANDBOX") or os.geteuid() == 0:
+        flags.append("--no-sandbox")
+    run = subprocess.run(
+        ["chromium", *flags, page.as_uri()], capture_output=True, check=True, timeout=120
+    )
+    return json.loads(xml.fromstring(run.stdout).text)
+
+
+def check_doors(frame, history, tags):
+    """Expects the right guest, and only them, at each door, and a door for each followed guest."""
+    assert frame["scenes"] == 1
+    doors = {int(door["label"].replace(",", "")): door["guests"] for door in frame["doors"]}
+    assert doors == {room: [texts_for(history, guest_in(history, room), tags)] for room in doors}
+    followed = {rooms[-1] for guest in tags if (rooms := rooms_of(history, guest))}
+    assert doors.keys() >= {*range(1, 13), *followed}
+
+
+def check_playing(history, guests):
+    """Looks at each still, and at each scene before and after its walks, in the first two loops."""
+    tags = {guest: f"T{at}" for at, guest in enumerate(guests)}
+    followed = "".join(f"follow {name_of(history, who)} as {tag}\n" for who, tag in tags.items())
+    stages = {1: 0}
+    for stage in range(1, len(history) + 1):
+        start = (STILL + SCENE) * stage - SCENE
+        stages[start + BEFORE_WALKS] = stage - 1
+        stages[start + AFTER_WALKS] = stages[start + SCENE + 1] = stage
+    loop = (STILL + SCENE) * len(history) + LAST_STILL
+    stages |= {loop + time: stage for time, stage in stages.items()}
+
+    frames = frames_of(script_of(history) + followed, list(stages))
+    for frame, stage in zip(frames, stages.values(), strict=True):
+        check_doors(frame, history[:stage], tags)
+
+
+if not shutil.which("chromium"):
+    Path(os.environ["SKIP_FILE"]).write_text("Chromium isn't installed")
+    sys.exit()
+
+check_playing(
+    [("guests", 5), ("buses", 1), ("buses", None), ("buses", 6)],
+    [(0, 1, 1), (2, 1, 507), (3, 10**6, 10**9)],
+)
