@@ -33,3 +33,8 @@ expect_exit 2 "$PROGRAM" trace lesson
 # Output that's lost isn't a success.
 expect_exit 3 sh -c '"$PROGRAM" explain lesson > /dev/full'
 expect_exit 3 sh -c '"$PROGRAM" draw lesson > /dev/full'
+
+# A script that comes from standard input isn't replaced either.
+cp lesson kept
+"$PROGRAM" draw - -o lesson < lesson 2> err || true
+cmp lesson kept
