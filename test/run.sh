@@ -34,7 +34,19 @@ expect_exit 2 "$PROGRAM" trace lesson
 expect_exit 3 sh -c '"$PROGRAM" explain lesson > /dev/full'
 expect_exit 3 sh -c '"$PROGRAM" draw lesson > /dev/full'
 
-# A script that comes from standard input isn't replaced either.
+# However the script and the picture are named, the script is never replaced and another file is.
 cp lesson kept
-"$PROGRAM" draw - -o lesson < lesson 2> err || true
-cmp lesson kept
+ln -s lesson soft
+ln lesson hard
+for source in lesson ./soft hard '- < lesson' '- < soft' '- < hard' '- 0<> lesson' \
+  '/dev/stdin < lesson' '/dev/fd/3 3< lesson'; do
+  for target in lesson "$PWD/lesson" soft hard; do
+    expect_exit 1 sh -c "\"\$PROGRAM\" draw $source -o '$target'"
+    expect_text err 'would overwrite the script'
+    cmp "$target" kept
+  done
+
+  cp lesson copy
+  expect_exit 0 sh -c "\"\$PROGRAM\" draw $source -o copy"
+  expect_text copy '>After arrival 3 of 3'
+done
