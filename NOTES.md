@@ -34,4 +34,5 @@
   the original guests and the last six arrivals.
 - The animation takes 16 seconds for each arrival, and loops. A viewer that doesn't animate shows
   the hotel after the last arrival.
-- `draw` replaces its `--out` file all at once, and refuses to replace the script.
+- `draw` replaces its `--out` file all at once, and refuses to replace the script, even one that
+  comes by `- < FILE`. It can't tell where a script that comes through a pipe is from.

@@ -41,11 +41,17 @@ fn print(text: Str) {
   io.with_stdout(add => add(text)) catch e { fail Failure.write_failed("{e}") }
 }
 
+// Only a file can be overwritten, so one terminal may both give the script and show the picture.
+fn would_overwrite(script_file: cli.FileOrDash, target: Path) -> Bool {
+  source = io.stat(script_file.path() else "/dev/stdin") else return false
+  source.kind is :file and io.stat(target) is some(existing) and existing.is_same_file(source)
+}
+
 fn draw(file: cli.FileOrDash, out: Path?) {
   lesson = read_script(file)
-  if file.path() is some(source) and out is some(target) {
-    is_same = io.is_same_file(source, target) catch e { fail Failure.write_failed("{e}") }
-    if is_same { fail Failure.mistake("--out would overwrite the script") }
+  if out is some(target) {
+    is_script = would_overwrite(file, target) catch e { fail Failure.write_failed("{e}") }
+    if is_script { fail Failure.mistake("--out would overwrite the script") }
   }
 
   svg = picture.draw(lesson)
