@@ -127,7 +127,7 @@ test "draw prints its picture or saves it, but never over the script" with scena
     expect read_file("hotel.svg") == printed
 
     expect run_command("draw lesson -o ./lesson")
-      == CommandResult { exit_code: 1, stderr: "hotel: --out would overwrite the script\n" }
+      == CommandResult { exit_code: 2, stderr: "hotel: --out would overwrite the script\n" }
     expect read_file("lesson") == lesson
     expect run_command("draw lesson -o missing/hotel.svg").exit_code == 3
   })

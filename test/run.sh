@@ -41,7 +41,7 @@ ln lesson hard
 for source in lesson ./soft hard '- < lesson' '- < soft' '- < hard' '- 0<> lesson' \
   '/dev/stdin < lesson' '/dev/fd/3 3< lesson'; do
   for target in lesson "$PWD/lesson" soft hard; do
-    expect_exit 1 sh -c "\"\$PROGRAM\" draw $source -o '$target'"
+    expect_exit 2 sh -c "\"\$PROGRAM\" draw $source -o '$target'"
     expect_text err 'would overwrite the script'
     cmp "$target" kept
   done
