@@ -20,7 +20,7 @@ The last one prints:
 
 Give `-` as the script to read standard input. The exit code is 1 for a mistake in the script, a
 guest or a room, 2 for a wrong command line or a script that can't be read, and 3 if the output
-can't be written.
+can't be written. A pipe that closes early, as with `| head`, ends it quietly with 141.
 
 ## Scripts
 

@@ -29,7 +29,7 @@ Command is cli.Cli
 Drawing is cli.Cli { out as "-o --out FILE" }
 
 // The ways that a run can fail. Each one holds the message for the user.
-type Failure = mistake(Text) | read_failed(Text) | write_failed(Text)
+type Failure = mistake(Text) | wrong_option(Text) | read_failed(Text) | write_failed(Text)
 
 fn read_script(file: cli.FileOrDash) -> Script {
   input = io.reader_or_stdin(file.path()).read_all() catch e { fail Failure.read_failed("{e}") }
@@ -51,7 +51,9 @@ fn draw(file: cli.FileOrDash, out: Path?) {
   lesson = read_script(file)
   if out is some(target) {
     is_script = would_overwrite(file, target) catch e { fail Failure.write_failed("{e}") }
-    if is_script { fail Failure.mistake("--out would overwrite the script") }
+    if is_script {
+      fail Failure.wrong_option("--out would overwrite the script")
+    }
   }
 
   svg = picture.draw(lesson)
@@ -84,7 +86,7 @@ fn main() -> u8 {
   run(command) catch failure {
     return match failure {
       :mistake(message) => report_error(1, message)
-      :read_failed(message) => report_error(2, message)
+      :wrong_option(message) | :read_failed(message) => report_error(2, message)
       :write_failed(message) => report_error(3, message)
     }
   }
