@@ -15,6 +15,11 @@ test "a comment ends with its line, however lines end" {
   expect read("# Monday{end}{end}a train{end}") fails BadLine { number: 3, .. }
 }
 
+test "a comment ends at a word processor's line break" {
+  expect read("# Monday\u{2028}5 guests\na bus").history
+    == [:party(positive(5)), :buses(positive(1))]
+}
+
 test "an empty script is a hotel where nobody arrives" {
   expect read("") == Script { history: [], followed: [] }
 }
