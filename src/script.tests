@@ -1,3 +1,5 @@
+import unicode
+
 test "the spec's own words are a script" {
   expect read("five guests\nan endless bus\nendlessly many buses\n").history
     == [:party(positive(5)), :buses(positive(1)), :endless_buses]
@@ -18,6 +20,21 @@ test "a comment ends with its line, however lines end" {
 test "a comment ends at a word processor's line break" {
   expect read("# Monday\u{2028}5 guests\na bus").history
     == [:party(positive(5)), :buses(positive(1))]
+}
+
+// Unicode's mandatory breaks: LF, VT, FF, CR, NEL, and the line and paragraph separators.
+fn breaks_a_line(char: Char) -> Bool {
+  char is '\n'..='\r' | '\u{85}' or unicode.category(char) is :line_separator | :paragraph_separator
+}
+
+test "a comment ends at each character that breaks a line, and at no other" {
+  for code in 0..=0xffff {
+    char = Char.of(u32(code)) else continue
+    expect read("# Monday{char}5 guests").history.size == if breaks_a_line(char) { 1 } else { 0 }
+    if breaks_a_line(char) {
+      expect read("a bus{char}{char}a train") fails BadLine { number: 3, .. }
+    }
+  }
 }
 
 test "an empty script is a hotel where nobody arrives" {
