@@ -21,7 +21,8 @@
   that a typing slip can't fill the memory. A number written in digits has no limit.
 - Number words go up to twelve. Commas in a number have to be between the thousands.
 - Capitals don't matter, except in names. A `#` starts a comment anywhere, even in a name.
-- A script's lines may end in LF, CR LF or CR.
+- A script's lines may end in LF, CR LF, CR or any other of Unicode's line breaks: VT, FF, NEL,
+  U+2028 or U+2029.
 - `follow` and `trace` lines may be anywhere in a script, and are about the whole of it.
 - A guest who is chosen twice is followed once, under the first name given.
 - If the script chooses nobody, the picture follows original guest 1. Guests with no name are

@@ -14,7 +14,14 @@ pub data BadLine { number: Int, message: Text }
 
 // A script's lines, without a byte order mark, comments or the spaces around them.
 spec fn lines_in(text: [u8]) -> List<List<u8>> {
-  plain = text.replace("\r\n", "\n").replace("\r", "\n")
+  plain = text
+    .replace("\r\n", "\n")
+    .replace("\r", "\n")
+    .replace("\u{b}", "\n")
+    .replace("\u{c}", "\n")
+    .replace("\u{85}", "\n")
+    .replace("\u{2028}", "\n")
+    .replace("\u{2029}", "\n")
   (plain.strip_prefix("\u{feff}") else plain).line_list().map(line => line.cut('#').0.trim())
 }
 
@@ -88,12 +95,19 @@ pub fn read(text: Str) -> Script {
   Script { history, followed }
 }
 
-// The script's lines, without their comments. A lone CR ends a line too, or else one comment would
-// hide all the arrivals after it.
+// The script's lines, without their comments. Each of Unicode's line breaks ends a line, or else a
+// comment would hide the arrivals that are seen below it.
 fn lines_of(text: Str) -> List<Text> {
   claim result == lines_in(text)
 
-  plain = text.replace("\r\n", "\n").replace("\r", "\n")
+  plain = text
+    .replace("\r\n", "\n")
+    .replace("\r", "\n")
+    .replace("\u{b}", "\n")
+    .replace("\u{c}", "\n")
+    .replace("\u{85}", "\n")
+    .replace("\u{2028}", "\n")
+    .replace("\u{2029}", "\n")
   plain.lines().map(line => "{line.cut('#').0.trim()}")
 }
 
