@@ -33,6 +33,10 @@ test "a comma is allowed only between the thousands" {
   expect read("1,234,567^2") == positive(1_234_567 * 1_234_567)
 }
 
+test "a decimal fraction that starts with 0 isn't taken for a whole number" {
+  expect read(each("0,500", "0,001", "00,100", "2^0,010")) fails Mistake { .. }
+}
+
 test "a number of thousands of digits is read back exactly" {
   number = positive(7).pow(each(1, 30, 9_000))
   expect read(exact(number)) == number
