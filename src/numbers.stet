@@ -38,10 +38,12 @@ spec fn word_value(word: [u8]) -> Int? {
 
 spec fn without_commas(written: [u8]) -> [u8] { written.filter(c => c != ',') }
 
+// Digits with commas stand for a number only if that's just how the number is written.
 spec fn digits_value(written: [u8]) -> Int? {
   digits = without_commas(written)
   if digits.size == 0 or not every c in digits { '0' <= c <= '9' } { return none }
-  value_of_digits(digits, 10)
+  value = value_of_digits(digits, 10)
+  if written == digits or written == decimal_with_commas(value) { value } else { none }
 }
 
 spec fn power_value(word: [u8]) -> Int? {
