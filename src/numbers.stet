@@ -116,7 +116,7 @@ fn read_digits(written: Str) -> Nat? {
   proof replacing_drops_commas(written)
   digits = written.replace(",", "")
   number = try Nat.parse_decimal(digits, system.no_limit)
-  if written == digits or written == digits.with_commas() { number } else { none }
+  if written == digits or written == exact(number.to_integer()) { number } else { none }
 }
 
 proof fn replacing_drops_commas(written: [u8]) {
