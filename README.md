@@ -67,7 +67,7 @@ What you write:
 - If a script is accepted, its arrivals are just those on its lines, in the order written. Its
   chosen guests are just those that its lines follow or trace.
 - A number that's accepted is read as its own value, and has commas only where they belong.
-- A guest's name that's accepted is read as that guest.
+- A guest's name that's accepted is read as that guest. It never leaves out which of several buses.
 - A number that's written out in full has its own digits, and is read back as the same number.
 
 The picture's plan:

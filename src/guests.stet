@@ -18,19 +18,24 @@ pub fn words_of(phrase: Str) -> List<Text> {
 }
 
 // Whether these words are a name for this guest.
-pub spec fn names(words: [[u8]], guest: Guest) -> Bool {
+pub spec fn names(words: [[u8]], history: [Arrival], guest: Guest) -> Bool {
   match words {
     ["guest", number] | ["original", "guest", number] =>
       guest is :original(room) and spells(number, room.value())
-    ["arrival", number, ..] =>
-      guest is :newcomer(at, ticket) and spells(number, at + 1) and names_ticket(words[2..], ticket)
+    ["arrival", number, ..] => guest is :newcomer(at, ticket)
+      and at < history.size
+      and spells(number, at + 1)
+      and names_ticket(words[2..], history[at], ticket)
     else => false
   }
 }
 
-spec fn names_ticket(words: [[u8]], ticket: Ticket) -> Bool {
+// The bus can be left out only where there's no choice of one.
+spec fn names_ticket(words: [[u8]], arrival: Arrival, ticket: Ticket) -> Bool {
   match words {
-    ["guest" | "seat", seat] => ticket.bus.value() == 1 and spells(seat, ticket.seat.value())
+    ["guest", seat] => arrival is :party(_) and spells(seat, ticket.seat.value())
+    ["seat", seat] =>
+      arrival is :buses(count) and count.value() == 1 and spells(seat, ticket.seat.value())
     ["bus", bus, "seat", seat] =>
       spells(bus, ticket.bus.value()) and spells(seat, ticket.seat.value())
     else => false
@@ -40,14 +45,16 @@ spec fn names_ticket(words: [[u8]], ticket: Ticket) -> Bool {
 // Reads a name such as "guest 7" or "arrival 3 bus 2 seat 9", and checks that this guest exists.
 pub fn read(history: [Arrival], phrase: Str) -> Guest {
   claim if succeeds {
-    hotel.is_staying(history, result) and names(words_in(phrase), result)
+    hotel.is_staying(history, result) and names(words_in(phrase), history, result)
   }
 
   read_words(history, words_of(phrase))
 }
 
 pub fn read_words(history: [Arrival], words: [Text]) -> Guest {
-  claim if succeeds { hotel.is_staying(history, result) and names(words, result) }
+  claim if succeeds {
+    hotel.is_staying(history, result) and names(words, history, result)
+  }
 
   match words {
     ["guest", room] | ["original", "guest", room] => :original(numbers.read(room))

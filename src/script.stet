@@ -59,7 +59,7 @@ spec fn chooses(line: [u8], history: [Arrival], guest: Guest) -> Bool {
   all = words_in(line)
   words = all[..all.find_where(word => word == "as") else all.size]
   match words {
-    ["follow", ..] => guests.names(words[1..], guest)
+    ["follow", ..] => guests.names(words[1..], history, guest)
     ["trace", "room", room] => spells(room, hotel.final_room(history, guest))
     else => false
   }
