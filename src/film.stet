@@ -60,6 +60,7 @@ spec fn Film.shows_its_stars(self, row: [Part], stage: Int) -> Bool {
 pub fn Film.slots(self, before: Int, after: Int) -> List<Slot> {
   require 0 <= before <= after <= @history.size
   claim corridor.is_whole(corridor.parts_of(result))
+  claim every room in 1..=12 { corridor.has_door(corridor.parts_of(result), room) }
   claim @shows_its_stars(corridor.parts_of(result), before)
   claim @shows_its_stars(corridor.parts_of(result), after)
 
