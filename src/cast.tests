@@ -10,3 +10,12 @@ test "a guest has no room until they arrive" {
 }
 
 expect [0, 25, 26, 27, 702].map(position => letters(position)) == ["A", "Z", "AA", "AB", "AAA"]
+
+test "two followed guests can be told apart by their tags" {
+  lesson = each(
+    "follow guest 10^6 as Student A\nfollow guest 10^7 as Student B",
+    "follow guest 10^6 as B\nfollow guest 10^7",
+  )
+  cast = stars(script.read(lesson))
+  expect cast[0].tag != cast[1].tag
+}
