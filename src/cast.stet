@@ -26,6 +26,11 @@ pub fn stars(lesson: Script) -> List<Star> {
     at < result.size and result[at].guest == followed.guest
   }
 
+  // No two followed guests look alike.
+  claim every at in 0..result.size {
+    every earlier in 0..at { result[earlier].tag != result[at].tag }
+  }
+
   if lesson.followed.is_empty() {
     first = Followed { guest: :original(positive(1)), name: none, is_traced: false }
     return [star(lesson, 0, first)]
