@@ -73,6 +73,7 @@ What you write:
 The picture's plan:
 - The corridor is divided into doors, folds and its endless end with no room left out or repeated.
 - The first twelve rooms have doors, and so does each chosen guest's room at every stage.
+- No two chosen guests have the same tag.
 - A room that the corridor isn't asked to show gets a door only if it's alone between two that are.
 - Each walk takes its guest from the room or the seat that they had to the room that they get, and
   no two end in the same room. For any doors and seats, the walks include one from each, and one to

@@ -33,24 +33,50 @@ pub fn stars(lesson: Script) -> List<Star> {
 
   if lesson.followed.is_empty() {
     first = Followed { guest: :original(positive(1)), name: none, is_traced: false }
-    return [star(lesson, 0, first)]
+    return [star(lesson, first, letters(0))]
   }
 
-  List.filled_by(lesson.followed.size, at => star(lesson, at, lesson.followed[at]))
+  var cast = List<Star>()
+  for followed in lesson.followed {
+    cast.push(star(lesson, followed, free_tag(lesson, followed, cast)))
+  }
+
+  cast
 }
 
-fn star(lesson: Script, position: Int, followed: Followed) -> Star {
+// A guest is tagged with their name if no earlier star has that tag. Otherwise they get the first
+// letter, from their own place in the order on, that's nobody's tag or name.
+fn free_tag(lesson: Script, followed: Followed, earlier: [Star]) -> Text {
+  claim every other in earlier { other.tag != result }
+
+  if followed.name is some(name) {
+    tag = shortened(name)
+    if not earlier.any(other => other.tag == tag) { return tag }
+  }
+
+  var position: Int = earlier.size
+  loop {
+    tag = letters(position)
+    is_a_name = lesson.followed.any(other => other.name == tag)
+    if not is_a_name and not earlier.any(other => other.tag == tag) { return tag }
+    position += 1
+  }
+}
+
+fn star(lesson: Script, followed: Followed, tag: Str) -> Star {
+  claim result.tag == tag
   claim result.guest == followed.guest and hotel.is_staying(lesson.history, result.guest)
   claim hotel.is_journey(lesson.history, result.guest, result.rooms)
 
   rooms = hotel.journey(lesson.history, followed.guest)
-  name = followed.name else letters(position)
-  var caption = "{name}: {guests.describe(lesson.history, followed.guest)}"
+  name = followed.name else tag
+  title = if shortened(name) == tag { name } else { "{tag} ({name})" }
+  var caption = "{title}: {guests.describe(lesson.history, followed.guest)}"
   if followed.is_traced {
     caption.add(", traced from room {exact(rooms[rooms.size - 1])}")
   }
 
-  Star { guest: followed.guest, tag: shortened(name), caption, rooms }
+  Star { guest: followed.guest, tag, caption, rooms }
 }
 
 // A to Z, then AA, AB and so on.

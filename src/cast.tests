@@ -19,3 +19,16 @@ test "two followed guests can be told apart by their tags" {
   cast = stars(script.read(lesson))
   expect cast[0].tag != cast[1].tag
 }
+
+test "a guest whose tag is taken gets a free letter, and their card says which" {
+  cast = stars(script.read("""
+    follow guest 1
+    follow guest 2 as Alexander
+    follow guest 3 as Alexandra
+    follow guest 4
+    follow guest 5 as A
+    """))
+  expect cast.map(found => found.tag) == ["B", "Alexa…", "C", "D", "A"]
+  expect cast.map(found => "{found.caption.cut(':').0}")
+    == ["B", "Alexander", "C (Alexandra)", "D", "A"]
+}
