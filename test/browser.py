@@ -56,6 +56,12 @@ def check_playing(history, guests):
         check_doors(frame, history[:stage], tags)
 
 
+def check_labels(script):
+    """Expects each door's and fold's number to fit its plate, where no neighbor can cover it."""
+    [frame] = frames_of(script, [1])
+    assert frame["spilled"] == [], frame["spilled"]
+
+
 if not shutil.which("chromium"):
     Path(os.environ["SKIP_FILE"]).write_text("Chromium isn't installed")
     sys.exit()
@@ -64,3 +70,5 @@ check_playing(
     [("guests", 5), ("buses", 1), ("buses", None), ("buses", 6)],
     [(0, 1, 1), (2, 1, 507), (3, 10**6, 10**9)],
 )
+
+check_labels("follow guest 10^100000")

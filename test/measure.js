@@ -16,6 +16,13 @@ function isInside(inner, outer) {
   return b.left <= a.left && a.right <= b.right && b.top <= a.top && a.bottom <= b.bottom;
 }
 
+// Whether a door's or a fold's number stays between the sides of the plate that's behind it.
+function fitsItsPlate(part) {
+  const text = part.querySelector("text");
+  const [a, b] = [text.getBBox(), text.previousElementSibling.getBBox()];
+  return b.x <= a.x && a.x + a.width <= b.x + b.width;
+}
+
 function frameAt(time) {
   picture.setCurrentTime(time);
   const guests = showing(".guest");
@@ -25,6 +32,7 @@ function frameAt(time) {
       label: textsOn(door)[0],
       guests: guests.filter(guest => isInside(guest.firstElementChild, door)).map(textsOn),
     })),
+    spilled: showing(".door, .fold").filter(part => !fitsItsPlate(part)).map(textsOn),
   };
 }
 
