@@ -71,4 +71,8 @@ check_playing(
     [(0, 1, 1), (2, 1, 507), (3, 10**6, 10**9)],
 )
 
-check_labels("follow guest 10^100000")
+# Labels of every length. Many guests leave the folds narrow, and one lets its fold open.
+LENGTHS = [*range(1, 31), *(10**power for power in range(2, 7))]
+check_labels("".join(f"follow guest 10^{length}\n" for length in LENGTHS))
+for length in [9, 27, 10**3, 10**6]:
+    check_labels(f"follow guest 10^{length}")

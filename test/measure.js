@@ -2,6 +2,10 @@
 // replaces the picture with what it saw, as JSON.
 const picture = document.documentElement;
 
+// Text is measured in whole pixels, so a wide picture mustn't be shrunk to fit the window.
+picture.setAttribute("width", picture.viewBox.baseVal.width);
+picture.setAttribute("height", picture.viewBox.baseVal.height);
+
 function isShowing(element) {
   if (element === picture) return true;
   const style = getComputedStyle(element);
