@@ -89,7 +89,8 @@ The proofs stop there. These are only tested:
   the walks, with rooms of over 1,000 digits. It checks each door, fold, card and formula, where each
   guest sets out and arrives, and the dotted paths.
 - That a browser plays it. If Chromium is installed, a test looks there at who stands at each door,
-  through two loops of the animation. No other browser is tried.
+  through two loops of the animation, and at whether each door's and fold's number fits its plate.
+  No other browser is tried.
 - The command line, its exit codes, and that a picture is saved whole or not at all.
 
 The tests also compare the hotel with a porter who hands out rooms without formulas. That the

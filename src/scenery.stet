@@ -12,6 +12,9 @@ pub const muted = "#a9aed3"
 pub const gold = "#ffcf4a"
 pub const digits_font = "DejaVu Sans Mono, Menlo, Consolas, monospace"
 
+// A character's width in that font, as a share of the font's size, with a little to spare.
+const digit_aspect = 0.63
+
 // Heights in the corridor, in pixels from the top of the picture.
 const ceiling_y = 196
 const door_top_y = 300
@@ -71,15 +74,20 @@ fn door(room: Positive, width: Int) -> Html {
     <path d="M{middle} {ceiling_y + 12}v8" stroke="#7a5632" stroke-width="2"/><circle cx="{middle}" cy="{ceiling_y + 24}" r="6" fill="#fffbe6" stroke="#d9a441"/>
     <path d="M{middle - 21} {floor_y}V{door_top_y + 20}a21 21 0 0 1 42 0V{floor_y}" fill="#3b2d4a" stroke="#7a5632" stroke-width="3"/>
     <rect x="{middle - plate_width / 2}" y="{plate_top}" width="{plate_width}" height="{14 * lines.size + 9}" rx="4" fill="{paper}" stroke="#b98d5a"/>
-    {number_lines(lines, middle, plate_top + 17, if is_short { 15 } else { 12 })}
+    {number_lines(lines, middle, plate_top + 17, if is_short { 15 } else { 12 }, plate_width)}
     """
 }
 
-fn number_lines(lines: [Text], x: Int, y: Int, font_size: Int) -> Html {
-  spans: List<Html> =
-    List.filled_by(lines.size, at => { "<tspan x=\"{x}\" y=\"{y + 14 * at}\">{lines[at]}</tspan>" })
+// Centers the lines on `x`. One that's too long for `width`, such as a count of digits, shrinks.
+fn number_lines(lines: [Text], x: Int, y: Int, font_size: Int, width: Int) -> Html {
+  spans: List<Html> = List.filled_by(lines.size, at => {
+    fitting_size = F64(width) / (digit_aspect * F64(lines[at].char_count()))
+    size = min(F64(font_size), fitting_size).to_fixed(1)
+    "<tspan x=\"{x}\" y=\"{y + 14 * at}\" font-size=\"{size}\">{lines[at]}</tspan>"
+  })
+
   """
-    <text font-family="{digits_font}" font-size="{font_size}" font-weight="bold" text-anchor="middle" fill="{ink}">{spans}</text>
+    <text font-family="{digits_font}" font-weight="bold" text-anchor="middle" fill="{ink}">{spans}</text>
     """
 }
 
@@ -104,7 +112,7 @@ fn fold(hidden: big.Integer, width: Int) -> Html {
   """
     {backdrop(width)}{shapes}
     <rect x="{middle - label_width / 2}" y="262" width="{label_width}" height="{14 * lines.size + 38}" rx="4" fill="{paper}" stroke="#b98d5a"/>
-    {number_lines(lines, middle, 279, font_size)}
+    {number_lines(lines, middle, 279, font_size, label_width)}
     <text font-size="12" text-anchor="middle" fill="{ink}"><tspan x="{middle}" y="{279 + 14 * lines.size}">rooms</tspan><tspan x="{middle}" dy="13">folded</tspan></text>
     """
 }
