@@ -5,6 +5,11 @@
   empty. Triangular rooms would double the digits of every room number at each such arrival, and
   powers of two would put bus 10^12 in a room too long to write down. So the passengers queue along
   diagonals, and then come in as one bus does. Would the teacher rather show one of the others?
+- Should scripts be read more loosely? These are refused, with their line's number: several arrivals
+  on one line, as the spec lists them, "infinitely many buses", and a no-break space between words,
+  as pasted text may have. A `#` in a name starts a comment, so `as C#` is silently named C.
+- Should a script's size be limited? Only each power is. The picture takes about 100 KB for each
+  arrival, and much more time and space if many arrivals have numbers like 10^1000000.
 
 ## Rules that must always hold
 1. No two guests ever share a room.
@@ -17,9 +22,10 @@
 
 ## Other rules that a user would notice
 - A party of 0, or 0 buses, is a mistake. A script with no arrivals is allowed.
-- A power such as 10^1000000 is refused if its exponent times its base's bits is over 4,000,000, so
-  that a typing slip can't fill the memory. A number written in digits has no limit.
-- Number words go up to twelve. Commas in a number have to be between the thousands.
+- A power is refused if its exponent times its base's bits is over 4,000,000, so that a typing slip
+  can't fill the memory. 10^1000000 is just allowed. A number written in digits has no limit.
+- Number words go up to twelve. Commas in a number have to be between the thousands, and a number
+  that has them can't start with 0.
 - Capitals don't matter, except in names. A `#` starts a comment anywhere, even in a name.
 - A script's lines may end in LF, CR LF, CR or any other of Unicode's line breaks: VT, FF, NEL,
   U+2028 or U+2029.
