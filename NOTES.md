@@ -1,15 +1,7 @@
 # Notes
 
 ## Open questions
-- The spec lets the command choose its rule for endlessly many buses. Prime powers would leave rooms
-  empty. Triangular rooms would double the digits of every room number at each such arrival, and
-  powers of two would put bus 10^12 in a room too long to write down. So the passengers queue along
-  diagonals, and then come in as one bus does. Would the teacher rather show one of the others?
-- Should scripts be read more loosely? These are refused, with their line's number: several arrivals
-  on one line, as the spec lists them, "infinitely many buses", and a no-break space between words,
-  as pasted text may have. A `#` in a name starts a comment, so `as C#` is silently named C.
-- Should a script's size be limited? Only each power is. The picture takes about 100 KB for each
-  arrival, and much more time and space if many arrivals have numbers like 10^1000000.
+None.
 
 ## Rules that must always hold
 1. No two guests ever share a room.
@@ -19,6 +11,9 @@
 5. Tracing a room backward always recovers the original guest.
 6. The picture tells the truth: each guest walks to the room that the formulas give, a followed
    guest's room is never folded away, and each fold counts exactly the rooms that it hides.
+7. An accepted script's arrivals are exactly those that were written, in the order written, however
+   they're spread over lines.
+8. A card never gives a room that its guest hasn't yet reached.
 
 ## Other rules that a user would notice
 - A party of 0, or 0 buses, is a mistake. A script with no arrivals is allowed.
@@ -26,6 +21,11 @@
   can't fill the memory. 10^1000000 is just allowed. A number written in digits has no limit.
 - Number words go up to twelve. Commas in a number have to be between the thousands, and a number
   that has them can't start with 0.
+- Any word of an arrival may have one comma after it. Only one after "guest", "guests", "bus" or
+  "buses" ends the arrival, so `5, guests, a bus,` is two arrivals. A comma can't follow a space.
+- A full stop may have spaces or a comma before it. A `follow` or `trace` line can have one only in
+  its name.
+- Each run of spaces in a name, no-break ones included, becomes one plain space.
 - Capitals don't matter, except in names. A `#` starts a comment anywhere, even in a name.
 - A script's lines may end in LF, CR LF, CR or any other of Unicode's line breaks: VT, FF, NEL,
   U+2028 or U+2029.
