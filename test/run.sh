@@ -33,6 +33,7 @@ expect_exit 2 "$PROGRAM" trace lesson
 # Output that's lost isn't a success.
 expect_exit 3 sh -c '"$PROGRAM" explain lesson > /dev/full'
 expect_exit 3 sh -c '"$PROGRAM" draw lesson > /dev/full'
+expect_exit 3 sh -c '"$PROGRAM" --help > /dev/full'
 
 # However the script and the picture are named, the script is never replaced and another file is.
 cp lesson kept
