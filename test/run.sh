@@ -30,10 +30,15 @@ expect_text out usage
 
 expect_exit 2 "$PROGRAM" trace lesson
 
-# Output that's lost isn't a success.
-expect_exit 3 sh -c '"$PROGRAM" explain lesson > /dev/full'
-expect_exit 3 sh -c '"$PROGRAM" draw lesson > /dev/full'
-expect_exit 3 sh -c '"$PROGRAM" --help > /dev/full'
+# Whatever is being printed, output that's lost exits with 3 and says so.
+for words in 'explain lesson' 'draw lesson' 'follow lesson guest 1' 'trace lesson 1' \
+  --help -h help 'explain --help' 'draw -h' 'follow --help' 'help trace'; do
+  expect_exit 0 sh -c "\"\$PROGRAM\" $words"
+  for lost in '> /dev/full' '>&-'; do
+    expect_exit 3 sh -c "\"\$PROGRAM\" $words $lost"
+    expect_text err 'hotel: "standard output"'
+  done
+done
 
 # However the script and the picture are named, the script is never replaced and another file is.
 cp lesson kept
