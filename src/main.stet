@@ -81,15 +81,23 @@ fn report_error(exit_code: u8, message: Str) -> u8 {
   io.report(exit_code, "hotel: {system.unquoted_line(message)}")
 }
 
+fn report_failure(failure: Failure) -> u8 {
+  match failure {
+    :mistake(message) => report_error(1, message)
+    :wrong_option(message) | :read_failed(message) => report_error(2, message)
+    :write_failed(message) => report_error(3, message)
+  }
+}
+
 fn main() -> u8 {
-  command = cli.read<Command>("hotel") catch e { return cli.report(e) }
-  run(command) catch failure {
-    return match failure {
-      :mistake(message) => report_error(1, message)
-      :wrong_option(message) | :read_failed(message) => report_error(2, message)
-      :write_failed(message) => report_error(3, message)
-    }
+  // The help goes through `print`, so that losing it is reported as for any other output.
+  command = cli.read<Command>("hotel", prints_help: false) catch e {
+    if e.reason is not :help { return cli.report(e) }
+    help = e.help.map(line => "{line.unquoted()}\n").join("")
+    print(help) catch failure { return report_failure(failure) }
+    return 0
   }
 
+  run(command) catch failure { return report_failure(failure) }
   0
 }
