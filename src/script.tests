@@ -69,6 +69,12 @@ test "guests are chosen by who they are or by their last room, anywhere in the s
   ]
 }
 
+test "a # straight after a character of a name is part of it" {
+  lesson = read("5 guests#note\nfollow guest 1 as C#\nfollow arrival 1, guest 2 as Ada # the first")
+  expect lesson.history == [:party(positive(5))]
+  expect lesson.followed.map(chosen => chosen.name) == ["C#", "Ada"]
+}
+
 test "a mistake is reported with its line" {
   line = each(
     "0 guests",
