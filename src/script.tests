@@ -75,6 +75,48 @@ test "a # straight after a character of a name is part of it" {
   expect lesson.followed.map(chosen => chosen.name) == ["C#", "Ada"]
 }
 
+// What a word of a name may start with. Any of these or a # may follow.
+table NamePiece | text: Str {
+  letter        | "C"
+  accented      | "é"
+  digit         | "1"
+  comma         | ","
+  stop          | "."
+  keyword       | "as"
+  arrival       | "bus"
+}
+
+table Gap | text: Str {
+  space   | " "
+  tab     | "\t"
+  wide    | " \t "
+}
+
+// In `rest`, none stands for a #.
+data NameWord { first: NamePiece, rest: List<NamePiece?> }
+
+fn NameWord.text(self) -> Text {
+  @first.text + @rest.map(piece => "{piece?.text else "#"}").join("")
+}
+
+test "a name is read whole, and the comment after it isn't" (
+  first: NameWord,
+  more: List<NameWord>,
+  gap: Gap,
+  comment: NameWord?,
+) {
+  choice = each("follow guest 1 as", "Trace Room 1, AS,")
+  words = ([first] + more).map(word => word.text())
+  end = if comment is some(word) { "{gap.text}#{word.text()}" } else { "" }
+  expect read("{choice}{gap.text}{words.join(gap.text)}{end}").followed[0].name == words.join(" ")
+}
+
+test "a # anywhere before a name starts a comment" {
+  line = each("follow guest 12 as C", "trace room 12 as, C", "12 guests as C")
+  before = line[..each(0..line.size)]
+  expect (read("{before}#x as D#") catch _ { none }) == (read(before) catch _ { none })
+}
+
 test "a mistake is reported with its line" {
   line = each(
     "0 guests",
