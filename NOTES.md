@@ -26,7 +26,7 @@ None.
 - A full stop may have spaces or a comma before it. A `follow` or `trace` line can have one only in
   its name.
 - Each run of spaces in a name, no-break ones included, becomes one plain space.
-- Capitals don't matter, except in names. A `#` starts a comment anywhere, even in a name.
+- Capitals don't matter, except in names.
 - A script's lines may end in LF, CR LF, CR or any other of Unicode's line breaks: VT, FF, NEL,
   U+2028 or U+2029.
 - `follow` and `trace` lines may be anywhere in a script, and are about the whole of it.

@@ -44,6 +44,9 @@ Every bus is endless, and q is a passenger's place when all the buses empty into
 diagonal at a time. `guest 7` is whoever started in room 7. Everything is numbered from 1, and a
 number can be written as `five`, `1200`, `1,200` or `10^100`.
 
+A `#` starts a comment, unless it comes straight after a character of a name. So `as C#` is C#, and
+`as Ada # the first` is Ada.
+
 `follow` chooses a guest for the picture and for `explain`, and `trace room` chooses whoever ends up
 in that room. `as NAME` is optional. The picture shows the first twelve rooms and the chosen guests'
 rooms, and folds away the rest. A coat has its arrival's color, and the guest's number, seat or

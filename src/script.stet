@@ -22,7 +22,16 @@ spec fn lines_in(text: [u8]) -> List<List<u8>> {
     .replace("\u{85}", "\n")
     .replace("\u{2028}", "\n")
     .replace("\u{2029}", "\n")
-  (plain.strip_prefix("\u{feff}") else plain).line_list().map(line => line.cut('#').0.trim())
+    .replace("\t", " ")
+  (plain.strip_prefix("\u{feff}") else plain).line_list().map(line => before_comment(line).trim())
+}
+
+// Once a name has begun, it takes a space before a # to start a comment.
+spec fn before_comment(line: [u8]) -> [u8] {
+  start = line.cut('#').0
+  words = words_in(start)
+  has_name = is_choice(start) and any at in 1..words.size { words[at - 1] == "as" }
+  if has_name { line[..line.find_bytes(" #") else line.size] } else { start }
 }
 
 spec fn is_choice(line: [u8]) -> Bool { words_in(line) is ["follow" | "trace", ..] }
@@ -108,7 +117,18 @@ fn lines_of(text: Str) -> List<Text> {
     .replace("\u{85}", "\n")
     .replace("\u{2028}", "\n")
     .replace("\u{2029}", "\n")
-  plain.lines().map(line => "{line.cut('#').0.trim()}")
+    .replace("\t", " ")
+  plain.lines().map(line => "{without_comment(line).trim()}")
+}
+
+// A # that comes straight after a character of a name is part of it, as in "as C#".
+fn without_comment(line: Str) -> Str {
+  claim result == before_comment(line)
+
+  (start, some(_)) = line.cut('#') else return line
+  words = guests.words_of(start)
+  is_in_name = names_a_guest(start) and words[..words.size - 1].has("as")
+  if is_in_name { line[..line.find_bytes(" #") else line.size] } else { start }
 }
 
 fn names_a_guest(line: Str) -> Bool { guests.words_of(line) is ["follow" | "trace", ..] }
