@@ -48,12 +48,12 @@ spec fn brings(line: [u8], arrival: Arrival) -> Bool {
       else => false
     }
     :buses(count) => match words_in(line) {
-      ["a", "bus"] | ["an", "endless", "bus"] => count.value() == 1
-      [number, "bus" | "buses"] | [number, "endless", "bus" | "buses"] =>
+      ["a", "bus"] | ["an", "endless" | "infinite", "bus"] => count.value() == 1
+      [number, "bus" | "buses"] | [number, "endless" | "infinite", "bus" | "buses"] =>
         spells(number, count.value())
       else => false
     }
-    :endless_buses => words_in(line) is ["endlessly", "many", "buses"]
+    :endless_buses => words_in(line) is ["endlessly" | "infinitely", "many", "buses"]
   }
 }
 
@@ -153,12 +153,12 @@ fn read_arrival(line: Str) -> Arrival {
   claim if succeeds { is_arrival(line) and brings(line, result) }
 
   match guests.words_of(line) {
-    ["endlessly", "many", "buses"] => :endless_buses
+    ["endlessly" | "infinitely", "many", "buses"] => :endless_buses
     ["a", "guest"] => :party(positive(1))
-    ["a", "bus"] | ["an", "endless", "bus"] => :buses(positive(1))
+    ["a", "bus"] | ["an", "endless" | "infinite", "bus"] => :buses(positive(1))
     [size, "guest" | "guests"] => :party(numbers.read(size))
-    [count, "bus" | "buses"] if count != "endless" => :buses(numbers.read(count))
-    [count, "endless", "bus" | "buses"] => :buses(numbers.read(count))
+    [count, "bus" | "buses"] if count is not "endless" | "infinite" => :buses(numbers.read(count))
+    [count, "endless" | "infinite", "bus" | "buses"] => :buses(numbers.read(count))
     else => fail Mistake {
       message: "expected a line such as \"5 guests\", \"an endless bus\", \"3 buses\", "
         + "\"endlessly many buses\", \"follow guest 1\" or \"trace room 100\"",

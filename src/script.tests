@@ -45,6 +45,20 @@ test "an arrival's description is a line that brings it" (arrival: Arrival) {
   expect read(guests.describe_arrival(arrival)).history == [arrival]
 }
 
+fn reading_of(text: Str) -> Text {
+  "{read(text).history}" catch e { e.message }
+}
+
+test "infinite and infinitely are read just as endless and endlessly are" {
+  first = each("", "a", "an", "one", "3", "endlessly")
+  second = each("endless", "endlessly", "endlessly many", "endless many", "many endless")
+  line = "{first} {second} {each("bus", "buses", "guests")}"
+
+  // A message may quote the word that was typed.
+  expect reading_of(line.replace("endless", "infinite")).replace("\"infinite", "\"endless")
+    == reading_of(line)
+}
+
 table Filler | text: Str {
   nothing    | ""
   blank      | "\n \t\n"
