@@ -44,7 +44,8 @@ Every bus is endless, and q is a passenger's place when all the buses empty into
 diagonal at a time. `guest 7` is whoever started in room 7. Everything is numbered from 1, and a
 number can be written as `five`, `1200`, `1,200` or `10^100`.
 
-You can write `infinite` for `endless`, as in `an infinite bus`, and `infinitely many buses`.
+You can write `infinite` for `endless`, as in `an infinite bus`, and `infinitely many buses`. A
+no-break space (U+00A0 or U+202F), as in pasted text, counts as a space.
 
 A `#` starts a comment, unless it comes straight after a character of a name. So `as C#` is C#, and
 `as Ada # the first` is Ada.

@@ -23,6 +23,8 @@ spec fn lines_in(text: [u8]) -> List<List<u8>> {
     .replace("\u{2028}", "\n")
     .replace("\u{2029}", "\n")
     .replace("\t", " ")
+    .replace("\u{a0}", " ")
+    .replace("\u{202f}", " ")
   (plain.strip_prefix("\u{feff}") else plain).line_list().map(line => before_comment(line).trim())
 }
 
@@ -104,8 +106,8 @@ pub fn read(text: Str) -> Script {
   Script { history, followed }
 }
 
-// The script's lines, without their comments. Each of Unicode's line breaks ends a line, or else a
-// comment would hide the arrivals that are seen below it.
+// The script's lines, with plain spaces and without their comments. Each of Unicode's line breaks
+// ends a line, or else a comment would hide the arrivals that are seen below it.
 fn lines_of(text: Str) -> List<Text> {
   claim result == lines_in(text)
 
@@ -118,6 +120,8 @@ fn lines_of(text: Str) -> List<Text> {
     .replace("\u{2028}", "\n")
     .replace("\u{2029}", "\n")
     .replace("\t", " ")
+    .replace("\u{a0}", " ")
+    .replace("\u{202f}", " ")
   plain.lines().map(line => "{without_comment(line).trim()}")
 }
 

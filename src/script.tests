@@ -59,6 +59,13 @@ test "infinite and infinitely are read just as endless and endlessly are" {
     == reading_of(line)
 }
 
+test "a no-break space counts as a space anywhere" {
+  lesson = " five guests \n \n3 endless buses # hi\nfollow guest 1 as Ada King # C\ntrace room 9 "
+  space = each("\u{a0}", "\u{202f}")
+  expect read(lesson.replace(" ", space)) == read(lesson)
+  expect read("1{space}000 guests") fails BadLine { number: 1, .. }
+}
+
 table Filler | text: Str {
   nothing    | ""
   blank      | "\n \t\n"
@@ -100,10 +107,12 @@ table NamePiece | text: Str {
   arrival       | "bus"
 }
 
-table Gap | text: Str {
-  space   | " "
-  tab     | "\t"
-  wide    | " \t "
+table Gap  | text: Str {
+  space    | " "
+  tab      | "\t"
+  wide     | " \t "
+  no_break | "\u{a0}"
+  narrow   | "\u{202f}"
 }
 
 // In `rest`, none stands for a #.
