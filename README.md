@@ -44,8 +44,13 @@ Every bus is endless, and q is a passenger's place when all the buses empty into
 diagonal at a time. `guest 7` is whoever started in room 7. Everything is numbered from 1, and a
 number can be written as `five`, `1200`, `1,200` or `10^100`.
 
-You can write `infinite` for `endless`, as in `an infinite bus`, and `infinitely many buses`. A
-no-break space (U+00A0 or U+202F), as in pasted text, counts as a space.
+A line may list several arrivals, with a comma and a space between each and the next, and may end
+with a full stop. They're numbered from left to right, so this is the same three arrivals as above:
+
+    five guests, an infinite bus, infinitely many buses.
+
+`infinite` may stand for any `endless`, and `infinitely` for `endlessly`. A no-break space (U+00A0 or
+U+202F), as in pasted text, counts as a space. A `follow` or a `trace` needs a line of its own.
 
 A `#` starts a comment, unless it comes straight after a character of a name. So `as C#` is C#, and
 `as Ada # the first` is Ada.
@@ -70,8 +75,9 @@ The hotel:
   guest, always comes to an end.
 
 What you write:
-- If a script is accepted, its arrivals are just those on its lines, in the order written. Its
-  chosen guests are just those that its lines follow or trace.
+- If a script is accepted, its arrivals are just those on its lines, in the order written, however
+  many share a line. No word of such a line is passed over, and there's a comma between any two
+  arrivals on it. The script's chosen guests are just those that its lines follow or trace.
 - A number that's accepted is read as its own value, and has commas only where they belong.
 - A guest's name that's accepted is read as that guest. It never leaves out which of several buses.
 - A number that's written out in full has its own digits, and is read back as the same number.

@@ -10,8 +10,8 @@ import ./script { Script }
 
 // Plays a script of arrivals at an endless hotel that's always full.
 //
-// A script has a line for each arrival, such as "5 guests", "an endless bus", "3 buses" or
-// "endlessly many buses". Give - as the script to read standard input.
+// A script lists arrivals, such as "5 guests", "an endless bus", "3 buses" or "endlessly many
+// buses", a line each or with commas between them. Give - as the script to read standard input.
 type Command =
   | draw(script: cli.FileOrDash, Drawing)  // make an animated SVG of the corridor
   | explain(script: cli.FileOrDash)        // print each arrival's rule, forward and backward

@@ -110,6 +110,97 @@ test "explain ends with the guests that the script chooses" with scenarios {
   })
 }
 
+// Runs a command on a script from standard input, and expects it to print just this.
+fn expect_printed(command: Str, input: Str, stdout: Str) {
+  with_tool(() => {
+    expect run_command(command, input: input) == CommandResult { stdout }
+  })
+}
+
+test "arrivals on one line are numbered from left to right" with scenarios {
+  input = "1,200 guests, 1,000 buses, a guest # not this, a bus\n2 guests\n"
+  expect_printed("follow - guest 1", input, """
+    original guest 1
+      at the start      room 1
+      after arrival 1   room 1,201
+      after arrival 2   room 1,202,201
+      after arrival 3   room 1,202,202
+      after arrival 4   room 1,202,204
+
+    """)
+}
+
+test "the spec's own list of arrivals can be traced" with scenarios {
+  expect_printed(
+    "trace - 2026",
+    "five guests, an endless bus, endlessly many buses.\n",
+    """
+      room 2,026
+        after arrival 3   room 2,026
+        after arrival 2   room 1,013
+        That's arrival 2, seat 507.
+
+      """,
+  )
+}
+
+test "a textbook's words can be followed" with scenarios {
+  input = "Infinitely many buses\nan infinite bus. # just one\n3 infinite buses\n"
+  expect_printed("follow - arrival 1 bus 2 seat 3", input, """
+    arrival 1, bus 2, seat 3
+      after arrival 1   room 15
+      after arrival 2   room 30
+      after arrival 3   room 120
+
+    """)
+}
+
+test "a pasted list with no-break spaces can be traced" with scenarios {
+  expect_printed(
+    "trace - 18",
+    "five\u{a0}guests,\u{a0}two\u{202f}buses\u{a0}\n\u{a0}\n",
+    """
+      room 18
+        after arrival 2   room 18
+        after arrival 1   room 6
+        at the start      room 1
+        That's original guest 1.
+
+      """,
+  )
+}
+
+test "explain gives a name with its #, and without its comment" with scenarios {
+  input = "5 guests#note\nfollow guest 1 as C#\nfollow arrival 1, guest 2 as Ada # the first\n"
+  with_tool(() => {
+    expect run_command("explain -", input: input).stdout.ends_with("""
+        original guest n          room n + 5
+        arrival 1, guest g        room g
+
+      C#: original guest 1
+        at the start      room 1
+        after arrival 1   room 6
+
+      Ada: arrival 1, guest 2
+        after arrival 1   room 2
+
+      """)
+  })
+}
+
+test "a bad list exits with 1, and gives only its line" with scenarios {
+  (input, line) = each(
+    ("a guest, a bus, 3 buses\n1, 200 guests\n", 2),
+    ("a bus\n\nfive guests, follow guest 1\n", 3),
+    ("five guests a bus\n", 1),
+  )
+  with_tool(() => {
+    refused = run_command("trace - 1", input: input)
+    expect refused.exit_code == 1 and refused.stdout == ""
+    expect refused.stderr.starts_with("hotel: line {line}: ")
+  })
+}
+
 test "a guest or a room that doesn't exist exits with 1" with scenarios {
   with_tool(() => {
     expect run_command("follow lesson arrival 1 guest 6")

@@ -1,4 +1,4 @@
-// Reads a teacher's script, which has an arrival or a guest to follow on each line.
+// Reads a teacher's script, which has arrivals or a guest to follow on each line.
 import ./arrivals { Arrival }
 import ./formula { positive }
 import ./guests { words_in }
@@ -38,31 +38,52 @@ spec fn before_comment(line: [u8]) -> [u8] {
 
 spec fn is_choice(line: [u8]) -> Bool { words_in(line) is ["follow" | "trace", ..] }
 
-// Every line that has words is an arrival, unless it chooses a guest.
-spec fn is_arrival(line: [u8]) -> Bool { words_in(line).size > 0 and not is_choice(line) }
+// Every line that has words brings arrivals, unless it chooses a guest.
+spec fn has_arrivals(line: [u8]) -> Bool { words_in(line).size > 0 and not is_choice(line) }
 
-// Whether this line is a way to write this arrival.
-spec fn brings(line: [u8], arrival: Arrival) -> Bool {
+// Whether these words are a way to write this arrival.
+spec fn brings(words: [[u8]], arrival: Arrival) -> Bool {
   match arrival {
-    :party(size) => match words_in(line) {
+    :party(size) => match words {
       ["a", "guest"] => size.value() == 1
       [number, "guest" | "guests"] => spells(number, size.value())
       else => false
     }
-    :buses(count) => match words_in(line) {
+    :buses(count) => match words {
       ["a", "bus"] | ["an", "endless" | "infinite", "bus"] => count.value() == 1
       [number, "bus" | "buses"] | [number, "endless" | "infinite", "bus" | "buses"] =>
         spells(number, count.value())
       else => false
     }
-    :endless_buses => words_in(line) is ["endlessly" | "infinitely", "many", "buses"]
+    :endless_buses => words is ["endlessly" | "infinitely", "many", "buses"]
   }
 }
 
-// Whether there's one arrival for each line that has one, in the order written, and no other.
+// Whether the first `count` words of this list are just these arrivals, from left to right, with a
+// comma between each and the next.
+spec fn lists(list: [u8], count: Int, listed: [Arrival]) -> Bool {
+  last = listed.last() else return count == 0
+  count <= words_in(list).size and any start in 0..count {
+    lists(list, start, listed[..listed.size - 1])
+      and (start == 0 or list.word_list()[start - 1].ends_with(","))
+      and brings(words_in(list)[start..count], last)
+  }
+}
+
+// Whether all of this line's words, without a full stop at the end, are a list of these arrivals.
+spec fn is_list_of(line: [u8], listed: [Arrival]) -> Bool {
+  list = line.strip_suffix(".") else line
+  listed.size > 0 and lists(list, words_in(list).size, listed)
+}
+
+// Whether these are each line's arrivals, in the order written, and no others.
 spec fn are_arrivals_of(history: [Arrival], lines: [Text]) -> Bool {
-  written = lines.filter(line => is_arrival(line))
-  history.size == written.size and every at in 0..history.size { brings(written[at], history[at]) }
+  line = lines.last() else return history.size == 0
+  above = lines[..lines.size - 1]
+  if not has_arrivals(line) { return are_arrivals_of(history, above) }
+  any start in 0..history.size {
+    are_arrivals_of(history[..start], above) and is_list_of(line, history[start..])
+  }
 }
 
 // Whether this line names this guest, or the room that they end up in.
@@ -146,17 +167,51 @@ fn read_arrivals(lines: [Text]) -> List<Arrival> {
     invariant are_arrivals_of(history, lines[..at])
 
     if line.is_empty() or names_a_guest(line) { continue }
-    arrival = read_arrival(line) catch e { fail BadLine { number: at + 1, message: e.message } }
-    history.push(arrival)
+    listed = read_list(line) catch e { fail BadLine { number: at + 1, message: e.message } }
+    proof one_more_line(history, listed, lines[..at + 1])
+    history.append(listed)
   }
 
   history
 }
 
-fn read_arrival(line: Str) -> Arrival {
-  claim if succeeds { is_arrival(line) and brings(line, result) }
+proof fn one_more_line(history: [Arrival], listed: [Arrival], lines: [Text]) {
+  require lines.size > 0, are_arrivals_of(history, lines[..lines.size - 1])
+  require has_arrivals(lines[lines.size - 1]), is_list_of(lines[lines.size - 1], listed)
+  claim are_arrivals_of(history + listed, lines)
 
-  match guests.words_of(line) {
+  prove (history + listed)[..history.size] == history
+  prove (history + listed)[history.size..] == listed
+}
+
+// Reads a line of one or more arrivals. Only a comma after an arrival's last word ends it, so
+// "5, guests" is one arrival.
+fn read_list(line: Str) -> List<Arrival> {
+  claim if succeeds { words_in(line).size > 0 and is_list_of(line, result) }
+
+  list = line.trim_suffix(".")
+  (written, words) = (list.words().list(), guests.words_of(list))
+  var listed = List<Arrival>(), start = 0
+  for next in 1..words.size {
+    // The words before `start` have given their arrivals.
+    invariant lists(list, start, listed)
+    invariant start == 0 or written[start - 1].ends_with(",")
+
+    is_last_word = words[next - 1] is "guest" | "guests" | "bus" | "buses"
+    if is_last_word and written[next - 1].ends_with(",") {
+      listed.push(read_arrival(words[start..next]))
+      start = next
+    }
+  }
+
+  listed.push(read_arrival(words[start..]))
+  listed
+}
+
+fn read_arrival(words: [Text]) -> Arrival {
+  claim if succeeds { brings(words, result) }
+
+  match words {
     ["endlessly" | "infinitely", "many", "buses"] => :endless_buses
     ["a", "guest"] => :party(positive(1))
     ["a", "bus"] | ["an", "endless" | "infinite", "bus"] => :buses(positive(1))
@@ -165,7 +220,8 @@ fn read_arrival(line: Str) -> Arrival {
     [count, "endless" | "infinite", "bus" | "buses"] => :buses(numbers.read(count))
     else => fail Mistake {
       message: "expected a line such as \"5 guests\", \"an endless bus\", \"3 buses\", "
-        + "\"endlessly many buses\", \"follow guest 1\" or \"trace room 100\"",
+        + "\"endlessly many buses\", \"follow guest 1\" or \"trace room 100\". "
+        + "A line may list arrivals, with a comma and a space between them",
     }
   }
 }

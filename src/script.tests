@@ -1,7 +1,8 @@
 import unicode
 
 test "the spec's own words are a script" {
-  expect read("five guests\nan endless bus\nendlessly many buses\n").history
+  between = each("\n", ", ")
+  expect read("five guests{between}an endless bus{between}endlessly many buses.\n").history
     == [:party(positive(5)), :buses(positive(1)), :endless_buses]
 }
 
@@ -81,6 +82,64 @@ test "every arrival is kept in order, whatever is between them" (
   })
 
   expect read(written.join("\n")).history == lines.map(line => line.1)
+}
+
+// What comes between one arrival and the next.
+table Separator    | text: Str {
+  comma            | ", "
+  wide_comma       | ", \t"
+  no_break_comma   | ",\u{a0}"
+  line             | "\n"
+  comma_and_line   | ",\n"
+  full_stop        | ".\r\n"
+  stop_and_comment | ". # a guest, a bus.\n"
+  choice           | ".#\nfollow guest 1 as C#, 5 guests.\n"
+}
+
+test "every arrival is kept in order, however they're spread over lines" (
+  parts: List<(Arrival, Bool, Separator)>,
+) {
+  written = parts.map(((arrival, has_inner_commas, separator)) => {
+    guests.describe_arrival(arrival).replace(" ", if has_inner_commas { ", " } else { " " })
+      + separator.text
+  })
+
+  expect read(written.join("")).history == parts.map(part => part.0)
+}
+
+test "a comma inside an arrival or a name doesn't make a list" {
+  expect read("5, guests").history == [:party(positive(5))]
+  expect read("1,200 guests, 1,000 buses").history
+    == [:party(positive(1200)), :buses(positive(1000))]
+
+  lesson = read("follow guest 1 as Dr. Ada, 5 guests.")
+  expect lesson.history.is_empty() and lesson.followed[0].name == "Dr. Ada, 5 guests."
+}
+
+test "a mistake in a list is reported with its line" {
+  line = each(
+    "five guests a bus",
+    "five guests and a bus",
+    "five guests, and a bus",
+    "five guests,a bus",
+    "five guests , a bus",
+    "five guests,, a bus",
+    "five guests, , a bus",
+    "five guests. a bus",
+    "five guests., a bus",
+    "five guests..",
+    ".",
+    ", a bus",
+    "1, 200 guests",
+    "a bus, 5",
+    "a bus, 0 guests, a bus",
+    "five guests, follow guest 1",
+    "five guests, trace room 1",
+    "follow guest 1, five guests",
+    "trace room 1, five guests",
+    "follow guest 1.",
+  )
+  expect read("a guest, a bus, 3 buses\n{line}\n") fails BadLine { number: 2, .. }
 }
 
 test "guests are chosen by who they are or by their last room, anywhere in the script" {
@@ -164,8 +223,8 @@ test "a guest who is chosen twice is followed once" {
 
 test "a damaged script is read or refused, without a panic" (position: u16, new_byte: u8?) {
   var input = concat([
-    "5 guests # hi\n3 endless buses\nendlessly many buses\n",
-    "follow arrival 3, bus 10^2, seat 1,000 as Ada\ntrace room 9\n",
+    "5 guests # hi\n3 endless buses\nendlessly many buses\na guest, an infinite bus.\n",
+    "follow arrival 3, bus 10^2, seat 1,000 as Ada#\ntrace room 9\n",
   ])
   index = Int(position) % input.size
   if new_byte is some(byte) { input[index] = byte } else { input.truncate(index) }
