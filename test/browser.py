@@ -14,6 +14,12 @@ from reference import guest_in, hotel, name_of, rooms_of, script_of, texts_for
 STILL, SCENE, LAST_STILL = 4, 12, 8
 BEFORE_WALKS, AFTER_WALKS = 2.4, 10.5
 
+LESSON = """five guests, an endless bus, endlessly many buses
+follow guest 1 as Ada
+follow arrival 3 bus 1,000,000 seat 10^9 as Georg
+trace room 2026 as David
+"""
+
 
 def frames_of(script, times):
     """What's showing at each of these times, as measure.js reports it."""
@@ -56,6 +62,16 @@ def check_playing(history, guests):
         check_doors(frame, history[:stage], tags)
 
 
+def check_lesson_cards():
+    """Expects the lesson's cards to keep Georg's room and David's last one until they're there."""
+    early, waiting, walking, there = (
+        str(frame["cards"]) for frame in frames_of(LESSON, [1, 41, 45, 47])
+    )
+    assert "1,002,000,996,999,000,001" not in waiting + walking
+    assert "1,002,000,996,999,000,001" in there
+    assert "2,026" not in early and "traced from room 2,026" in there
+
+
 def check_labels(script):
     """Expects each door's and fold's number to fit its plate, where no neighbor can cover it."""
     [frame] = frames_of(script, [1])
@@ -70,6 +86,8 @@ check_playing(
     [("guests", 5), ("buses", 1), ("buses", None), ("buses", 6)],
     [(0, 1, 1), (2, 1, 507), (3, 10**6, 10**9)],
 )
+
+check_lesson_cards()
 
 # Labels of every length. Many guests leave the folds narrow, and one lets its fold open.
 LENGTHS = [*range(1, 31), *(10**power for power in range(2, 7))]

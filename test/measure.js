@@ -27,6 +27,8 @@ function fitsItsPlate(part) {
   return b.x <= a.x && a.x + a.width <= b.x + b.width;
 }
 
+const cardsShowing = () => showing("circle[r='9']").map(dot => dot.parentNode);
+
 function frameAt(time) {
   picture.setCurrentTime(time);
   const guests = showing(".guest");
@@ -36,6 +38,7 @@ function frameAt(time) {
       label: textsOn(door)[0],
       guests: guests.filter(guest => isInside(guest.firstElementChild, door)).map(textsOn),
     })),
+    cards: cardsShowing().map(textsOn),
     spilled: showing(".door, .fold").filter(part => !fitsItsPlate(part)).map(textsOn),
   };
 }
