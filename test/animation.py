@@ -14,6 +14,7 @@ SHOWN_BUSES, SHOWN_SEATS = 4, 12
 
 # Times in an arrival's scene, while the corridor is unfolded.
 BEFORE_WALKS, AFTER_WALKS = 0.2, 0.9
+SECOND = 1 / 12
 
 
 def texts_on(drawing):
@@ -210,28 +211,71 @@ def check_formulas(still, scene, history):
     assert captions <= set(lines_in(scene, AFTER_WALKS))
 
 
-def check_cards(scene, fraction, history, whole_history, tags):
-    """Expects each followed guest's card to name them, and to have their rooms so far."""
-    shown = [group for _, _, group in shown_groups(scene, fraction)]
+def cards_in(group, fades=(), place=()):
+    """Yields each card with where it's put and what fades it in, from the bottom one up."""
+    fades = (*fades, *group.findall(SVG + "animate"))
+    place = (*place, group.get("transform")) if group.get("transform") else place
+    if group.find(SVG + "circle[@r='9']") is not None:
+        yield place, fades, group
+    for child in group.findall(SVG + "g"):
+        yield from cards_in(child, fades, place)
 
-    # A newer card is drawn over an older one.
-    cards = [group for group in shown if group.find(SVG + "circle[@r='9']") is not None]
-    for card, (guest, tag) in zip(cards[-len(tags):], tags.items(), strict=True):
-        caption, body = card.findall(SVG + "text")
-        assert caption.text == abridged(f"{tag}: {name_of(whole_history, guest)}")
-        rooms = rooms_of(history, guest)
-        if not rooms:
-            assert body.text == "not here yet"
+
+def card_piles(scene):
+    """The (fades, card)s in each place. A newer card is drawn over an older one."""
+    piles = {}
+    for place, fades, card in cards_in(scene):
+        piles.setdefault(place, []).append((fades, card))
+    return piles.values()
+
+
+def check_card(card, stage, history, guest, tag, is_traced):
+    """Expects a card to name its guest, and to give their rooms up to this stage and no others."""
+    caption, body = card.findall(SVG + "text")
+    rooms = rooms_of(history[:stage], guest)
+    traced = f", traced from room {rooms[-1]:,}" if is_traced and stage == len(history) else ""
+    assert caption.text == abridged(f"{tag}: {name_of(history, guest)}{traced}"), caption.text
+    if not rooms:
+        assert body.text == "not here yet"
+        return
+
+    hover, earlier, *more = body
+    assert hover.text == f"room {rooms[-1]:,}"
+    check_number([earlier.tail] + [line.text for line in more], rooms[-1], most_digits=153)
+    steps = [f"{room:,} → " for room in rooms[:-1]]
+    if len("".join(steps)) + len(f"{rooms[-1]:,}") <= 64:
+        assert (earlier.text or "") == "".join(steps)
+    elif earlier.text:
+        assert earlier.text in ["… → " + "".join(steps[at + 1:]) for at in range(len(steps))]
+
+
+def check_still_cards(still, stage, history, tags, traced):
+    for [(fades, card)], (guest, tag) in zip(card_piles(still), tags.items(), strict=True):
+        assert not fades
+        check_card(card, stage, history, guest, tag, guest in traced)
+
+
+def check_scene_cards(scene, stage, history, tags, traced):
+    """Expects each card to stay as it was until its own guest reaches their door, and to have
+    gained that room a second later."""
+    arrivals = {
+        texts_on(group)[-1]: keys_of(motion)[0][2]
+        for group in scene.iter(SVG + "g")
+        if (motion := group.find(SVG + "animateMotion")) is not None
+    }
+    for [(fades, card), *newer], (guest, tag) in zip(card_piles(scene), tags.items(), strict=True):
+        assert not fades
+        check_card(card, stage - 1, history, guest, tag, guest in traced)
+        if guest[0] > stage:
+            for _, card in newer:
+                check_card(card, stage - 1, history, guest, tag, guest in traced)
             continue
 
-        hover, earlier, *more = body
-        assert hover.text == f"room {rooms[-1]:,}"
-        check_number([earlier.tail] + [line.text for line in more], rooms[-1], most_digits=153)
-        steps = [f"{room:,} → " for room in rooms[:-1]]
-        if len("".join(steps)) + len(f"{rooms[-1]:,}") <= 64:
-            assert (earlier.text or "") == "".join(steps)
-        elif earlier.text:
-            assert earlier.text in ["… → " + "".join(steps[at + 1:]) for at in range(len(steps))]
+        [([fade], card)] = newer
+        (_, starts, ends, _), opacity = keys_of(fade)
+        assert opacity == [0, 0, 1, 1]
+        assert arrivals[tag] <= starts <= ends <= arrivals[tag] + SECOND, (arrivals[tag], starts)
+        check_card(card, stage, history, guest, tag, guest in traced)
 
 
 def check_timing(scenes):
@@ -248,20 +292,21 @@ def check_timing(scenes):
 def check_picture(history, guests):
     tags = {guest: f"T{at}" for at, guest in enumerate(guests)}
     followed = "".join(f"follow {name_of(history, who)} as {tag}\n" for who, tag in tags.items())
+    traced = guests[1::2]
+    followed += "".join(f"trace room {rooms_of(history, who)[-1]}\n" for who in traced)
     scenes = xml.fromstring(hotel(script_of(history) + followed, "draw")).findall(SVG + "g")
     assert len(scenes) == 2 * len(history) + 1
     check_timing(scenes)
     for stage, still in enumerate(scenes[::2]):
         check_corridor(still, 0, history[:stage], tags, corridor_for(history, [stage], tags))
-        check_cards(still, 0, history[:stage], history, tags)
+        check_still_cards(still, stage, history, tags, traced)
 
     for stage, scene in enumerate(scenes[1::2], 1):
         parts = corridor_for(history, [stage - 1, stage], tags)
         check_corridor(scene, BEFORE_WALKS, history[:stage - 1], tags, parts)
         check_corridor(scene, AFTER_WALKS, history[:stage], tags, parts)
         check_walks(scene, history[:stage], tags, parts)
-        check_cards(scene, BEFORE_WALKS, history[:stage - 1], history, tags)
-        check_cards(scene, AFTER_WALKS, history[:stage], history, tags)
+        check_scene_cards(scene, stage, history, tags, traced)
         check_formulas(scenes[2 * stage], scene, history[:stage])
         check_no_jump(scene, 0, scenes[2 * stage - 2])
         check_no_jump(scene, 1, scenes[2 * stage])
