@@ -35,6 +35,8 @@ None.
   tagged with a letter, by their order. A tag shows six characters, and the guest's card the whole name.
 - No two tags are the same. A letter that's someone's name is skipped, and a guest whose tag is
   already taken gets a letter, which their card shows as in "B (Alexandra)".
+- A card gains a room within a second of its own guest reaching that door. Until a newcomer does,
+  theirs says "not here yet". "Traced from room 2,026" also waits until the guest is in that room.
 - Printed text has every digit. In the picture, a number that doesn't fit shows its two ends and
   how many digits it has, and is never rounded. Hovering over a card's room shows all of it.
 - A coat whose number is longer than four characters shows "…". Colors repeat after seven arrivals.

@@ -53,14 +53,11 @@ pub fn draw(plan: Film, stage: Int, scene: Scene) -> Html {
     after,
   }
 
-  cards: Html = """
-    {plan.cards(stage - 1)}<g>{scene.fade(appearing(moved_time))}{plan.cards(stage)}</g>
-    """
   Html.join([
     captions(plan, stage, scene),
     walls(corridors, scene),
     vehicles(plan, arrival, stage, scene),
-    cards,
+    Html.join(plan.cards(stage - 1)),
     people(plan, stage, corridors, scene),
   ])
 }
@@ -151,11 +148,14 @@ fn room_spot(room: Positive, open: [Slot], folded: [Slot], squeezed: [Span]) -> 
   }
 }
 
+// Everyone who walks, with the followed guests' paths, and their new cards to cover the old ones.
 fn people(plan: Film, stage: Int, corridors: Corridors, scene: Scene) -> Html {
   tickets = street.shown_tickets(plan.history[stage - 1])
   doors = corridor.doors(corridors.open)
   all = walks.during_last(plan.history[..stage], doors, tickets)
   whole_queue = all.sum(walk => turn_length(walk, doors))
+  cards = plan.cards(stage)
+  var new_cards = List<Html>()
   var queue = 0, trails = List<Html>(), crowd = List<Html>(), stars = List<Html>()
   for walk in all {
     var departs = moving_time, arrives = moved_time
@@ -178,15 +178,18 @@ fn people(plan: Film, stage: Int, corridors: Corridors, scene: Scene) -> Html {
     queue += turn_length(walk, doors)
     end = room_spot(walk.room, corridors.open, corridors.after, corridors.spans_after)
     drawn = walker(plan.person(walk.guest), start, end, departs, arrives, scene)
-    if cast.tag_of(plan.stars, walk.guest) is none {
-      crowd.push(drawn)
-    } else {
+    if plan.stars.find_where(star => star.guest == walk.guest) is some(at) {
       stars.push(drawn)
       trails.push(trail(start, end, departs, scene))
+
+      // A card mustn't give the room away, so it only starts to change once its guest is there.
+      new_cards.push("<g>{scene.fade(appearing(arrives + fade_duration))}{cards[at]}</g>")
+    } else {
+      crowd.push(drawn)
     }
   }
 
-  "{trails}{crowd}{stars}"
+  "{new_cards}{trails}{crowd}{stars}"
 }
 
 // Newcomers come in one by one, and those who are bound for a fold hurry.

@@ -7,7 +7,7 @@ import ./numbers { exact }
 import ./script { Followed, Script }
 
 // `tag` is short enough to float above the guest's head. `rooms` starts at their first stage.
-pub data Star { guest: Guest, tag: Text, caption: Text, rooms: List<Positive> }
+pub data Star { guest: Guest, tag: Text, who: Text, rooms: List<Positive>, is_traced: Bool }
 
 const max_tag_chars = 6
 
@@ -71,12 +71,8 @@ fn star(lesson: Script, followed: Followed, tag: Str) -> Star {
   rooms = hotel.journey(lesson.history, followed.guest)
   name = followed.name else tag
   title = if shortened(name) == tag { name } else { "{tag} ({name})" }
-  var caption = "{title}: {guests.describe(lesson.history, followed.guest)}"
-  if followed.is_traced {
-    caption.add(", traced from room {exact(rooms[rooms.size - 1])}")
-  }
-
-  Star { guest: followed.guest, tag, caption, rooms }
+  who = "{title}: {guests.describe(lesson.history, followed.guest)}"
+  Star { guest: followed.guest, tag, who, rooms, is_traced: followed.is_traced }
 }
 
 // A to Z, then AA, AB and so on.
@@ -93,6 +89,13 @@ fn shortened(name: Str) -> Text {
 // The rooms that this guest has had, up to and including this stage.
 pub fn Star.rooms_until(self, stage: Int) -> [Positive] {
   @rooms[..max(stage + 1 - @guest.first_stage(), 0)]
+}
+
+// The first line of this guest's card. A traced room is their last, so it waits until they have it.
+pub fn Star.caption(self, stage: Int) -> Text {
+  reached = @rooms_until(stage)
+  if not @is_traced or reached.size < @rooms.size { return @who }
+  "{@who}, traced from room {exact(reached[reached.size - 1])}"
 }
 
 pub fn rooms_at(cast: [Star], stage: Int) -> List<Positive> {

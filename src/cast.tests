@@ -1,10 +1,11 @@
 test "with nobody chosen, the guest from room 1 is followed" {
-  expect stars(script.read("a bus")).map(found => found.caption) == ["A: original guest 1"]
+  expect stars(script.read("a bus")).map(found => found.caption(0)) == ["A: original guest 1"]
 }
 
 test "a guest has no room until they arrive" {
   cast = stars(script.read("a bus\na bus\nfollow guest 3\ntrace room 10 as Augustina"))
-  expect cast[1].caption == "Augustina: arrival 1, seat 3, traced from room 10"
+  expect cast[1].caption(each(0, 1)) == "Augustina: arrival 1, seat 3"
+  expect cast[1].caption(2) == "Augustina: arrival 1, seat 3, traced from room 10"
   expect tag_of(cast, cast[1].guest) == "Augus…"
   expect List.filled_by(3, stage => "{rooms_at(cast, stage)}") == ["[3]", "[6, 5]", "[12, 10]"]
 }
@@ -29,6 +30,6 @@ test "a guest whose tag is taken gets a free letter, and their card says which" 
     follow guest 5 as A
     """))
   expect cast.map(found => found.tag) == ["B", "Alexa…", "C", "D", "A"]
-  expect cast.map(found => "{found.caption.cut(':').0}")
+  expect cast.map(found => "{found.caption(0).cut(':').0}")
     == ["B", "Alexander", "C (Alexandra)", "D", "A"]
 }

@@ -73,7 +73,7 @@ fn card_height(star: Star) -> Int {
 pub fn cards_height(cast: [Star]) -> Int { cast.sum(star => card_height(star) + card_gap) }
 
 // A card for each followed guest, with their rooms up to this stage.
-pub fn cards(cast: [Star], stage: Int) -> Html {
+pub fn cards(cast: [Star], stage: Int) -> List<Html> {
   var drawn = List<Html>(), top = 0
   for star in cast {
     rooms = star.rooms_until(stage)
@@ -87,12 +87,12 @@ pub fn cards(cast: [Star], stage: Int) -> Html {
     drawn.push(scenery.placed(0, top, """
       <rect width="{card_width}" height="{height}" rx="10" fill="{card_color}"/>
       <circle cx="23" cy="21" r="9" fill="{scenery.group_color(star.guest.first_stage())}" stroke="{gold}" stroke-width="2"/>
-      {line(star.caption, 44, 27, 16, paper, card_width - 56)}{body}
+      {line(star.caption(stage), 44, 27, 16, paper, card_width - 56)}{body}
       """))
     top += height + card_gap
   }
 
-  Html.join(drawn)
+  drawn
 }
 
 // The latest room, after as many of the earlier ones as fit on its line. Hovering shows every

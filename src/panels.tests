@@ -1,6 +1,8 @@
 import ./script
 
-fn card_at(text: Str, stage: Int) -> Text { cards(cast.stars(script.read(text)), stage).xml() }
+fn card_at(text: Str, stage: Int) -> Text {
+  Html.join(cards(cast.stars(script.read(text)), stage)).xml()
+}
 
 test "a card lists the guest's rooms so far" {
   lesson = "5 guests\na bus\nfollow guest 1\nfollow arrival 2 seat 4"
