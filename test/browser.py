@@ -72,6 +72,12 @@ def check_lesson_cards():
     assert "2,026" not in early and "traced from room 2,026" in there
 
 
+def check_lesson_paths():
+    """Expects all three dotted paths while Georg walks, and none of them through a card's text."""
+    [frame] = frames_of(LESSON, [45])
+    assert frame["paths"] == 3 and frame["crossed"] == [], frame["crossed"]
+
+
 def check_labels(script):
     """Expects each door's and fold's number to fit its plate, where no neighbor can cover it."""
     [frame] = frames_of(script, [1])
@@ -88,6 +94,7 @@ check_playing(
 )
 
 check_lesson_cards()
+check_lesson_paths()
 
 # Labels of every length. Many guests leave the folds narrow, and one lets its fold open.
 LENGTHS = [*range(1, 31), *(10**power for power in range(2, 7))]

@@ -29,9 +29,20 @@ function fitsItsPlate(part) {
 
 const cardsShowing = () => showing("circle[r='9']").map(dot => dot.parentNode);
 
+function isCrossedBy(text, path) {
+  const box = text.getBoundingClientRect();
+  for (let along = 0; along <= path.getTotalLength(); along += 2) {
+    const { x, y } = path.getPointAtLength(along).matrixTransform(path.getScreenCTM());
+    if (box.left <= x && x <= box.right && box.top <= y && y <= box.bottom) return true;
+  }
+  return false;
+}
+
 function frameAt(time) {
   picture.setCurrentTime(time);
   const guests = showing(".guest");
+  const paths = showing("path[stroke-dasharray]");
+  const cardTexts = cardsShowing().flatMap(card => [...card.querySelectorAll("text")]);
   return {
     scenes: showing(":scope > g").length,
     doors: showing(".door").map(door => ({
@@ -39,6 +50,10 @@ function frameAt(time) {
       guests: guests.filter(guest => isInside(guest.firstElementChild, door)).map(textsOn),
     })),
     cards: cardsShowing().map(textsOn),
+    paths: paths.length,
+    crossed: cardTexts
+      .filter(text => paths.some(path => isCrossedBy(text, path)))
+      .map(text => text.textContent),
     spilled: showing(".door, .fold").filter(part => !fitsItsPlate(part)).map(textsOn),
   };
 }
