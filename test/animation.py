@@ -4,12 +4,14 @@ import random
 import re
 import xml.etree.ElementTree as xml
 
-from frames import SVG, end_of, is_hidden, keys_of, origin, shown_groups, value_at, visible
+from frames import SVG, end_of, is_hidden, keys_of, origin, points_on, shown_groups, value_at
+from frames import visible
 from reference import any_history, guest_in, hotel, moved, name_of, rooms_of, script_of, seated
 from reference import texts_for
 
 FLOOR_Y = 412
 TRAIL_HEIGHT = 24
+HALF_A_GUEST = 25
 SHOWN_BUSES, SHOWN_SEATS = 4, 12
 
 # Times in an arrival's scene, while the corridor is unfolded.
@@ -211,11 +213,15 @@ def check_formulas(still, scene, history):
     assert captions <= set(lines_in(scene, AFTER_WALKS))
 
 
+def is_card(group):
+    return group.find(SVG + "circle[@r='9']") is not None
+
+
 def cards_in(group, fades=(), place=()):
     """Yields each card with where it's put and what fades it in, from the bottom one up."""
     fades = (*fades, *group.findall(SVG + "animate"))
     place = (*place, group.get("transform")) if group.get("transform") else place
-    if group.find(SVG + "circle[@r='9']") is not None:
+    if is_card(group):
         yield place, fades, group
     for child in group.findall(SVG + "g"):
         yield from cards_in(child, fades, place)
@@ -278,6 +284,17 @@ def check_scene_cards(scene, stage, history, tags, traced):
         check_card(card, stage, history, guest, tag, guest in traced)
 
 
+def check_cards_are_clear(scene):
+    """Expects everyone, and so each dotted path, to stay to the left of the cards or above them."""
+    groups = list(shown_groups(scene, BEFORE_WALKS))
+    left, top = min((x, y) for x, y, group in groups if is_card(group))
+    for group in scene.findall(SVG + "g"):
+        if (motion := group.find(f"{SVG}g/{SVG}animateMotion")) is not None:
+            x, y = origin(group, BEFORE_WALKS)
+            for across, down in points_on(motion.get("path")):
+                assert x + across + HALF_A_GUEST < left or y + down < top, texts_on(group)
+
+
 def check_timing(scenes):
     """Expects the scenes to play in order and then again, each with its own animations."""
     for number, scene in enumerate(scenes):
@@ -307,6 +324,7 @@ def check_picture(history, guests):
         check_corridor(scene, AFTER_WALKS, history[:stage], tags, parts)
         check_walks(scene, history[:stage], tags, parts)
         check_scene_cards(scene, stage, history, tags, traced)
+        check_cards_are_clear(scene)
         check_formulas(scenes[2 * stage], scene, history[:stage])
         check_no_jump(scene, 0, scenes[2 * stage - 2])
         check_no_jump(scene, 1, scenes[2 * stage])

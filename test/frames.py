@@ -28,6 +28,22 @@ def end_of(path):
     return [float(number) for number in path.split()[-2:]]
 
 
+def points_on(path):
+    """Points all along a path of quadratic curves, each within a few pixels of the next."""
+    first, *curves = path.split("Q")
+    assert first == "M0 0"
+    start = 0j
+    for curve in curves:
+        bend_x, bend_y, x, y = map(float, curve.split())
+        bend, end = complex(bend_x, bend_y), complex(x, y)
+        steps = int(abs(bend - start) + abs(end - bend)) // 4 + 1
+        for step in range(steps + 1):
+            t = step / steps
+            point = (1 - t) ** 2 * start + 2 * t * (1 - t) * bend + t**2 * end
+            yield point.real, point.imag
+        start = end
+
+
 def origin(group, fraction, x=0.0, y=0.0):
     """Where a group is, if its parent is at (x, y)."""
     if offset := re.fullmatch(r"translate\((\S+) (\S+)\)", group.get("transform", "")):
