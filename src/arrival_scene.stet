@@ -28,6 +28,10 @@ const seating_duration = 1200
 const fade_duration = 300
 const drive_distance = 160.0
 
+// How far a walker's feet stay from the cards, as they pass to the left of them and above them.
+const gap_beside_cards = 30
+const gap_above_cards = 6
+
 // The corridor while people walk (`open`), and as it is before and after.
 data Corridors {
   before: List<Slot>,
@@ -177,10 +181,11 @@ fn people(plan: Film, stage: Int, corridors: Corridors, scene: Scene) -> Html {
 
     queue += turn_length(walk, doors)
     end = room_spot(walk.room, corridors.open, corridors.after, corridors.spans_after)
-    drawn = walker(plan.person(walk.guest), start, end, departs, arrives, scene)
+    way = route(start, end, plan.cards_x())
+    drawn = walker(plan.person(walk.guest), start, end, way, departs, arrives, scene)
     if plan.stars.find_where(star => star.guest == walk.guest) is some(at) {
       stars.push(drawn)
-      trails.push(trail(start, end, departs, scene))
+      trails.push(trail(start, way, departs, scene))
 
       // A card mustn't give the room away, so it only starts to change once its guest is there.
       new_cards.push("<g>{scene.fade(appearing(arrives + fade_duration))}{cards[at]}</g>")
@@ -198,20 +203,36 @@ fn turn_length(walk: Walk, doors: [Positive]) -> Int {
 }
 
 // Along the corridor that's a hop, and from the street it's a climb that ends straight at the door.
-fn route(start: Spot, end: Spot) -> Curve {
+// For a door that's over the cards or beyond them, the climb goes around their top left corner.
+fn route(start: Spot, end: Spot, cards_x: Int) -> List<Curve> {
   (x, y) = (end.x - start.x, end.y - start.y)
   if y == 0 {
-    Curve { bend_x: x / 2, bend_y: -min(60 + x / 2, 260), x, y }
-  } else {
-    Curve { bend_x: x, bend_y: y / 4, x, y }
+    return [Curve { bend_x: x / 2, bend_y: -min(60 + x / 2, 260), x, y }]
   }
+
+  corner_x = cards_x - gap_beside_cards - start.x
+  if x <= corner_x { return [Curve { bend_x: x, bend_y: y / 4, x, y }] }
+
+  corner_y = film.lower_top - gap_above_cards - start.y
+  [
+    Curve { bend_x: 0, bend_y: corner_y, x: corner_x, y: corner_y },
+    Curve { bend_x: x, bend_y: corner_y, x, y },
+  ]
 }
 
 fn opacity(is_seen: Bool) -> F64 {
   if is_seen { 1.0 } else { 0.0 }
 }
 
-fn walker(person: Html, start: Spot, end: Spot, departs: Int, arrives: Int, scene: Scene) -> Html {
+fn walker(
+  person: Html,
+  start: Spot,
+  end: Spot,
+  way: [Curve],
+  departs: Int,
+  arrives: Int,
+  scene: Scene,
+) -> Html {
   slide =
     scene.slide([(0, start.drift), (unfolded_time, 0.0), (folding_time, 0.0), (length, end.drift)])
   fade = scene.fade([
@@ -224,14 +245,14 @@ fn walker(person: Html, start: Spot, end: Spot, departs: Int, arrives: Int, scen
     (folding_time, opacity(end.is_seen)),
     (length, opacity(end.is_seen_at_rest)),
   ])
-  travel = scene.travel(route(start, end), departs, arrives)
+  travel = scene.travel(way, departs, arrives)
   placed(start.x, start.y, "{slide}{fade}<g>{travel}{person}</g>")
 }
 
 // A dotted line that shows where a followed guest goes.
-fn trail(start: Spot, end: Spot, departs: Int, scene: Scene) -> Html {
+fn trail(start: Spot, way: [Curve], departs: Int, scene: Scene) -> Html {
   fade = scene.fade(appearing(departs) + [(folding_time - fade_duration, 1.0), (folding_time, 0.0)])
   placed(start.x, start.y - 24, """
-    {fade}<path d="{route(start, end).path()}" fill="none" stroke="#e8890c" stroke-width="4" stroke-linecap="round" stroke-dasharray="0 9"/>
+    {fade}<path d="{motion.path(way)}" fill="none" stroke="#e8890c" stroke-width="4" stroke-linecap="round" stroke-dasharray="0 9"/>
     """)
 }

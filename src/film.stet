@@ -93,8 +93,9 @@ pub fn Film.heading(self, title: Str, subtitle: Str) -> Html {
 // Where the lower half starts, so that it stays in the middle of a wide frame.
 pub fn Film.lower_left(self) -> Int { margin + (@width - least_width) / 2 }
 
+pub fn Film.cards_x(self) -> Int { @lower_left() + cards_left }
+
 // The stars' cards, in the stars' order.
 pub fn Film.cards(self, stage: Int) -> List<Html> {
-  panels.cards(@stars, stage)
-    .map(card => scenery.placed(@lower_left() + cards_left, lower_top, card))
+  panels.cards(@stars, stage).map(card => scenery.placed(@cards_x(), lower_top, card))
 }

@@ -53,14 +53,17 @@ pub fn Scene.stretch(self, keys: [Key]) -> Html {
     """)
 }
 
-// A curve from the origin to (x, y), which bends toward (bend_x, bend_y).
+// A curve to (x, y), which bends toward (bend_x, bend_y).
 pub data Curve { bend_x: Int, bend_y: Int, x: Int, y: Int }
 
-pub fn Curve.path(self) -> Text { "M0 0Q{@bend_x} {@bend_y} {@x} {@y}" }
+// A path from the origin, along each of these curves in turn.
+pub fn path(curves: [Curve]) -> Text {
+  "M0 0" + curves.map(curve => "Q{curve.bend_x} {curve.bend_y} {curve.x} {curve.y}").join("")
+}
 
-pub fn Scene.travel(self, curve: Curve, departs: Int, arrives: Int) -> Html {
+pub fn Scene.travel(self, curves: [Curve], departs: Int, arrives: Int) -> Html {
   keys: List<Key> = [(departs, 0.0), (arrives, 1.0)]
-  element("<animateMotion path=\"{curve.path()}\" {@through(keys, "keyPoints")}/>")
+  element("<animateMotion path=\"{path(curves)}\" {@through(keys, "keyPoints")}/>")
 }
 
 // Plays the drawings one after another, forever. Each has to be made for the scene beside it. A
