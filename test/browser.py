@@ -78,6 +78,13 @@ def check_lesson_paths():
     assert frame["paths"] == 3 and frame["crossed"] == [], frame["crossed"]
 
 
+def check_cards_hold(script, time):
+    """Expects each card's text to be inside its card."""
+    [frame] = frames_of(script, [time])
+    spills = frame["overflowing"]
+    assert frame["cards"] and not spills, (len(spills), spills[0])
+
+
 def check_labels(script):
     """Expects each door's and fold's number to fit its plate, where no neighbor can cover it."""
     [frame] = frames_of(script, [1])
@@ -95,6 +102,7 @@ check_playing(
 
 check_lesson_cards()
 check_lesson_paths()
+check_cards_hold(LESSON.replace("Georg", "W" * 45), 45)
 
 # Labels of every length. Many guests leave the folds narrow, and one lets its fold open.
 LENGTHS = [*range(1, 31), *(10**power for power in range(2, 7))]

@@ -54,6 +54,9 @@ function frameAt(time) {
     crossed: cardTexts
       .filter(text => paths.some(path => isCrossedBy(text, path)))
       .map(text => text.textContent),
+    overflowing: cardTexts
+      .filter(text => !isInside(text, text.parentNode.querySelector("rect")))
+      .map(text => text.textContent),
     spilled: showing(".door, .fold").filter(part => !fitsItsPlate(part)).map(textsOn),
   };
 }
