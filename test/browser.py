@@ -104,6 +104,15 @@ check_lesson_cards()
 check_lesson_paths()
 check_cards_hold(LESSON.replace("Georg", "W" * 45), 45)
 
+# Names of every ASCII character, and of the widest, the narrowest and the least usual others.
+LETTERS = [*(f"x{char}" for char in map(chr, range(33, 127))), *"WmiЩǄ‱⸻﷽名😀שم", "e\u0301", "W "]
+for count in [1, 12, 45, 400]:
+    names = [letter * count for letter in LETTERS]
+    check_cards_hold("".join(f"trace room {at} as {name}\n" for at, name in enumerate(names, 1)), 1)
+
+# Rooms of every length to past the three lines that a card has, after an earlier room.
+check_cards_hold("a bus\n" + "".join(f"trace room 10^{length}\n" for length in range(1, 160, 3)), 17)
+
 # Labels of every length. Many guests leave the folds narrow, and one lets its fold open.
 LENGTHS = [*range(1, 31), *(10**power for power in range(2, 7))]
 check_labels("".join(f"follow guest 10^{length}\n" for length in LENGTHS))
