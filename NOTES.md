@@ -37,6 +37,7 @@ None.
   already taken gets a letter, which their card shows as in "B (Alexandra)".
 - A card gains a room within a second of its own guest reaching that door. Until a newcomer does,
   theirs says "not here yet". "Traced from room 2,026" also waits until the guest is in that room.
+- A card's first line shrinks until it fits the card, however small that makes it.
 - Newcomers and their dotted paths go around the cards, and never over or behind them.
 - Printed text has every digit. In the picture, a number that doesn't fit shows its two ends and
   how many digits it has, and is never rounded. Hovering over a card's room shows all of it.

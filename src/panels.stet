@@ -87,12 +87,35 @@ pub fn cards(cast: [Star], stage: Int) -> List<Html> {
     drawn.push(scenery.placed(0, top, """
       <rect width="{card_width}" height="{height}" rx="10" fill="{card_color}"/>
       <circle cx="23" cy="21" r="9" fill="{scenery.group_color(star.guest.first_stage())}" stroke="{gold}" stroke-width="2"/>
-      {line(star.caption(stage), 44, 27, 16, paper, card_width - 56)}{body}
+      {caption(star.caption(stage))}{body}
       """))
     top += height + card_gap
   }
 
   drawn
+}
+
+// A card's first line. A name may have any letters, in whatever font the viewer finds for them, so
+// their width is only a guess. The viewer is told to fit the line to that.
+fn caption(text: Str) -> Html {
+  short = numbers.abridge(text)
+  ems = F64(short.char_list().sum(char => usual_width(char))) / 100.0
+  size = min(16.0, F64(card_width - 56) / ems)
+  """
+    <text x="44" y="27" font-size="{size.to_fixed(2)}" textLength="{(size * ems).to_fixed(1)}" lengthAdjust="spacingAndGlyphs" fill="{paper}">{short}</text>
+
+    """
+}
+
+// Roughly how wide a character is, in hundredths of the font's size.
+table usual_width(char: Char) -> Int {
+  ' ' or ',' or '.' or ':' or '\'' or 'I' or 'i' or 'j' or 'l' => 30
+  '(' or ')' or '-' or 'f' or 'r' or 't' => 40
+  'M' or 'W' or 'm' or 'w'               => 95
+  'A'..='Z'                              => 68
+  '\u{300}'..='\u{36f}'                  => 0  // These accents go on the letter before.
+  '\u{0}'..='\u{10ff}'                   => 62
+  else                                   => 100
 }
 
 // The latest room, after as many of the earlier ones as fit on its line. Hovering shows every
