@@ -102,9 +102,15 @@ fn caption(text: Str) -> Html {
   ems = F64(short.char_list().sum(char => usual_width(char))) / 100.0
   size = min(16.0, F64(card_width - 56) / ems)
   """
-    <text x="44" y="27" font-size="{size.to_fixed(2)}" textLength="{(size * ems).to_fixed(1)}" lengthAdjust="spacingAndGlyphs" fill="{paper}">{short}</text>
+    <text x="44" y="27" font-size="{size.to_fixed(2)}" textLength="{(size * ems).to_fixed(1)}" lengthAdjust="spacingAndGlyphs" clip-path="url(#caption)" fill="{paper}">{short}</text>
 
     """
+}
+
+// Accents can be piled on a letter to any height, so a caption is cut off at the top of its card
+// and above the rooms. The picture has to hold this once.
+pub fn caption_clip() -> Html {
+  "<clipPath id=\"caption\"><rect width=\"{card_width}\" height=\"40\"/></clipPath>"
 }
 
 // Roughly how wide a character is, in hundredths of the font's size.

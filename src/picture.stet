@@ -17,6 +17,7 @@ pub fn draw(lesson: Script) -> Text {
   page: Html = """
     <svg xmlns="http://www.w3.org/2000/svg" viewBox="0 0 {plan.width} {plan.height}" style="background: #171a33" font-family="DejaVu Sans, Verdana, sans-serif">
     <title>Room at the Infinite Hotel</title>
+    {panels.caption_clip()}
     <rect width="{plan.width}" height="{plan.height}" fill="{scenery.night}"/>
     <text x="{film.margin}" y="40" font-size="15" letter-spacing="4" fill="{scenery.gold}">ROOM AT THE INFINITE HOTEL</text>
     {motion.play(scenes(plan))}

@@ -18,6 +18,13 @@ test "with no arrivals, the picture is one still" {
   expect not drawn.contains("<set") and not drawn.contains("<animate")
 }
 
+test "a pile of accents is clipped to its card" {
+  drawn = draw(script.read("follow guest 1 as Z{"\u{301}".repeat(40)}"))
+  caption = drawn.lines().first_where(line => line.contains(": original guest 1<")) else ""
+  expect caption.contains("clip-path=\"url(#caption)\"")
+  expect drawn.count("<clipPath id=\"caption\">") == 1
+}
+
 test "the frame grows to fit many followed guests" {
   followed = List.filled_by(30, at => "follow guest 10^{at + 3}\n").join("")
   plan = film.plan(script.read("a bus\n{followed}"))
