@@ -60,6 +60,11 @@ in that room. `as NAME` is optional. The picture shows the first twelve rooms an
 rooms, and folds away the rest. A coat has its arrival's color, and the guest's number, seat or
 bus·seat. Up to about five chosen guests fit well on a projector.
 
+A script may be of any size, but its picture grows by about 110 KB for each arrival. That's 350 KB
+for the lesson above, 11 MB for 100 arrivals and 100 MB for 900, and a browser is slow to open one
+of many megabytes. Each chosen guest adds about 8 KB for each arrival. Cards hold every digit, so a
+guest whose room has a million digits adds about 4 MB for each arrival, and takes seconds to draw.
+
 ## What's proved, and what's tested
 
 These are proved for every script, with numbers of any size. They're about runs that give an answer,
@@ -92,17 +97,19 @@ The picture's plan:
   each door.
 
 The proofs stop there. These are only tested:
-- That a well-written script is accepted, the messages for one that isn't, and which name goes with
-  which guest.
+- That a well-written script is accepted, the messages for one that isn't, where a name ends and a
+  comment starts, and which name goes with which guest.
 - Putting the numbers into sentences and formulas. Python works out the printed formulas forward and
   backward, and checks each line that `follow` and `trace` print.
 - That each scene asks for the right doors and seats, and turning the plan into SVG, which includes
   each fold's count and the shortening of long numbers. Python reads the animation before and after
   the walks, with rooms of over 1,000 digits. It checks each door, fold, card and formula, where each
   guest sets out and arrives, and the dotted paths.
+- That a card never gives a room before its guest reaches it, and that no walk or dotted path goes
+  over a card. Python checks both in each of those pictures, from the times and the paths in the SVG.
 - That a browser plays it. If Chromium is installed, a test looks there at who stands at each door,
-  through two loops of the animation, and at whether each door's and fold's number fits its plate.
-  No other browser is tried.
+  through two loops of the animation, at whether each door's and fold's number fits its plate, and
+  at whether each card's text fits its card. No other browser is tried.
 - The command line, its exit codes, and that a picture is saved whole or not at all.
 
 The tests also compare the hotel with a porter who hands out rooms without formulas. That the

@@ -21,3 +21,7 @@ grep -qF '>100,001 digits<' huge.svg
 for _ in $(seq 100); do cat lesson; done > long
 "$PROGRAM" draw long -o long.svg
 grep -qF 'After arrival 300 of 300' long.svg
+
+# A million arrivals on one line.
+yes 'a guest,' | head -n 1000000 | tr '\n' ' ' | "$PROGRAM" trace - 5 | tail -n 1 > traced
+echo "  That's arrival 999996, guest 1." | cmp - traced
