@@ -1,7 +1,10 @@
 # Notes
 
 ## Open questions
-None.
+- Halfway through an arrival, the freed rooms have to stand empty, but the distant doors mustn't all
+  look empty. After a large party or many buses, every room that they'd show may really be free. For
+  now the second distant door then shows "⋯" for the rest of those rooms, and the third is the next
+  room that has a guest. Is that what you want?
 
 ## Rules that must always hold
 1. No two guests ever share a room.
@@ -14,6 +17,9 @@ None.
 7. An accepted script's arrivals are exactly those that were written, in the order written, however
    they're spread over lines.
 8. A card never gives a room that its guest hasn't yet reached.
+9. Every list, trace, still and stop for a stage puts the same guest in the same room: the one who's
+   really there then, whatever arrives later.
+10. The stepping picture never goes past a stop until the teacher clicks.
 
 ## Other rules that a user would notice
 - A party of 0, or 0 buses, is a mistake. A script with no arrivals is allowed.
@@ -30,13 +36,16 @@ None.
 - A script's lines may end in LF, CR LF, CR or any other of Unicode's line breaks: VT, FF, NEL,
   U+2028 or U+2029.
 - `follow` and `trace` lines may be anywhere in a script, and are about the whole of it.
-- A guest who is chosen twice is followed once, under the first name given.
+- A guest who is chosen twice is followed once, under the first name given. The first line that
+  traces them decides the room and the stage, and naming the last arrival is a plain `trace room`.
+- Stage 0 is written just as `0`. A script can't say `after arrival 0`, since there's no such arrival.
 - If the script chooses nobody, the picture follows original guest 1. Guests with no name are
   tagged with a letter, by their order. A tag shows six characters, and the guest's card the whole name.
 - No two tags are the same. A letter that's someone's name is skipped, and a guest whose tag is
   already taken gets a letter, which their card shows as in "B (Alexandra)".
 - A card gains a room within a second of its own guest reaching that door. Until a newcomer does,
-  theirs says "not here yet". "Traced from room 2,026" also waits until the guest is in that room.
+  theirs says "not here yet". "Traced from room 7 after arrival 2" also waits until the guest
+  reaches that room in that arrival, and then stays.
 - A card's first line shrinks until it fits the card, however small that makes it.
 - Newcomers and their dotted paths go around the cards, and never over or behind them.
 - Printed text has every digit. In the picture, a number that doesn't fit shows its two ends and
@@ -47,5 +56,11 @@ None.
   the original guests and the last six arrivals.
 - The animation takes 16 seconds for each arrival, and loops. A viewer that doesn't animate shows
   the hotel after the last arrival.
+- The stepping picture's buttons are at the top right, and are gone while an arrival plays. With no
+  arrivals it has none. A viewer that doesn't animate shows stage 0.
+- Halfway through an arrival, the cards of the guests inside have their new rooms, and the
+  newcomers' cards say "not here yet". The distant doors go on room by room, each with a guest or
+  empty, unless the nearer half of them would have nobody. Then they skip to the next guest.
+- `--steps` with `--after` exits with 2, whatever the stage or the script.
 - `draw` replaces its `--out` file all at once, and refuses to replace the script, even one that
   comes by `- < FILE`. It can't tell where a script that comes through a pipe is from.
