@@ -58,7 +58,8 @@ pub fn read_words(history: [Arrival], words: [Text]) -> Guest {
 
   match words {
     ["guest", room] | ["original", "guest", room] => :original(numbers.read(room))
-    ["arrival", number, ..] => read_newcomer(history, numbers.read(number), words[2..])
+    ["arrival", number, ..] =>
+      read_newcomer(history, read_arrival_number(history, number) - 1, words[2..])
     else => fail Mistake {
       message: "name a guest as in \"guest 7\", \"arrival 1 guest 3\", \"arrival 2 seat 5\" or "
         + "\"arrival 3 bus 2 seat 9\"",
@@ -66,7 +67,11 @@ pub fn read_words(history: [Arrival], words: [Text]) -> Guest {
   }
 }
 
-fn read_newcomer(history: [Arrival], number: Positive, words: [Text]) -> Guest {
+// Reads the number of one of these arrivals.
+pub fn read_arrival_number(history: [Arrival], word: Str) -> Int {
+  claim if succeeds { 1 <= result <= history.size and spells(word, result) }
+
+  number = numbers.read(word)
   if number.compare(big.Integer.from_int(history.size)) > 0 {
     fail Mistake {
       message: "there's no arrival {exact(number)}, as the script has "
@@ -74,7 +79,10 @@ fn read_newcomer(history: [Arrival], number: Positive, words: [Text]) -> Guest {
     }
   }
 
-  at = (number.to_int() else panic("it's at most the list's size")) - 1
+  number.to_int() else panic("it's at most the list's size")
+}
+
+fn read_newcomer(history: [Arrival], at: Int, words: [Text]) -> Guest {
   arrival = history[at]
   ticket = read_ticket(arrival, words) else fail Mistake {
     message: "arrival {at + 1} is {describe_arrival(arrival)}, so write "

@@ -2,6 +2,7 @@
 import cli
 import io
 import system
+import ./formula { Positive }
 import ./guests
 import ./numbers
 import ./picture
@@ -17,16 +18,21 @@ type Command =
   | explain(script: cli.FileOrDash)        // print each arrival's rule, forward and backward
   // list the rooms of a guest, such as "arrival 2 seat 7"
   | follow(script: cli.FileOrDash, guest: Words)
-  | trace(script: cli.FileOrDash, room: Text)  // find out who ends up in a room, and how
+  | trace(script: cli.FileOrDash, room: Text, Tracing)  // find out who ends up in a room, and how
 
 data Drawing {
   out: cli.File?,  // where to save it, in place of printing it
+}
+
+data Tracing {
+  after: Text?,  // look at the hotel after K arrivals, where 0 is the start
 }
 
 type Words = List<Text> where it.size > 0
 
 Command is cli.Cli
 Drawing is cli.Cli { out as "-o --out FILE" }
+Tracing is cli.Cli { after as "--after K" }
 
 // The ways that a run can fail. Each one holds the message for the user.
 type Failure = mistake(Text) | wrong_option(Text) | read_failed(Text) | write_failed(Text)
@@ -35,6 +41,16 @@ fn read_script(file: cli.FileOrDash) -> Script {
   input = io.reader_or_stdin(file.path()).read_all() catch e { fail Failure.read_failed("{e}") }
   text = input.utf8() else fail Failure.mistake("the script isn't UTF-8 text")
   script.read(text) catch e { fail Failure.mistake("line {e.number}: {e.message}") }
+}
+
+fn read_number(written: Str) -> Positive {
+  numbers.read(written.lower_ascii()) catch e { fail Failure.mistake(e.message) }
+}
+
+// The stage that `--after` names, or else the last one.
+fn read_stage(lesson: Script, after: Text?) -> Int {
+  written = after else return lesson.history.size
+  lesson.read_stage(written.lower_ascii()) catch e { fail Failure.mistake("--after: {e.message}") }
 }
 
 fn print(text: Str) {
@@ -69,9 +85,10 @@ fn run(command: Command) {
       guest = guests.read(history, words.join(" ")) catch e { fail Failure.mistake(e.message) }
       print(report.follow(history, guest))
     }
-    :trace(file, number) => {
-      room = numbers.read(number.lower_ascii()) catch e { fail Failure.mistake(e.message) }
-      print(report.trace_back(read_script(file).history, room))
+    :trace(file, number, options) => {
+      room = read_number(number)
+      lesson = read_script(file)
+      print(report.trace_back(lesson.history[..read_stage(lesson, options.after)], room))
     }
   }
 }

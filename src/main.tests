@@ -85,6 +85,48 @@ test "trace goes back to where the guest came in" with scenarios {
   })
 }
 
+test "trace goes back from the stage that's asked for" with scenarios {
+  expect_printed(
+    "trace - 14 --after 2",
+    "{lesson}follow arrival 3 bus 2 seat 9 as Georg\n",
+    """
+      room 14
+        after arrival 2   room 14
+        after arrival 1   room 7
+        at the start      room 2
+        That's original guest 2.
+
+      """,
+  )
+}
+
+test "a trace at a stage is the trace of just the arrivals until then" with scenarios {
+  (written, stage) = each(("0", 0), ("One", 1), ("2^1", 2), ("3", 3))
+  with_tool(() => {
+    shorter = run_command("trace - 12", input: lesson.lines()[..stage].join("\n"))
+    expect shorter.exit_code == 0 and run_command("trace lesson 12 --after {written}") == shorter
+  })
+}
+
+fn expect_mistake(command: Str, input: Str, message: Str) {
+  with_tool(() => {
+    refused = run_command(command, input: input)
+    expect refused.exit_code == 1 and refused.stdout == ""
+    expect refused.stderr.starts_with("hotel: {message}")
+  })
+}
+
+const commands_with_stages: List<Text> = ["trace - 1"]
+
+test "a stage that's badly written, or that the script doesn't have, exits with 1" with scenarios {
+  stage = each("4", "10^30", "-1", "1.5", "last", "''")
+  expect_mistake("{each(commands_with_stages)} --after {stage}", lesson, "--after: ")
+}
+
+test "the whole script is checked, whatever the stage" with scenarios {
+  expect_mistake("{each(commands_with_stages)} --after 1", "{lesson}a train", "line 4: ")
+}
+
 test "capitals don't matter on the command line" with scenarios {
   with_tool(() => {
     expect run_command("trace lesson Five") == run_command("trace lesson 5")

@@ -127,6 +127,13 @@ pub fn read(text: Str) -> Script {
   Script { history, followed }
 }
 
+// Reads a stage of this script, which is 0 for the start or else the number of an arrival.
+pub fn Script.read_stage(self, word: Str) -> Int {
+  claim if succeeds { 0 <= result <= @history.size and spells(word, result) }
+
+  if word == "0" { 0 } else { guests.read_arrival_number(@history, word) }
+}
+
 // The script's lines, with plain spaces and without their comments. Each of Unicode's line breaks
 // ends a line, or else a comment would hide the arrivals that are seen below it.
 fn lines_of(text: Str) -> List<Text> {

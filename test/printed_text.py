@@ -100,6 +100,14 @@ def check_text(history, room):
     assert evaluate(composed[stage], n=seat, g=seat, s=seat, b=bus, q=place) == room
 
 
+def check_stages(history, room):
+    """Expects each stage's answers to be those of the arrivals until then, whatever comes later."""
+    script = script_of(history)
+    for stage in range(len(history) + 1):
+        traced = hotel(script, "trace", str(room), "--after", str(stage))
+        assert traced == hotel(script_of(history[:stage]), "trace", str(room))
+
+
 SIZES = [1, 2, 3, 5, 12, 999, 1000, 2**64 - 1, 2**64, 10**90]
 check_rules([(kind, k) for kind in ["guests", "buses"] for k in SIZES] + [("buses", None)])
 
@@ -108,6 +116,7 @@ for _ in range(60):
     history = any_history(rng, [1, 2, 5, 2**64, 10**90])
     room = rng.randrange(1, 10 ** rng.choice([1, 3, 20, 600]))
     check_text(history, room)
+    check_stages(history, room)
 
     # A random room nearly always holds a late arrival, so try the guest who had it earlier too.
     for stage in range(len(history)):
