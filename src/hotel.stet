@@ -112,6 +112,16 @@ pub fn guest_in(history: [Arrival], room: Positive) -> Guest {
   :original(current)
 }
 
+// The guests of `count` rooms in a row.
+pub fn guests_from(history: [Arrival], first: Positive, count: Size) -> List<Guest> {
+  claim result.size == count
+  claim every at, guest in result {
+    is_staying(history, guest) and final_room(history, guest) == first.value() + at
+  }
+
+  List.filled_by(count, at => guest_in(history, first.add_int(at)))
+}
+
 proof fn last_move_comes_last(history: [Arrival], stage: Int, room: Int) {
   require 0 <= stage < history.size
   decreases history.size - stage

@@ -18,10 +18,18 @@ type Command =
   | explain(script: cli.FileOrDash)        // print each arrival's rule, forward and backward
   // list the rooms of a guest, such as "arrival 2 seat 7"
   | follow(script: cli.FileOrDash, guest: Words)
+  | rooms(script: cli.FileOrDash, Listing)              // list who is in some rooms in a row
   | trace(script: cli.FileOrDash, room: Text, Tracing)  // find out who ends up in a room, and how
 
 data Drawing {
   out: cli.File?,  // where to save it, in place of printing it
+}
+
+// The numbers are Texts, since they're written as in a script, and a bad one exits with 1.
+data Listing {
+  from: Text = "1",    // the first room to list
+  count: Text = "12",  // how many rooms to list, up to 1,000
+  after: Text?,        // look at the hotel after K arrivals, where 0 is the start
 }
 
 data Tracing {
@@ -29,9 +37,15 @@ data Tracing {
 }
 
 type Words = List<Text> where it.size > 0
+type RoomCount = Int where 1 <= it <= 1000
 
 Command is cli.Cli
 Drawing is cli.Cli { out as "-o --out FILE" }
+
+Listing is cli.Cli {
+  from as "--from ROOM", count as "--count N", after as "--after K"
+}
+
 Tracing is cli.Cli { after as "--after K" }
 
 // The ways that a run can fail. Each one holds the message for the user.
@@ -45,6 +59,14 @@ fn read_script(file: cli.FileOrDash) -> Script {
 
 fn read_number(written: Str) -> Positive {
   numbers.read(written.lower_ascii()) catch e { fail Failure.mistake(e.message) }
+}
+
+fn read_count(written: Str) -> RoomCount {
+  if read_number(written).to_int() is some(number) and RoomCount.of(number) is some(count) {
+    return count
+  }
+
+  fail Failure.mistake("--count has to be from 1 to 1,000")
 }
 
 // The stage that `--after` names, or else the last one.
@@ -76,6 +98,15 @@ fn draw(file: cli.FileOrDash, out: Path?) {
   io.save_or_print(out, add => add(svg)) catch e { fail Failure.write_failed("{e}") }
 }
 
+fn list_rooms(file: cli.FileOrDash, options: Listing) {
+  (first, count) = (read_number(options.from), read_count(options.count))
+  lesson = read_script(file)
+  history = lesson.history[..read_stage(lesson, options.after)]
+  io.with_stdout(add => report.list_rooms(history, first, count, add)) catch e {
+    fail Failure.write_failed("{e}")
+  }
+}
+
 fn run(command: Command) {
   match command {
     :draw(file, options) => draw(file, options.out?.path())
@@ -85,6 +116,7 @@ fn run(command: Command) {
       guest = guests.read(history, words.join(" ")) catch e { fail Failure.mistake(e.message) }
       print(report.follow(history, guest))
     }
+    :rooms(file, options) => list_rooms(file, options)
     :trace(file, number, options) => {
       room = read_number(number)
       lesson = read_script(file)

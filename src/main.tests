@@ -108,6 +108,53 @@ test "a trace at a stage is the trace of just the arrivals until then" with scen
   })
 }
 
+test "rooms lists the first twelve rooms after the last arrival" with scenarios {
+  expect_printed("rooms -", lesson, """
+    after arrival 3
+      room 1   arrival 3, bus 1, seat 1
+      room 2   arrival 2, seat 1
+      room 3   arrival 3, bus 1, seat 2
+      room 4   arrival 1, guest 1
+      room 5   arrival 3, bus 2, seat 1
+      room 6   arrival 2, seat 2
+      room 7   arrival 3, bus 1, seat 3
+      room 8   arrival 1, guest 2
+      room 9   arrival 3, bus 2, seat 2
+      room 10  arrival 2, seat 3
+      room 11  arrival 3, bus 3, seat 1
+      room 12  arrival 1, guest 3
+
+    """)
+}
+
+test "rooms pads each number to the longest that it lists" with scenarios {
+  expect_printed(
+    "rooms - --from 998 --count four --after 2",
+    "a guest, 2 buses, a bus\n",
+    """
+      after arrival 2
+        room 998    arrival 2, bus 2, seat 333
+        room 999    original guest 332
+        room 1,000  arrival 2, bus 1, seat 334
+        room 1,001  arrival 2, bus 2, seat 334
+
+      """,
+  )
+}
+
+test "rooms lists huge rooms at the start" with scenarios {
+  expect_printed("rooms - --after 0 --from 10^20 --count 2", lesson, """
+    at the start
+      room 100,000,000,000,000,000,000  original guest 100,000,000,000,000,000,000
+      room 100,000,000,000,000,000,001  original guest 100,000,000,000,000,000,001
+
+    """)
+}
+
+test "a script with no arrivals has its rooms listed at the start" with scenarios {
+  expect_printed("rooms - --from Nine --count 1", "", "at the start\n  room 9  original guest 9\n")
+}
+
 fn expect_mistake(command: Str, input: Str, message: Str) {
   with_tool(() => {
     refused = run_command(command, input: input)
@@ -116,11 +163,23 @@ fn expect_mistake(command: Str, input: Str, message: Str) {
   })
 }
 
-const commands_with_stages: List<Text> = ["trace - 1"]
+const commands_with_stages: List<Text> = ["trace - 1", "rooms -"]
 
 test "a stage that's badly written, or that the script doesn't have, exits with 1" with scenarios {
   stage = each("4", "10^30", "-1", "1.5", "last", "''")
   expect_mistake("{each(commands_with_stages)} --after {stage}", lesson, "--after: ")
+}
+
+test "a bad count or first room exits with 1" with scenarios {
+  (option, message) = each(
+    ("--count 0", "numbers start from 1"),
+    ("--count 1,001", "--count has to be from 1 to 1,000"),
+    ("--count 2^64", "--count has to be from 1 to 1,000"),
+    ("--count -1", "\"-1\" isn't a whole number"),
+    ("--from 0", "numbers start from 1"),
+    ("--from 1,00", "\"1,00\" isn't a whole number"),
+  )
+  expect_mistake("rooms - {option}", lesson, message)
 }
 
 test "the whole script is checked, whatever the stage" with scenarios {

@@ -66,10 +66,22 @@ fn journey_lines(history: [Arrival], guest: Guest) -> List<Text> {
 
   var lines = List<Text>()
   for at, room in hotel.journey(history, guest) {
-    stage = guest.first_stage() + at
-    when = if stage == 0 { "at the start" } else { "after arrival {stage}" }
-    lines.push("  {when.pad_end(16)}  room {exact(room)}\n")
+    lines.push("  {when(guest.first_stage() + at).pad_end(16)}  room {exact(room)}\n")
   }
 
   lines
+}
+
+// Who is in `count` rooms in a row. It's passed on a line at a time, since with long numbers the
+// whole list can run to gigabytes.
+pub fn list_rooms<E>(history: [Arrival], first: Positive, count: Size, add: fn([u8]) fails E) {
+  add("{when(history.size)}\n")
+  width = exact(first.add_int(count - 1)).size
+  for at, guest in hotel.guests_from(history, first, count) {
+    add("  room {exact(first.add_int(at)).pad_end(width)}  {guests.describe(history, guest)}\n")
+  }
+}
+
+fn when(stage: Int) -> Text {
+  if stage == 0 { "at the start" } else { "after arrival {stage}" }
 }

@@ -17,6 +17,11 @@ printf "  That's %s.\n" "$(head -n 1 followed)" | cmp - traced
 echo 'follow guest 10^100000' | cat lesson - | "$PROGRAM" draw - -o huge.svg
 grep -qF '>100,001 digits<' huge.svg
 
+# The longest list, of rooms with 10,001 digits.
+"$PROGRAM" rooms lesson --from 10^10000 --count 1,000 --after 1 | tr -d , > listed
+[ "$(wc -l < listed)" -eq 1001 ]
+tail -n 1 listed | grep -qx '  room 10*999  original guest 10*994'
+
 # 300 arrivals.
 for _ in $(seq 100); do cat lesson; done > long
 "$PROGRAM" draw long -o long.svg

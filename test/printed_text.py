@@ -100,16 +100,33 @@ def check_text(history, room):
     assert evaluate(composed[stage], n=seat, g=seat, s=seat, b=bus, q=place) == room
 
 
+def check_list(history, stage, first, count):
+    rooms = range(first, first + count)
+    width = max(len(f"{room:,}") for room in rooms)
+    lines = [f"after arrival {stage}" if stage else "at the start"] + [
+        f"  room {room:<{width},}  {name_of(history, guest_in(history[:stage], room))}"
+        for room in rooms
+    ]
+    options = ["--from", str(first), "--count", str(count), "--after", str(stage)]
+    assert hotel(script_of(history), "rooms", *options) == "\n".join(lines) + "\n"
+
+
 def check_stages(history, room):
     """Expects each stage's answers to be those of the arrivals until then, whatever comes later."""
     script = script_of(history)
     for stage in range(len(history) + 1):
         traced = hotel(script, "trace", str(room), "--after", str(stage))
         assert traced == hotel(script_of(history[:stage]), "trace", str(room))
+        check_list(history, stage, room, count=15)
 
 
 SIZES = [1, 2, 3, 5, 12, 999, 1000, 2**64 - 1, 2**64, 10**90]
 check_rules([(kind, k) for kind in ["guests", "buses"] for k in SIZES] + [("buses", None)])
+
+# Lists that end just before their numbers get longer, and just after.
+for count in [1, 2, 999, 1000]:
+    for last in [9999, 10**4, 10**30 - 1, 10**30]:
+        check_list([("guests", 5), ("buses", None), ("buses", 3)], 2, last - count + 1, count)
 
 rng = random.Random(1924)
 for _ in range(60):
