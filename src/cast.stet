@@ -3,11 +3,11 @@ import ./arrivals { Arrival }
 import ./formula { Positive, positive }
 import ./guests
 import ./hotel { Guest }
-import ./numbers { exact }
 import ./script { Followed, Script }
+import ./wording
 
 // `tag` is short enough to float above the guest's head. `rooms` starts at their first stage.
-pub data Star { guest: Guest, tag: Text, who: Text, rooms: List<Positive>, is_traced: Bool }
+pub data Star { guest: Guest, tag: Text, who: Text, rooms: List<Positive>, traced_at: Int? }
 
 const max_tag_chars = 6
 
@@ -32,7 +32,7 @@ pub fn stars(lesson: Script) -> List<Star> {
   }
 
   if lesson.followed.is_empty() {
-    first = Followed { guest: :original(positive(1)), name: none, is_traced: false }
+    first = Followed { guest: :original(positive(1)), name: none, traced_at: none }
     return [star(lesson, first, letters(0))]
   }
 
@@ -72,7 +72,7 @@ fn star(lesson: Script, followed: Followed, tag: Str) -> Star {
   name = followed.name else tag
   title = if shortened(name) == tag { name } else { "{tag} ({name})" }
   who = "{title}: {guests.describe(lesson.history, followed.guest)}"
-  Star { guest: followed.guest, tag, who, rooms, is_traced: followed.is_traced }
+  Star { guest: followed.guest, tag, who, rooms, traced_at: followed.traced_at }
 }
 
 // A to Z, then AA, AB and so on.
@@ -91,11 +91,14 @@ pub fn Star.rooms_until(self, stage: Int) -> [Positive] {
   @rooms[..max(stage + 1 - @guest.first_stage(), 0)]
 }
 
-// The first line of this guest's card. A traced room is their last, so it waits until they have it.
+// The first line of this guest's card. A traced room waits until the stage at which they have it.
 pub fn Star.caption(self, stage: Int) -> Text {
-  reached = @rooms_until(stage)
-  if not @is_traced or reached.size < @rooms.size { return @who }
-  "{@who}, traced from room {exact(reached[reached.size - 1])}"
+  traced_at = @traced_at else return @who
+  if stage < traced_at { return @who }
+
+  first = @guest.first_stage()
+  room = wording.traced_room(@rooms[traced_at - first], traced_at, first + @rooms.size - 1)
+  "{@who}, traced from {room}"
 }
 
 pub fn rooms_at(cast: [Star], stage: Int) -> List<Positive> {

@@ -10,6 +10,13 @@ test "a guest has no room until they arrive" {
   expect List.filled_by(3, stage => "{rooms_at(cast, stage)}") == ["[3]", "[6, 5]", "[12, 10]"]
 }
 
+test "a card gains an earlier traced room at its stage, and keeps it" {
+  [traced] = stars(script.read("a guest, a bus, a bus, a bus\ntrace room 6 after arrival 2"))
+    else panic("one guest is chosen")
+  expect traced.caption(each(0, 1)) == "A: original guest 2"
+  expect traced.caption(each(2, 3, 4)) == "A: original guest 2, traced from room 6 after arrival 2"
+}
+
 expect [0, 25, 26, 27, 702].map(position => letters(position)) == ["A", "Z", "AA", "AB", "AAA"]
 
 test "two followed guests can be told apart by their tags" {

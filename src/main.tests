@@ -289,6 +289,39 @@ test "explain gives a name with its #, and without its comment" with scenarios {
   })
 }
 
+test "explain traces a room from an earlier stage, and then follows its guest on" with scenarios {
+  input = """
+    trace room 3 after arrival 1 as Emmy
+    2 guests, a bus, a guest
+    trace room 7 as Ada
+    trace room 4 after arrival 3
+
+    """
+  with_tool(() => {
+    unchosen = run_command("explain -", input: "2 guests, a bus, a guest").stdout
+    expect run_command("explain -", input: input).stdout == unchosen + """
+
+      Emmy: room 3 after arrival 1
+        after arrival 1   room 3
+        at the start      room 1
+        That's original guest 1.
+        after arrival 2   room 6
+        after arrival 3   room 7
+
+      room 4
+        after arrival 3   room 4
+        after arrival 2   room 3
+        That's arrival 2, seat 2.
+
+      """
+  })
+}
+
+test "a trace after an arrival that doesn't exist is reported with its line" with scenarios {
+  input = "five guests, a bus\n\ntrace room 7 after arrival 3\n"
+  expect_mistake("rooms - --after 1", input, "line 3: there's no arrival 3")
+}
+
 test "a bad list exits with 1, and gives only its line" with scenarios {
   (input, line) = each(
     ("a guest, a bus, 3 buses\n1, 200 guests\n", 2),

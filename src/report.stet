@@ -36,8 +36,8 @@ pub fn explain(lesson: Script) -> Text {
     text.add("\n")
     if followed.name is some(name) { text.add("{printf.replace_control_chars(name)}: ") }
     text.add(
-      if followed.is_traced {
-        trace_back(lesson.history, hotel.room_of(lesson.history, followed.guest))
+      if followed.traced_at is some(stage) {
+        trace_from(lesson.history, stage, hotel.room_of(lesson.history[..stage], followed.guest))
       } else {
         follow(lesson.history, followed.guest)
       }
@@ -56,9 +56,18 @@ pub fn follow(history: [Arrival], guest: Guest) -> Text {
 
 // The rooms of whoever ends up in this one, from their last to their first, and who they are.
 pub fn trace_back(history: [Arrival], room: Positive) -> Text {
-  guest = hotel.guest_in(history, room)
-  lines = journey_lines(history, guest).reversed().join("")
-  "room {exact(room)}\n{lines}  That's {guests.describe(history, guest)}.\n"
+  trace_from(history, history.size, room)
+}
+
+// The same for whoever has the room at this stage, followed by their later rooms.
+fn trace_from(history: [Arrival], stage: Int, room: Positive) -> Text {
+  guest = hotel.guest_in(history[..stage], room)
+  lines = journey_lines(history, guest)
+  reached = stage + 1 - guest.first_stage()
+  "{wording.traced_room(room, stage, history.size)}\n"
+    + lines[..reached].reversed().join("")
+    + "  That's {guests.describe(history, guest)}.\n"
+    + lines[reached..].join("")
 }
 
 fn journey_lines(history: [Arrival], guest: Guest) -> List<Text> {

@@ -5,8 +5,8 @@ import ./guests { words_in }
 import ./hotel { Guest }
 import ./numbers { Mistake, spells }
 
-// `is_traced` means that the teacher chose the guest by the room that they end up in.
-pub data Followed { guest: Guest, name: Text?, is_traced: Bool }
+// If the teacher chose the guest by their room, `traced_at` is the stage at which they have it.
+pub data Followed { guest: Guest, name: Text?, traced_at: Int? }
 
 pub data Script { history: List<Arrival>, followed: List<Followed> }
 
@@ -86,13 +86,18 @@ spec fn are_arrivals_of(history: [Arrival], lines: [Text]) -> Bool {
   }
 }
 
-// Whether this line names this guest, or the room that they end up in.
+// Whether this line names this guest, or their room at the end or after the arrival that it gives.
 spec fn chooses(line: [u8], history: [Arrival], guest: Guest) -> Bool {
   all = words_in(line)
   words = all[..all.find_where(word => word == "as") else all.size]
   match words {
     ["follow", ..] => guests.names(words[1..], history, guest)
     ["trace", "room", room] => spells(room, hotel.final_room(history, guest))
+    ["trace", "room", room, "after", "arrival", number] => any stage in 1..=history.size {
+      spells(number, stage)
+        and hotel.is_staying(history[..stage], guest)
+        and spells(room, hotel.final_room(history[..stage], guest))
+    }
     else => false
   }
 }
@@ -249,7 +254,7 @@ fn read_choices(history: [Arrival], lines: [Text]) -> List<Followed> {
     // A traced room may well turn out to hold a guest who's already followed.
     if followed.find_where(earlier => earlier.guest == next.guest) is some(found) {
       if followed[found].name is none { followed[found].name = next.name }
-      if next.is_traced { followed[found].is_traced = true }
+      if followed[found].traced_at is none { followed[found].traced_at = next.traced_at }
     } else {
       followed.push(next)
     }
@@ -258,7 +263,8 @@ fn read_choices(history: [Arrival], lines: [Text]) -> List<Followed> {
   followed
 }
 
-// Reads "follow GUEST" or "trace room NUMBER", either of which may end with "as NAME".
+// Reads "follow GUEST", "trace room NUMBER" or "trace room NUMBER after arrival NUMBER", any of
+// which may end with "as NAME".
 fn read_followed(history: [Arrival], line: Str) -> Followed {
   claim if succeeds {
     hotel.is_staying(history, result.guest) and chooses(line, history, result.guest)
@@ -271,10 +277,21 @@ fn read_followed(history: [Arrival], line: Str) -> Followed {
 
   match words[..end] {
     ["trace", "room", room] => {
-      Followed { guest: hotel.guest_in(history, numbers.read(room)), name, is_traced: true }
+      Followed { guest: hotel.guest_in(history, numbers.read(room)), name, traced_at: history.size }
+    }
+    ["trace", "room", room, "after", "arrival", number] => {
+      stage = guests.read_arrival_number(history, number)
+      Followed {
+        guest: hotel.guest_in(history[..stage], numbers.read(room)),
+        name,
+        traced_at: stage,
+      }
     }
     ["follow", ..] => {
-      Followed { guest: guests.read_words(history, words[1..end]), name, is_traced: false }
+      Followed { guest: guests.read_words(history, words[1..end]), name, traced_at: none }
+    }
+    ["trace", "room", _, "after", ..] => {
+      fail Mistake { message: "expected a line such as \"trace room 7 after arrival 2\"" }
     }
     else => fail Mistake { message: "expected a line such as \"trace room 100\"" }
   }

@@ -144,8 +144,8 @@ test "a mistake in a list is reported with its line" {
 
 test "guests are chosen by who they are or by their last room, anywhere in the script" {
   expect read("trace room 14 as Ada  Lovelace\n5 guests\nfollow guest 1\na bus").followed == [
-    Followed { guest: :original(positive(2)), name: "Ada Lovelace", is_traced: true },
-    Followed { guest: :original(positive(1)), name: none, is_traced: false },
+    Followed { guest: :original(positive(2)), name: "Ada Lovelace", traced_at: 2 },
+    Followed { guest: :original(positive(1)), name: none, traced_at: none },
   ]
 }
 
@@ -209,6 +209,14 @@ test "a mistake is reported with its line" {
     "follow",
     "trace 7",
     "trace room 0",
+    "trace room 0 after arrival 1",
+    "trace room 7 after arrival 0",
+    "trace room 7 after arrival 2",
+    "trace room 7 after arrival 10^30",
+    "trace room 7 after arrival",
+    "trace room 7 after 1",
+    "trace room 7 after arrival 1 as",
+    "follow guest 7 after arrival 1",
     "follow guest 1 as",
     "follow as Ada",
     "follow arrival 1 guest 6",
@@ -218,13 +226,31 @@ test "a mistake is reported with its line" {
 
 test "a guest who is chosen twice is followed once" {
   expect read("5 guests\nfollow guest 1\ntrace room 6 as Ada\nfollow guest 1 as Bob").followed
-    == [Followed { guest: :original(positive(1)), name: "Ada", is_traced: true }]
+    == [Followed { guest: :original(positive(1)), name: "Ada", traced_at: 1 }]
+}
+
+test "a room is traced from the arrival that's named, even one further down" {
+  expect read("Trace room 7, after Arrival one as C# # me\n5 guests\na bus").followed
+    == [Followed { guest: :original(positive(2)), name: "C#", traced_at: 1 }]
+}
+
+test "naming the last arrival is a plain trace" {
+  expect read("5 guests, a bus\ntrace room 7 after arrival 2")
+    == read("5 guests, a bus\ntrace room 7")
+}
+
+test "the first line that traces a guest decides the stage" {
+  (early, late) = ("trace room 6 after arrival 1", "trace room 12")
+  (first, second, stage) = each((early, late, 1), (late, early, 2))
+  expect read("5 guests, a bus\nfollow guest 1\n{first}\n{second} as Ada").followed
+    == [Followed { guest: :original(positive(1)), name: "Ada", traced_at: stage }]
 }
 
 test "a damaged script is read or refused, without a panic" (position: u16, new_byte: u8?) {
   var input = concat([
     "5 guests # hi\n3 endless buses\nendlessly many buses\na guest, an infinite bus.\n",
     "follow arrival 3, bus 10^2, seat 1,000 as Ada#\ntrace room 9\n",
+    "trace room 7 after arrival 2 as Emmy\n",
   ])
   index = Int(position) % input.size
   if new_byte is some(byte) { input[index] = byte } else { input.truncate(index) }

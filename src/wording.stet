@@ -2,7 +2,7 @@
 // g is a guest of a party, b a bus, s a seat, and q a place in the diagonal queue.
 import big { Integer }
 import ./arrivals { Arrival }
-import ./formula { Formula, positive }
+import ./formula { Formula, Positive, positive }
 import ./guests
 import ./numbers { exact }
 
@@ -80,6 +80,15 @@ pub fn rule(arrival: Arrival) -> Rule {
       moved_from: from_even,
       arrived_from: "an odd room r holds whoever has place q = (r + 1) / 2 in the queue",
     }
+  }
+}
+
+// Names a room that's traced from this stage. The last stage goes without saying.
+pub fn traced_room(room: Positive, stage: Int, last_stage: Int) -> Text {
+  if stage == last_stage {
+    "room {exact(room)}"
+  } else {
+    "room {exact(room)} after arrival {stage}"
   }
 }
 

@@ -235,11 +235,14 @@ def card_piles(scene):
     return piles.values()
 
 
-def check_card(card, stage, history, guest, tag, is_traced):
+def check_card(card, stage, history, guest, tag, traced_at):
     """Expects a card to name its guest, and to give their rooms up to this stage and no others."""
     caption, body = card.findall(SVG + "text")
     rooms = rooms_of(history[:stage], guest)
-    traced = f", traced from room {rooms[-1]:,}" if is_traced and stage == len(history) else ""
+    traced = ""
+    if traced_at is not None and traced_at <= stage:
+        traced = f", traced from room {rooms_of(history[:traced_at], guest)[-1]:,}"
+        traced += f" after arrival {traced_at}" if traced_at < len(history) else ""
     assert caption.text == abridged(f"{tag}: {name_of(history, guest)}{traced}"), caption.text
     if not rooms:
         assert body.text == "not here yet"
@@ -258,7 +261,7 @@ def check_card(card, stage, history, guest, tag, is_traced):
 def check_still_cards(still, stage, history, tags, traced):
     for [(fades, card)], (guest, tag) in zip(card_piles(still), tags.items(), strict=True):
         assert not fades
-        check_card(card, stage, history, guest, tag, guest in traced)
+        check_card(card, stage, history, guest, tag, traced.get(guest))
 
 
 def check_scene_cards(scene, stage, history, tags, traced):
@@ -271,17 +274,17 @@ def check_scene_cards(scene, stage, history, tags, traced):
     }
     for [(fades, card), *newer], (guest, tag) in zip(card_piles(scene), tags.items(), strict=True):
         assert not fades
-        check_card(card, stage - 1, history, guest, tag, guest in traced)
+        check_card(card, stage - 1, history, guest, tag, traced.get(guest))
         if guest[0] > stage:
             for _, card in newer:
-                check_card(card, stage - 1, history, guest, tag, guest in traced)
+                check_card(card, stage - 1, history, guest, tag, traced.get(guest))
             continue
 
         [([fade], card)] = newer
         (_, starts, ends, _), opacity = keys_of(fade)
         assert opacity == [0, 0, 1, 1]
         assert arrivals[tag] <= starts <= ends <= arrivals[tag] + SECOND, (arrivals[tag], starts)
-        check_card(card, stage, history, guest, tag, guest in traced)
+        check_card(card, stage, history, guest, tag, traced.get(guest))
 
 
 def check_cards_are_clear(scene):
@@ -306,12 +309,23 @@ def check_timing(scenes):
             assert animation.get("dur") == show.get("dur")
 
 
-def check_picture(history, guests):
+def lesson_for(history, guests):
+    """A script that follows these guests, with their tags and the stages that they're traced from.
+    Every other guest is traced from the end, and some of the rest from their first arrival."""
     tags = {guest: f"T{at}" for at, guest in enumerate(guests)}
-    followed = "".join(f"follow {name_of(history, who)} as {tag}\n" for who, tag in tags.items())
-    traced = guests[1::2]
-    followed += "".join(f"trace room {rooms_of(history, who)[-1]}\n" for who in traced)
-    scenes = xml.fromstring(hotel(script_of(history) + followed, "draw")).findall(SVG + "g")
+    lines = [f"follow {name_of(history, who)} as {tag}\n" for who, tag in tags.items()]
+    traced = {who: len(history) for who in guests[1::2]}
+    lines += [f"trace room {rooms_of(history, who)[-1]}\n" for who in traced]
+    for who in guests[::4]:
+        stage = max(who[0], 1)
+        lines.append(f"trace room {rooms_of(history[:stage], who)[-1]} after arrival {stage}\n")
+        traced.setdefault(who, stage)
+    return script_of(history) + "".join(lines), tags, traced
+
+
+def check_picture(history, guests):
+    script, tags, traced = lesson_for(history, guests)
+    scenes = xml.fromstring(hotel(script, "draw")).findall(SVG + "g")
     assert len(scenes) == 2 * len(history) + 1
     check_timing(scenes)
     for stage, still in enumerate(scenes[::2]):

@@ -80,14 +80,18 @@ def check_rules(history):
                 check_rule(arrival, printed, r)
 
 
+def steps_of(history, guest):
+    return [
+        f"  {f'after arrival {at}' if at else 'at the start':16}  room {had:,}\n"
+        for at, had in enumerate(rooms_of(history, guest), guest[0])
+    ]
+
+
 def check_text(history, room):
     script = script_of(history)
     stage, bus, seat = guest = guest_in(history, room)
     name = name_of(history, guest)
-    steps = [
-        f"  {f'after arrival {at}' if at else 'at the start':16}  room {had:,}\n"
-        for at, had in enumerate(rooms_of(history, guest), stage)
-    ]
+    steps = steps_of(history, guest)
     assert steps[-1].endswith(f" room {room:,}\n")
     assert hotel(script, "follow", name) == f"{name}\n{''.join(steps)}"
     traced = f"room {room:,}\n{''.join(reversed(steps))}  That's {name}.\n"
@@ -98,6 +102,16 @@ def check_text(history, room):
     place = queue and evaluate(queue[1], b=bus, s=seat)
     composed = re.findall(r"room (.*)", explained.split("Where everyone ends up")[1])
     assert evaluate(composed[stage], n=seat, g=seat, s=seat, b=bus, q=place) == room
+
+
+def check_chosen(history, stage, room, traced):
+    """Expects `explain` to go on as `trace` did, and then to give the guest's later rooms."""
+    guest = guest_in(history[:stage], room)
+    heading = f"room {room:,}" + (f" after arrival {stage}" if stage < len(history) else "")
+    later = steps_of(history, guest)[stage + 1 - guest[0]:]
+    entry = "".join([f"{heading}\n", *traced.splitlines(keepends=True)[1:], *later])
+    script = f"trace room {room} after arrival {stage}\n{script_of(history)}"
+    assert hotel(script, "explain").endswith(f"\n\n{entry}")
 
 
 def check_list(history, stage, first, count):
@@ -118,6 +132,8 @@ def check_stages(history, room):
         traced = hotel(script, "trace", str(room), "--after", str(stage))
         assert traced == hotel(script_of(history[:stage]), "trace", str(room))
         check_list(history, stage, room, count=15)
+        if stage > 0:
+            check_chosen(history, stage, room, traced)
 
 
 SIZES = [1, 2, 3, 5, 12, 999, 1000, 2**64 - 1, 2**64, 10**90]
