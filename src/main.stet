@@ -23,6 +23,7 @@ type Command =
 
 data Drawing {
   out: cli.File?,  // where to save it, in place of printing it
+  after: Text?,    // make a still of the hotel after K arrivals, where 0 is the start
 }
 
 // The numbers are Texts, since they're written as in a script, and a bad one exits with 1.
@@ -40,7 +41,7 @@ type Words = List<Text> where it.size > 0
 type RoomCount = Int where 1 <= it <= 1000
 
 Command is cli.Cli
-Drawing is cli.Cli { out as "-o --out FILE" }
+Drawing is cli.Cli { out as "-o --out FILE", after as "--after K" }
 
 Listing is cli.Cli {
   from as "--from ROOM", count as "--count N", after as "--after K"
@@ -85,8 +86,9 @@ fn would_overwrite(script_file: cli.FileOrDash, target: Path) -> Bool {
   source.kind is :file and io.stat(target) is some(existing) and existing.is_same_file(source)
 }
 
-fn draw(file: cli.FileOrDash, out: Path?) {
+fn draw(file: cli.FileOrDash, out: Path?, after: Text?) {
   lesson = read_script(file)
+  stage = read_stage(lesson, after)
   if out is some(target) {
     is_script = would_overwrite(file, target) catch e { fail Failure.write_failed("{e}") }
     if is_script {
@@ -94,7 +96,7 @@ fn draw(file: cli.FileOrDash, out: Path?) {
     }
   }
 
-  svg = picture.draw(lesson)
+  svg = if after is none { picture.draw(lesson) } else { picture.draw_still(lesson, stage) }
   io.save_or_print(out, add => add(svg)) catch e { fail Failure.write_failed("{e}") }
 }
 
@@ -109,7 +111,7 @@ fn list_rooms(file: cli.FileOrDash, options: Listing) {
 
 fn run(command: Command) {
   match command {
-    :draw(file, options) => draw(file, options.out?.path())
+    :draw(file, options) => draw(file, options.out?.path(), options.after)
     :explain(file) => print(report.explain(read_script(file)))
     :follow(file, words) => {
       history = read_script(file).history

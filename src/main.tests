@@ -163,7 +163,7 @@ fn expect_mistake(command: Str, input: Str, message: Str) {
   })
 }
 
-const commands_with_stages: List<Text> = ["trace - 1", "rooms -"]
+const commands_with_stages: List<Text> = ["trace - 1", "rooms -", "draw -"]
 
 test "a stage that's badly written, or that the script doesn't have, exits with 1" with scenarios {
   stage = each("4", "10^30", "-1", "1.5", "last", "''")
@@ -355,6 +355,19 @@ test "draw prints its picture or saves it, but never over the script" with scena
       == CommandResult { exit_code: 2, stderr: "hotel: --out would overwrite the script\n" }
     expect read_file("lesson") == lesson
     expect run_command("draw lesson -o missing/hotel.svg").exit_code == 3
+  })
+}
+
+test "draw saves a still, but not of a stage that the script doesn't have" with scenarios {
+  with_tool(() => {
+    expect run_command("draw lesson --after two -o still.svg") == CommandResult {}
+    expect read_file("still.svg") is some(saved) and saved.contains(">After arrival 2 of 3: ")
+    expect run_command("draw lesson --after 4 -o none.svg") == CommandResult {
+      exit_code: 1,
+      stderr: "hotel: --after: there's no arrival 4, as the script has 3 arrivals\n",
+    }
+
+    expect read_file("none.svg") is none
   })
 }
 

@@ -14,13 +14,24 @@ const last_still_length = 8000
 
 pub fn draw(lesson: Script) -> Text {
   plan = film.plan(lesson)
+  framed(plan, motion.play(scenes(plan)))
+}
+
+// What the animation shows at rest at this stage. It's planned for the whole lesson too, so that
+// its size, tags and cards are the animation's.
+pub fn draw_still(lesson: Script, stage: Int) -> Text {
+  plan = film.plan(lesson)
+  framed(plan, [still(plan, stage)])
+}
+
+fn framed(plan: Film, drawings: [Html]) -> Text {
   page: Html = """
     <svg xmlns="http://www.w3.org/2000/svg" viewBox="0 0 {plan.width} {plan.height}" style="background: #171a33" font-family="DejaVu Sans, Verdana, sans-serif">
     <title>Room at the Infinite Hotel</title>
     {panels.caption_clip()}
     <rect width="{plan.width}" height="{plan.height}" fill="{scenery.night}"/>
     <text x="{film.margin}" y="40" font-size="15" letter-spacing="4" fill="{scenery.gold}">ROOM AT THE INFINITE HOTEL</text>
-    {motion.play(scenes(plan))}
+    {drawings}
     </svg>
 
     """

@@ -18,6 +18,12 @@ test "with no arrivals, the picture is one still" {
   expect not drawn.contains("<set") and not drawn.contains("<animate")
 }
 
+test "a stage's still has no animation, and nothing of a later stage" {
+  drawn = draw_still(script.read(lesson), each(0..3))
+  expect not drawn.contains("<set") and not drawn.contains("<animate")
+  expect not drawn.contains("100,000,000,000,000,000,000")
+}
+
 test "a pile of accents is clipped to its card" {
   drawn = draw(script.read("follow guest 1 as Z{"\u{301}".repeat(40)}"))
   caption = drawn.lines().first_where(line => line.contains(": original guest 1<")) else ""

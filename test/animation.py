@@ -309,6 +309,20 @@ def check_timing(scenes):
             assert animation.get("dur") == show.get("dur")
 
 
+def drawing_in(group):
+    """The source of what's in a group, without the animations that show it and hide it."""
+    return [xml.tostring(child).strip() for child in group if child.tag != SVG + "set"]
+
+
+def check_stills(script, picture):
+    """Expects `--after` to give the animation's frame, with just one of its stills in it."""
+    frame = drawing_in(child for child in picture if child.tag != SVG + "g")
+    for stage, still in enumerate(picture.findall(SVG + "g")[::2]):
+        alone = xml.fromstring(hotel(script, "draw", "--after", str(stage)))
+        assert alone.attrib == picture.attrib and drawing_in(alone) == frame + drawing_in(still)
+        assert not any(part.get("begin") for part in alone.iter())
+
+
 def lesson_for(history, guests):
     """A script that follows these guests, with their tags and the stages that they're traced from.
     Every other guest is traced from the end, and some of the rest from their first arrival."""
@@ -325,7 +339,9 @@ def lesson_for(history, guests):
 
 def check_picture(history, guests):
     script, tags, traced = lesson_for(history, guests)
-    scenes = xml.fromstring(hotel(script, "draw")).findall(SVG + "g")
+    picture = xml.fromstring(hotel(script, "draw"))
+    check_stills(script, picture)
+    scenes = picture.findall(SVG + "g")
     assert len(scenes) == 2 * len(history) + 1
     check_timing(scenes)
     for stage, still in enumerate(scenes[::2]):
