@@ -2,8 +2,9 @@
 // Times are in milliseconds from the start of a scene.
 import markup
 
-// The scenes play in turn, numbered from 0, and then start again.
-pub data Scene { number: Int, length: Int }
+// The scenes play in turn, numbered from 0. One with a `pause` is played in two halves, which take
+// its number and the next. Nothing may be changing at the time of the pause.
+pub data Scene { number: Int, length: Int, pause: Int? = none }
 
 // A time and the value then. Values ease from one key to the next, and hold at both ends.
 pub type Key = (Int, F64)
@@ -18,7 +19,7 @@ fn number(value: F64) -> Text { "{(value * 1000.0).round() / 1000.0}" }
 fn Scene.fraction(self, time: Int) -> Text { number(F64(time) / F64(@length)) }
 
 // The attributes that pass through these keys in this scene. `suffix` follows each value.
-fn Scene.through(self, keys: [Key], name: Literal, suffix: Literal = "") -> Text {
+fn Scene.through(self, keys: [Key], name: Literal, suffix: Literal) -> Text {
   require keys.size > 0
 
   held = [(0, keys[0].1)] + keys + [(@length, keys[keys.size - 1].1)]
@@ -30,27 +31,54 @@ fn Scene.through(self, keys: [Key], name: Literal, suffix: Literal = "") -> Text
     """
 }
 
-fn is_always(keys: [Key], value: F64) -> Bool { keys.all(key => key.1 == value) }
+fn Scene.halves(self, pause: Int) -> (Scene, Scene) {
+  (Scene { number: @number, length: pause }, Scene { number: @number + 1, length: @length - pause })
+}
+
+// What's played without a pause, which is the scene or each of its halves, with the keys for each.
+fn Scene.runs(self, keys: [Key]) -> List<(Scene, List<Key>)> {
+  pause = @pause else return [(self, keys)]
+  before = keys.filter(key => key.0 <= pause)
+  after = keys.filter(key => key.0 > pause).map(((time, value)) => (time - pause, value))
+  held = (before.last() else after[0]).1
+  if after.first() is some(next) and next.1 != held { panic("nothing changes during a pause") }
+
+  (first, second) = @halves(pause)
+  [(first, before + [(pause, held)]), (second, [(0, held)] + after)]
+}
+
+// An element for each run in which the value isn't just `usual`. `start` is how it begins.
+fn Scene.animate(
+  self,
+  start: Str,
+  keys: [Key],
+  usual: F64,
+  name: Literal = "values",
+  suffix: Literal = "",
+) -> Html {
+  var source = ""
+  for (run, own_keys) in @runs(keys) {
+    if own_keys.all(key => key.1 == usual) { continue }
+    source.add("<{start} {run.through(own_keys, name, suffix)}/>")
+  }
+
+  element(source)
+}
 
 pub fn Scene.fade(self, keys: [Key]) -> Html {
-  if is_always(keys, 1.0) { return "" }
-  element("<animate attributeName=\"opacity\" {@through(keys, "values")}/>")
+  @animate(`animate attributeName="opacity"`, keys, 1.0)
 }
 
 // Moves the parent sideways from where it's been placed.
 pub fn Scene.slide(self, keys: [Key]) -> Html {
-  if is_always(keys, 0.0) { return "" }
-  element("""
-    <animateTransform attributeName="transform" type="translate" additive="sum" {@through(keys, "values", " 0")}/>
-    """)
+  start = `animateTransform attributeName="transform" type="translate" additive="sum"`
+  @animate(start, keys, 0.0, suffix: " 0")
 }
 
 // Scales the parent's width. This has to come after its `slide`.
 pub fn Scene.stretch(self, keys: [Key]) -> Html {
-  if is_always(keys, 1.0) { return "" }
-  element("""
-    <animateTransform attributeName="transform" type="scale" additive="sum" {@through(keys, "values", " 1")}/>
-    """)
+  start = `animateTransform attributeName="transform" type="scale" additive="sum"`
+  @animate(start, keys, 1.0, suffix: " 1")
 }
 
 // A curve to (x, y), which bends toward (bend_x, bend_y).
@@ -63,7 +91,7 @@ pub fn path(curves: [Curve]) -> Text {
 
 pub fn Scene.travel(self, curves: [Curve], departs: Int, arrives: Int) -> Html {
   keys: List<Key> = [(departs, 0.0), (arrives, 1.0)]
-  element("<animateMotion path=\"{path(curves)}\" {@through(keys, "keyPoints")}/>")
+  @animate("animateMotion path=\"{path(curves)}\"", keys, 0.0, "keyPoints")
 }
 
 // Plays the drawings one after another, forever. Each has to be made for the scene beside it. A
