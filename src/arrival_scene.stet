@@ -4,6 +4,7 @@ import markup
 import ./arrivals { Arrival }
 import ./cast
 import ./corridor { Slot, Span }
+import ./diagonals { Ticket }
 import ./film { Film }
 import ./formula { Positive }
 import ./guests
@@ -12,7 +13,7 @@ import ./panels
 import ./scenery { floor_y, placed }
 import ./street
 import ./walks { Walk }
-import ./wording
+import ./wording { Rule }
 
 // The corridor unfolds, the guests inside all move at once, the newcomers follow in order, and
 // then the corridor folds up again.
@@ -23,6 +24,9 @@ const seating_time = 5800
 const last_seating_time = 9000
 const folding_time = 10_800
 pub const length = 12_000
+
+// The guests inside have moved and their cards say so, and the newcomers' formula is about to show.
+pub const halfway_time = 5200
 
 const seating_duration = 1200
 const fade_duration = 300
@@ -41,22 +45,25 @@ data Corridors {
   spans_after: List<Span>,
 }
 
-// Draws the arrival that leads to this stage.
-pub fn draw(plan: Film, stage: Int, scene: Scene) -> Html {
-  require 1 <= stage <= plan.history.size
-
-  arrival = plan.history[stage - 1]
+fn corridors_for(plan: Film, stage: Int) -> Corridors {
   before = plan.slots(stage - 1, stage - 1)
   open = plan.slots(stage - 1, stage)
   after = plan.slots(stage, stage)
-  corridors = Corridors {
+  Corridors {
     spans_before: corridor.squeezed(open, before),
     spans_after: corridor.squeezed(open, after),
     before,
     open,
     after,
   }
+}
 
+// Draws the arrival that leads to this stage.
+pub fn draw(plan: Film, stage: Int, scene: Scene) -> Html {
+  require 1 <= stage <= plan.history.size
+
+  arrival = plan.history[stage - 1]
+  corridors = corridors_for(plan, stage)
   Html.join([
     captions(plan, stage, scene),
     walls(corridors, scene),
@@ -66,17 +73,52 @@ pub fn draw(plan: Film, stage: Int, scene: Scene) -> Html {
   ])
 }
 
-fn appearing(time: Int) -> List<Key> { [(time - fade_duration, 0.0), (time, 1.0)] }
+// What that scene shows at `halfway_time`. It has nothing that's only hidden then, since hovering
+// over a hidden card would give its room away.
+pub fn draw_halfway(plan: Film, stage: Int) -> Html {
+  require 1 <= stage <= plan.history.size
 
-fn captions(plan: Film, stage: Int, scene: Scene) -> Html {
   arrival = plan.history[stage - 1]
   rule = wording.rule(arrival)
+  corridors = corridors_for(plan, stage)
+  parts = corridors.open.map(slot => {
+    placed(slot.span.left, 0, scenery.corridor_part(slot.part, slot.span.width))
+  })
+
+  waiting = street.draw(arrival, scenery.group_color(stage))
+  (old_cards, new_cards) = (plan.cards(stage - 1), plan.cards(stage))
+  cards: List<Html> = List.filled_by(plan.stars.size, at => {
+    if plan.stars[at].guest.first_stage() < stage { new_cards[at] } else { old_cards[at] }
+  })
+
+  Html.join([
+    heading(plan, stage, rule),
+    moving_caption(rule),
+    Html.join(parts),
+    placed(plan.lower_left(), film.lower_top, waiting),
+    Html.join(cards),
+    people_halfway(plan, stage, corridors),
+  ])
+}
+
+fn appearing(time: Int) -> List<Key> { [(time - fade_duration, 0.0), (time, 1.0)] }
+
+fn heading(plan: Film, stage: Int, rule: Rule) -> Html {
+  arrival = plan.history[stage - 1]
   title = "Arrival {stage} of {plan.history.size}: {guests.describe_arrival(arrival)}"
-  moving = panels.line("1. {rule.moving}", film.margin, 168, 24, scenery.paper, 490)
+  plan.heading(title, rule.idea)
+}
+
+fn moving_caption(rule: Rule) -> Html {
+  panels.line("1. {rule.moving}", film.margin, 168, 24, scenery.paper, 490)
+}
+
+fn captions(plan: Film, stage: Int, scene: Scene) -> Html {
+  rule = wording.rule(plan.history[stage - 1])
   seating = panels.line("2. {rule.seating}", 560, 168, 24, scenery.group_color(stage), 1010)
   """
-    {plan.heading(title, rule.idea)}
-    <g>{scene.fade(appearing(unfolded_time + fade_duration))}{moving}</g>
+    {heading(plan, stage, rule)}
+    <g>{scene.fade(appearing(unfolded_time + fade_duration))}{moving_caption(rule)}</g>
     <g>{scene.fade(appearing(seating_time - fade_duration))}{seating}</g>
     """
 }
@@ -152,6 +194,25 @@ fn room_spot(room: Positive, open: [Slot], folded: [Slot], squeezed: [Span]) -> 
   }
 }
 
+// Where this walk starts and ends. `tickets` are those of the newcomers who can be seen waiting.
+fn ends_of(plan: Film, walk: Walk, corridors: Corridors, tickets: [Ticket]) -> (Spot, Spot) {
+  start = match walk.source {
+    :moved_from(room) => room_spot(room, corridors.open, corridors.before, corridors.spans_before)
+    :arrived(ticket) => {
+      (x, y) = street.spot(ticket)
+      Spot {
+        x: plan.lower_left() + x,
+        y: film.lower_top + y,
+        is_seen: tickets.has(ticket),
+        drift: drive_distance,
+        is_seen_at_rest: false,
+      }
+    }
+  }
+
+  (start, room_spot(walk.room, corridors.open, corridors.after, corridors.spans_after))
+}
+
 // Everyone who walks, with the followed guests' paths, and their new cards to cover the old ones.
 fn people(plan: Film, stage: Int, corridors: Corridors, scene: Scene) -> Html {
   tickets = street.shown_tickets(plan.history[stage - 1])
@@ -163,29 +224,19 @@ fn people(plan: Film, stage: Int, corridors: Corridors, scene: Scene) -> Html {
   var queue = 0, trails = List<Html>(), crowd = List<Html>(), stars = List<Html>()
   for walk in all {
     var departs = moving_time, arrives = moved_time
-    start = match walk.source {
-      :moved_from(room) => room_spot(room, corridors.open, corridors.before, corridors.spans_before)
-      :arrived(ticket) => {
-        departs = seating_time + (last_seating_time - seating_time) * queue / whole_queue
-        arrives = departs + seating_duration
-        (x, y) = street.spot(ticket)
-        Spot {
-          x: plan.lower_left() + x,
-          y: film.lower_top + y,
-          is_seen: tickets.has(ticket),
-          drift: drive_distance,
-          is_seen_at_rest: false,
-        }
-      }
+    if walk.source is :arrived(_) {
+      departs = seating_time + (last_seating_time - seating_time) * queue / whole_queue
+      arrives = departs + seating_duration
     }
 
     queue += turn_length(walk, doors)
-    end = room_spot(walk.room, corridors.open, corridors.after, corridors.spans_after)
+    (start, end) = ends_of(plan, walk, corridors, tickets)
     way = route(start, end, plan.cards_x())
     drawn = walker(plan.person(walk.guest), start, end, way, departs, arrives, scene)
     if plan.stars.find_where(star => star.guest == walk.guest) is some(at) {
       stars.push(drawn)
-      trails.push(trail(start, way, departs, scene))
+      shown = appearing(departs) + [(folding_time - fade_duration, 1.0), (folding_time, 0.0)]
+      trails.push(trail(start, way, scene.fade(shown)))
 
       // A card mustn't give the room away, so it only starts to change once its guest is there.
       new_cards.push("<g>{scene.fade(appearing(arrives + fade_duration))}{cards[at]}</g>")
@@ -195,6 +246,26 @@ fn people(plan: Film, stage: Int, corridors: Corridors, scene: Scene) -> Html {
   }
 
   "{new_cards}{trails}{crowd}{stars}"
+}
+
+// The guests inside at the ends of their walks, and the newcomers at the starts of theirs.
+fn people_halfway(plan: Film, stage: Int, corridors: Corridors) -> Html {
+  tickets = street.shown_tickets(plan.history[stage - 1])
+  var trails = List<Html>(), standing = List<Html>()
+  for walk in walks.during_last(plan.history[..stage], corridor.doors(corridors.open), tickets) {
+    (start, end) = ends_of(plan, walk, corridors, tickets)
+    has_moved = walk.source is :moved_from(_)
+    spot = if has_moved { end } else { start }
+    if spot.is_seen {
+      standing.push(placed(spot.x, spot.y, plan.person(walk.guest)))
+    }
+
+    if has_moved and plan.stars.any(star => star.guest == walk.guest) {
+      trails.push(trail(start, route(start, end, plan.cards_x())))
+    }
+  }
+
+  "{trails}{standing}"
 }
 
 // Newcomers come in one by one, and those who are bound for a fold hurry.
@@ -250,8 +321,7 @@ fn walker(
 }
 
 // A dotted line that shows where a followed guest goes.
-fn trail(start: Spot, way: [Curve], departs: Int, scene: Scene) -> Html {
-  fade = scene.fade(appearing(departs) + [(folding_time - fade_duration, 1.0), (folding_time, 0.0)])
+fn trail(start: Spot, way: [Curve], fade: Html = "") -> Html {
   placed(start.x, start.y - 24, """
     {fade}<path d="{motion.path(way)}" fill="none" stroke="#e8890c" stroke-width="4" stroke-linecap="round" stroke-dasharray="0 9"/>
     """)
