@@ -24,7 +24,8 @@ type Command =
 data Drawing {
   out: cli.File?,  // where to save it, in place of printing it
   after: Text?,    // make a still of the hotel after K arrivals, where 0 is the start
-}
+  steps: Bool,     // make a picture with Next and Back buttons, which waits for a click
+} where not steps or after is none, "--steps can't be used with --after"
 
 // The numbers are Texts, since they're written as in a script, and a bad one exits with 1.
 data Listing {
@@ -86,7 +87,7 @@ fn would_overwrite(script_file: cli.FileOrDash, target: Path) -> Bool {
   source.kind is :file and io.stat(target) is some(existing) and existing.is_same_file(source)
 }
 
-fn draw(file: cli.FileOrDash, out: Path?, after: Text?) {
+fn draw(file: cli.FileOrDash, out: Path?, after: Text?, has_steps: Bool) {
   lesson = read_script(file)
   stage = read_stage(lesson, after)
   if out is some(target) {
@@ -96,7 +97,14 @@ fn draw(file: cli.FileOrDash, out: Path?, after: Text?) {
     }
   }
 
-  svg = if after is none { picture.draw(lesson) } else { picture.draw_still(lesson, stage) }
+  svg = if has_steps {
+    picture.draw_steps(lesson)
+  } else if after is none {
+    picture.draw(lesson)
+  } else {
+    picture.draw_still(lesson, stage)
+  }
+
   io.save_or_print(out, add => add(svg)) catch e { fail Failure.write_failed("{e}") }
 }
 
@@ -111,7 +119,7 @@ fn list_rooms(file: cli.FileOrDash, options: Listing) {
 
 fn run(command: Command) {
   match command {
-    :draw(file, options) => draw(file, options.out?.path(), options.after)
+    :draw(file, options) => draw(file, options.out?.path(), options.after, options.steps)
     :explain(file) => print(report.explain(read_script(file)))
     :follow(file, words) => {
       history = read_script(file).history

@@ -371,6 +371,16 @@ test "draw saves a still, but not of a stage that the script doesn't have" with 
   })
 }
 
+test "a picture can't both step and be a still" with scenarios {
+  stage = each("1", "4", "last")
+  with_tool(() => {
+    expect run_command("draw lesson --steps").stdout.contains(">Next<")
+    refused = run_command("draw lesson --steps --after {stage} -o none.svg")
+    expect refused.exit_code == 2 and refused.stdout == "" and read_file("none.svg") is none
+    expect refused.stderr.contains("--steps can't be used with --after")
+  })
+}
+
 test "draw replaces its file all at once, whatever fails" with scenarios {
   scenarios.run(
     main,

@@ -37,9 +37,11 @@ fn Scene.halves(self, pause: Int) -> (Scene, Scene) {
 
 // What's played without a pause, which is the scene or each of its halves, with the keys for each.
 fn Scene.runs(self, keys: [Key]) -> List<(Scene, List<Key>)> {
+  if keys.is_empty() { return [] }
+
   pause = @pause else return [(self, keys)]
   before = keys.filter(key => key.0 <= pause)
-  after = keys.filter(key => key.0 > pause).map(((time, value)) => (time - pause, value))
+  after = keys.filter(key => key.0 >= pause).map(((time, value)) => (time - pause, value))
   held = (before.last() else after[0]).1
   if after.first() is some(next) and next.1 != held { panic("nothing changes during a pause") }
 
@@ -115,4 +117,68 @@ pub fn play(scenes: [(Scene, Html)]) -> List<Html> {
     )
     "<g>{hide}{show}{drawing}</g>\n"
   })
+}
+
+// Shows one stop at a time, until one of its buttons is clicked. `next` plays half a scene, which
+// leads to the next stop, and `back` jumps to the one before. Half n starts from stop n.
+//
+// Only a click ends a stop, and the buttons are part of it, so there are none while a scene plays.
+// No animation outlasts its own half, so a stop looks the same however it's reached. A viewer that
+// doesn't animate shows only the first.
+pub fn step(stops: [Html], scenes: [(Scene, Html)], back: Html, next: Html) -> List<Html> {
+  require stops.size == 2 * scenes.size + 1
+
+  if stops.size == 1 { return [stops[0]] }
+
+  var groups = List<Html>()
+  for at, drawing in stops {
+    var buttons = List<Html>(), arrive = List<Text>(), leave = List<Text>()
+    if at > 0 {
+      buttons.push(button("back{at}", back))
+      arrive.push("scene{at - 1}.end")
+      leave.push("back{at}.click")
+    }
+
+    if at < stops.size - 1 {
+      buttons.push(button("next{at}", next))
+      arrive.push("back{at + 1}.click")
+      leave.push("next{at}.click")
+    }
+
+    // The first stop shows from the start, so it's hidden while the teacher is elsewhere.
+    groups.push(
+      if at == 0 {
+        "<g>{display("none", leave, arrive)}{drawing}{buttons}</g>\n"
+      } else {
+        "<g display=\"none\">{display("inline", arrive, leave)}{drawing}{buttons}</g>\n"
+      }
+    )
+  }
+
+  // A scene ignores the pointer, or hovering would find the rooms on its hidden cards.
+  for (scene, drawing) in scenes {
+    (first, second) = scene.halves(scene.pause else panic("a stepped scene has a pause"))
+    groups.push("""
+      <g display="none" pointer-events="none">{first.show_on_click()}{second.show_on_click()}{drawing}</g>
+
+      """)
+  }
+
+  groups
+}
+
+// Sets the parent's `display`, from any of the events in `begin` until any of those in `end`.
+fn display(value: Literal, begin: [Text], end: [Text]) -> Html {
+  element("""
+    <set attributeName="display" to="{value}" begin="{begin.join(";")}" end="{end.join(";")}"/>
+    """)
+}
+
+fn button(id: Str, drawing: Html) -> Html { "<g id=\"{id}\" cursor=\"pointer\">{drawing}</g>" }
+
+// A double click can come before the button has gone, and mustn't start the scene again.
+fn Scene.show_on_click(self) -> Html {
+  element("""
+    <set id="scene{@number}" attributeName="display" to="inline" begin="next{@number}.click" dur="{@length}ms" restart="whenNotActive"/>
+    """)
 }

@@ -28,6 +28,12 @@ test "a scene with a pause has its keys shared between its halves" {
   ]
 }
 
+test "a change may start just as the pause ends" {
+  expect paused.fade([(1000, 0.0), (2000, 1.0)]).text().contains("values=\"0;0;0;1;1\"")
+}
+
+expect paused.fade([]).text() == ""
+
 test "a walk that comes after the pause isn't animated before it" {
   drawn = paused.travel([], 1500, 2000).text()
   expect drawn.count("<animateMotion") == 1 and drawn.contains("begin=\"scene5.begin\"")

@@ -29,6 +29,16 @@ pub fn heading(title: Str, subtitle: Str, width: Int) -> Html {
   "{line(title, 0, 88, 36, paper, width)}{line(subtitle, 0, 124, 20, muted, width)}"
 }
 
+pub const button_width = 130
+
+// It's low enough to fit above the heading. Its label can't be selected, as by a double click.
+pub fn button(label: Str) -> Html {
+  """
+    <rect width="{button_width}" height="40" rx="10" fill="{gold}"/>
+    <text x="{button_width / 2}" y="27" font-size="20" font-weight="bold" text-anchor="middle" fill="{scenery.ink}" style="-webkit-user-select: none; user-select: none">{label}</text>
+    """
+}
+
 // One formula for each group of guests, which says where they are after these arrivals.
 pub fn summary(history: [Arrival]) -> Html {
   moves = hotel.composed_moves(history)

@@ -12,6 +12,10 @@ import ./script { Script }
 const still_length = 4000
 const last_still_length = 8000
 
+// The buttons are in the top right corner, where nothing else is ever drawn.
+const button_top = 10
+const button_gap = 14
+
 pub fn draw(lesson: Script) -> Text {
   plan = film.plan(lesson)
   framed(plan, motion.play(scenes(plan)))
@@ -22,6 +26,28 @@ pub fn draw(lesson: Script) -> Text {
 pub fn draw_still(lesson: Script, stage: Int) -> Text {
   plan = film.plan(lesson)
   framed(plan, [still(plan, stage)])
+}
+
+// A picture that waits for a click at each stage, and halfway through each arrival.
+pub fn draw_steps(lesson: Script) -> Text {
+  plan = film.plan(lesson)
+  var stops: List<Html> = [still(plan, 0)], between = List<(Scene, Html)>()
+  for stage in 1..=plan.history.size {
+    scene = Scene {
+      number: stops.size - 1,
+      length: arrival_scene.length,
+      pause: arrival_scene.halfway_time,
+    }
+
+    between.push((scene, arrival_scene.draw(plan, stage, scene)))
+    stops.push(arrival_scene.draw_halfway(plan, stage))
+    stops.push(still(plan, stage))
+  }
+
+  next_x = plan.width - film.margin - panels.button_width
+  back = placed(next_x - button_gap - panels.button_width, button_top, panels.button("Back"))
+  next = placed(next_x, button_top, panels.button("Next"))
+  framed(plan, motion.step(stops, between, back, next))
 }
 
 fn framed(plan: Film, drawings: [Html]) -> Text {

@@ -24,6 +24,10 @@ test "a stage's still has no animation, and nothing of a later stage" {
   expect not drawn.contains("100,000,000,000,000,000,000")
 }
 
+test "with no arrivals, there's nothing to step through" {
+  expect draw_steps(script.read("")) == draw(script.read(""))
+}
+
 test "a pile of accents is clipped to its card" {
   drawn = draw(script.read("follow guest 1 as Z{"\u{301}".repeat(40)}"))
   caption = drawn.lines().first_where(line => line.contains(": original guest 1<")) else ""

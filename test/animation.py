@@ -1,5 +1,6 @@
 #!/usr/bin/env python3
 """Checks what the built program draws against Python's own big integers."""
+import copy
 import random
 import re
 import xml.etree.ElementTree as xml
@@ -68,8 +69,10 @@ def middle_of(part):
     return int(part.find(SVG + "text")[0].get("x"))
 
 
-def check_corridor(scene, fraction, history, tags, parts):
-    """Goes along the corridor, and expects the right guest, and only them, at each door."""
+def check_corridor(scene, fraction, history, tags, parts, is_halfway=False):
+    """Goes along the corridor, and expects the right guest, and only them, at each door. Halfway
+    through the last arrival, its newcomers are at none."""
+    inside = len(history) - is_halfway
     expected = []
     for (kind, x, _, drawing), (first, last) in zip(walls(scene, fraction), parts, strict=True):
         assert kind == ("door" if first == last else "fold")
@@ -77,12 +80,12 @@ def check_corridor(scene, fraction, history, tags, parts):
             check_number(lines_on(drawing), last - first + 1, most_digits=18)
             continue
         check_number(lines_on(drawing), first, most_digits=27)
-        texts = texts_for(history, guest_in(history, first), tags)
-        expected.append((x + middle_of(drawing), texts))
+        if (guest := guest_in(history, first))[0] <= inside:
+            expected.append((x + middle_of(drawing), texts_for(history, guest, tags)))
 
     assert guests_in_corridor(scene, fraction) == expected
     shown_tags = {texts[1] for _, texts in expected if len(texts) > 1}
-    assert shown_tags == {tag for guest, tag in tags.items() if guest[0] <= len(history)}
+    assert shown_tags == {tag for guest, tag in tags.items() if guest[0] <= inside}
 
 
 def check_no_jump(scene, fraction, still):
@@ -323,6 +326,81 @@ def check_stills(script, picture):
         assert not any(part.get("begin") for part in alone.iter())
 
 
+def check_clicks(stops, scenes):
+    """Expects only a click to end a stop or start a scene, and each to lead to the right stop."""
+    last = len(stops) - 1
+    for at, stop in enumerate(stops):
+        buttons = [(f"back{at}", ["Back"])] * (at > 0) + [(f"next{at}", ["Next"])] * (at < last)
+        assert [(part.get("id"), texts_on(part)) for part in stop.findall("*[@id]")] == buttons
+
+        arrive = ";".join([f"scene{at - 1}.end"] * (at > 0) + [f"back{at + 1}.click"] * (at < last))
+        leave = ";".join(f"{name}.click" for name, _ in buttons)
+        to, begin, end = ("inline", arrive, leave) if at else ("none", leave, arrive)
+        [change] = stop.findall(".//*[@begin]")
+        assert change.attrib == {"attributeName": "display", "to": to, "begin": begin, "end": end}
+        assert stop.get("display") == ("none" if at else None)
+
+    shows = [show for scene in scenes for show in scene.findall(SVG + "set")]
+    starts = [(f"scene{at}", f"next{at}.click") for at in range(last)]
+    assert [(show.get("id"), show.get("begin")) for show in shows] == starts
+
+
+def half_of(scene, half):
+    """A copy of a stepped scene that has only the animations of its first or its second half."""
+    alone = copy.deepcopy(scene)
+    show = alone.findall(SVG + "set")[half]
+    for parent in alone.findall(".//*[@keyTimes]/.."):
+        for animation in parent.findall("*[@keyTimes]"):
+            if animation.get("begin") == f"{show.get('id')}.begin":
+                assert animation.get("dur") == show.get("dur")
+            else:
+                parent.remove(animation)
+    return alone
+
+
+def check_halfway(stop, stage, history, tags, traced):
+    """Expects the guests inside in their new rooms and the other doors empty, the newcomers in
+    their seats, and no word yet of where they go."""
+    parts = corridor_for(history, [stage - 1, stage], tags)
+    check_corridor(stop, 0, history[:stage], tags, parts, is_halfway=True)
+
+    street = seat_spots(stop, history[stage - 1])
+    tickets = tickets_of(history[stage - 1], range(1, SHOWN_BUSES + 1), range(1, SHOWN_SEATS + 1))
+    waiting = [
+        ((x, y), texts_on(drawing))
+        for kind, x, y, drawing in visible(stop, 0)
+        if kind == "guest" and y != FLOOR_Y
+    ]
+    assert sorted(waiting) == sorted(
+        (street[ticket], texts_for(history, (stage, *ticket), tags)) for ticket in tickets
+    )
+
+    assert "takes room" not in "".join(stop.itertext())
+    for [(_, card)], (guest, tag) in zip(card_piles(stop), tags.items(), strict=True):
+        check_card(card, stage - (guest[0] >= stage), history, guest, tag, traced.get(guest))
+
+
+def check_steps(script, picture, history, tags, traced):
+    """Expects `--steps` to stop at the animation's stills and halfway between them, with scenes
+    that lead from each stop to the next."""
+    stepped = xml.fromstring(hotel(script, "draw", "--steps"))
+    assert stepped.attrib == picture.attrib
+    groups, looped = stepped.findall(SVG + "g"), picture.findall(SVG + "g")
+    stops, scenes = groups[:len(looped)], groups[len(looped):]
+    check_clicks(stops, scenes)
+    for stop, still in zip(stops[::2], looped[::2]):
+        assert drawing_in(part for part in stop if not part.get("id")) == drawing_in(still)
+
+    for stage, scene in enumerate(scenes, 1):
+        before, halfway, after = stops[2 * stage - 2:2 * stage + 1]
+        check_halfway(halfway, stage, history, tags, traced)
+        first, second = half_of(scene, 0), half_of(scene, 1)
+        check_no_jump(first, 0, before)
+        check_no_jump(second, 1, after)
+        for half, fraction in [(first, 1), (second, 0)]:
+            assert guests_in_corridor(half, fraction) == guests_in_corridor(halfway, 0)
+
+
 def lesson_for(history, guests):
     """A script that follows these guests, with their tags and the stages that they're traced from.
     Every other guest is traced from the end, and some of the rest from their first arrival."""
@@ -341,6 +419,7 @@ def check_picture(history, guests):
     script, tags, traced = lesson_for(history, guests)
     picture = xml.fromstring(hotel(script, "draw"))
     check_stills(script, picture)
+    check_steps(script, picture, history, tags, traced)
     scenes = picture.findall(SVG + "g")
     assert len(scenes) == 2 * len(history) + 1
     check_timing(scenes)

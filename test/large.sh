@@ -26,6 +26,8 @@ tail -n 1 listed | grep -qx '  room 10*999  original guest 10*994'
 for _ in $(seq 100); do cat lesson; done > long
 "$PROGRAM" draw long -o long.svg
 grep -qF 'After arrival 300 of 300' long.svg
+"$PROGRAM" draw long --after 299 | grep -c 'After arrival 299 of 300' | grep -qx 1
+"$PROGRAM" draw long --steps | grep -c '>Next<' | grep -qx 600
 
 # A million arrivals on one line.
 yes 'a guest,' | head -n 1000000 | tr '\n' ' ' | "$PROGRAM" trace - 5 | tail -n 1 > traced

@@ -32,7 +32,8 @@ expect_exit 2 "$PROGRAM" trace lesson
 
 # Whatever is being printed, output that's lost exits with 3 and says so.
 for words in 'explain lesson' 'draw lesson' 'follow lesson guest 1' 'trace lesson 1' \
-  'rooms lesson' --help -h help 'explain --help' 'draw -h' 'follow --help' 'help trace'; do
+  'rooms lesson' 'draw lesson --after 1' 'draw lesson --steps' \
+  --help -h help 'explain --help' 'draw -h' 'follow --help' 'help trace'; do
   expect_exit 0 sh -c "\"\$PROGRAM\" $words"
   for lost in '> /dev/full' '>&-'; do
     expect_exit 3 sh -c "\"\$PROGRAM\" $words $lost"
