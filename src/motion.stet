@@ -136,21 +136,30 @@ pub fn step(stops: [Html], scenes: [(Scene, Html)], back: Html, next: Html) -> L
     if at > 0 {
       buttons.push(button("back{at}", back))
       arrive.push("scene{at - 1}.end")
-      leave.push("back{at}.click")
+      leave.append(ending_click("back{at}"))
     }
 
     if at < stops.size - 1 {
       buttons.push(button("next{at}", next))
       arrive.push("back{at + 1}.click")
-      leave.push("next{at}.click")
+      leave.append(ending_click("next{at}"))
+    }
+
+    // Both of the next stop's buttons can be clicked before they've gone. Then `next` wins, so this
+    // stop is hidden while that scene plays, and ends with it.
+    var give_way: Html = ""
+    if at < stops.size - 2 {
+      give_way = set("visibility", "hidden", ["scene{at + 1}.begin"], ["scene{at + 1}.end"])
+      leave.push("scene{at + 1}.end")
     }
 
     // The first stop shows from the start, so it's hidden while the teacher is elsewhere.
+    content: Html = "{give_way}{drawing}{buttons}"
     groups.push(
       if at == 0 {
-        "<g>{display("none", leave, arrive)}{drawing}{buttons}</g>\n"
+        "<g>{set("display", "none", leave, arrive)}{content}</g>\n"
       } else {
-        "<g display=\"none\">{display("inline", arrive, leave)}{drawing}{buttons}</g>\n"
+        "<g display=\"none\">{set("display", "inline", arrive, leave)}{content}</g>\n"
       }
     )
   }
@@ -167,12 +176,16 @@ pub fn step(stops: [Html], scenes: [(Scene, Html)], back: Html, next: Html) -> L
   groups
 }
 
-// Sets the parent's `display`, from any of the events in `begin` until any of those in `end`.
-fn display(value: Literal, begin: [Text], end: [Text]) -> Html {
+// Sets an attribute of the parent, from any of the events in `begin` until any of those in `end`.
+fn set(name: Literal, value: Literal, begin: [Text], end: [Text]) -> Html {
   element("""
-    <set attributeName="display" to="{value}" begin="{begin.join(";")}" end="{end.join(";")}"/>
+    <set attributeName="{name}" to="{value}" begin="{begin.join(";")}" end="{end.join(";")}"/>
     """)
 }
+
+// Chromium ignores an end that comes at the very time of the beginning, as when two clicks fall in
+// one frame. So a click ends its stop a moment later too.
+fn ending_click(id: Str) -> List<Text> { ["{id}.click", "{id}.click+1ms"] }
 
 fn button(id: Str, drawing: Html) -> Html { "<g id=\"{id}\" cursor=\"pointer\">{drawing}</g>" }
 

@@ -334,9 +334,13 @@ def check_clicks(stops, scenes):
         assert [(part.get("id"), texts_on(part)) for part in stop.findall("*[@id]")] == buttons
 
         arrive = ";".join([f"scene{at - 1}.end"] * (at > 0) + [f"back{at + 1}.click"] * (at < last))
-        leave = ";".join(f"{name}.click" for name, _ in buttons)
+        leave = ";".join(f"{name}.click;{name}.click+1ms" for name, _ in buttons)
+        gives_way = at < last - 1
+        leave += f";scene{at + 1}.end" * gives_way
         to, begin, end = ("inline", arrive, leave) if at else ("none", leave, arrive)
-        [change] = stop.findall(".//*[@begin]")
+        change, *others = stop.findall(".//*[@begin]")
+        hiding = [("hidden", f"scene{at + 1}.begin", f"scene{at + 1}.end")] * gives_way
+        assert [(other.get("to"), other.get("begin"), other.get("end")) for other in others] == hiding
         assert change.attrib == {"attributeName": "display", "to": to, "begin": begin, "end": end}
         assert stop.get("display") == ("none" if at else None)
 

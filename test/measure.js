@@ -1,5 +1,5 @@
 // Runs inside a picture, for browser.py. It stops the animation at each of `times`, and then
-// replaces the picture with what it saw, as JSON.
+// replaces the picture with what it saw, as JSON. stepping.py adds it later, and calls its functions.
 const picture = document.documentElement;
 
 // Text is measured in whole pixels, so a wide picture mustn't be shrunk to fit the window.
@@ -9,7 +9,8 @@ picture.setAttribute("height", picture.viewBox.baseVal.height);
 function isShowing(element) {
   if (element === picture) return true;
   const style = getComputedStyle(element);
-  return style.display !== "none" && style.opacity !== "0" && isShowing(element.parentNode);
+  const isHidden = style.display === "none" || style.visibility === "hidden" || style.opacity === "0";
+  return !isHidden && isShowing(element.parentNode);
 }
 
 const showing = selector => [...picture.querySelectorAll(selector)].filter(isShowing);
@@ -36,6 +37,20 @@ function isCrossedBy(text, path) {
     if (box.left <= x && x <= box.right && box.top <= y && y <= box.bottom) return true;
   }
   return false;
+}
+
+function overlap(one, other) {
+  const [a, b] = [one.getBoundingClientRect(), other.getBoundingClientRect()];
+  return a.left < b.right && b.left < a.right && a.top < b.bottom && b.top < a.bottom;
+}
+
+// Each button's label, with how many shapes it covers, besides its own and the background.
+function buttons() {
+  const shapes = showing("g :is(rect, path, circle, text), :scope > text");
+  return showing("[cursor]").map(button => [
+    textsOn(button)[0],
+    shapes.filter(shape => !button.contains(shape) && overlap(shape, button)).length,
+  ]);
 }
 
 function frameAt(time) {

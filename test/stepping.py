@@ -1,0 +1,161 @@
+#!/usr/bin/env python3
+"""Clicks through the stepping picture in Chromium, and checks what a class would see at each stop."""
+import os
+import random
+import shutil
+import sys
+import time
+import xml.etree.ElementTree as xml
+from pathlib import Path
+
+from devtools import Browser
+from reference import guest_in, hotel, name_of, rooms_of, script_of, texts_for
+
+# Times are in seconds. The picture's clock is stopped, and moved on by the test.
+FRAME, FIRST_HALF, HOUR = 0.016, 5.2, 3600
+BUTTONS_END_Y = 52
+
+
+class Picture:
+    def __init__(self, browser, script, *options):
+        path = Path("picture.svg")
+        path.write_text(hotel(script, "draw", *options), encoding="utf-8")
+        self.width, self.height = map(int, xml.parse(path).getroot().get("viewBox").split()[2:])
+        self.next, self.back = (self.width - 95, 30), (self.width - 240, 30)
+        self.browser = browser
+        browser.open(path, self.width, self.height)
+        browser.evaluate(Path(__file__).with_name("measure.js").read_text())
+        browser.evaluate("new Promise(requestAnimationFrame).then(() => picture.pauseAnimations())")
+
+    def wait(self, seconds):
+        self.browser.evaluate(f"picture.setCurrentTime(picture.getCurrentTime() + {seconds})")
+
+    def click(self, *points):
+        self.browser.click(*points)
+        self.wait(FRAME)
+
+    def frame(self):
+        return self.browser.evaluate("frameAt(picture.getCurrentTime())")
+
+    def buttons(self):
+        return self.browser.evaluate("buttons()")
+
+    def stop(self):
+        """The number of the one thing that's showing. The stops come before the scenes."""
+        [number] = self.browser.evaluate(
+            "[...picture.querySelectorAll(':scope > g')].flatMap((g, at) => isShowing(g) ? [at] : [])"
+        )
+        return number
+
+    def pixels(self):
+        """A screenshot of everything below the buttons."""
+        return self.browser.screenshot(0, BUTTONS_END_Y, self.width, self.height - BUTTONS_END_Y)
+
+
+def check_doors(frame, stop, history, tags):
+    """Expects the right guest at each door, and halfway through an arrival, none of its newcomers."""
+    assert frame["scenes"] == 1
+    for door in frame["doors"]:
+        guest = guest_in(history[:(stop + 1) // 2], int(door["label"].replace(",", "")))
+        assert door["guests"] == ([texts_for(history, guest, tags)] if 2 * guest[0] <= stop else [])
+
+
+def check_stop(picture, stop, history, tags):
+    """Expects this stop, even an hour later, with the buttons that it should have."""
+    assert picture.stop() == stop
+    picture.wait(HOUR)
+    assert picture.stop() == stop
+
+    frame = picture.frame()
+    check_doors(frame, stop, history, tags)
+    assert frame["crossed"] == frame["overflowing"] == frame["spilled"] == []
+    for (_, rooms), guest in zip(frame["cards"], tags, strict=True):
+        had = rooms_of(history[:(stop + 1) // 2], guest) if 2 * guest[0] <= stop else []
+        assert rooms.endswith(f"{had[-1]:,}") if had else rooms == "not here yet"
+
+    buttons = [["Back", 0]] * (stop > 0) + [["Next", 0]] * (stop < 2 * len(history))
+    assert picture.buttons() == buttons
+
+
+def play_on(picture, stop, history, tags):
+    """Clicks Next at this stop, and then both buttons' places while the guests walk."""
+    picture.click(picture.next)
+    picture.wait(3)
+    assert picture.stop() > 2 * len(history) and picture.buttons() == []
+    picture.click(picture.next, picture.back)
+
+    # Just before each half ends, its walks are over. The second then folds the corridor up again.
+    picture.wait([2.1, 2.4][stop % 2])
+    check_doors(picture.frame(), stop + 1, history, tags)
+    assert picture.stop() > 2 * len(history)
+    picture.wait([0.1, 1.4][stop % 2])
+
+
+def check_stepping(browser, history, guests):
+    """Goes to the end, back to the start, and then on with a step back after each two forward."""
+    tags = {guest: f"T{at}" for at, guest in enumerate(guests)}
+    script = script_of(history)
+    script += "".join(f"follow {name_of(history, who)} as {tag}\n" for who, tag in tags.items())
+    looks = {
+        2 * stage: Picture(browser, script, "--after", str(stage)).pixels()
+        for stage in range(len(history) + 1)
+    }
+
+    picture, last = Picture(browser, script, "--steps"), 2 * len(history)
+    stops = [*range(last), *range(last, 0, -1), 0, 1, 2, 1, 2, 3, 2, 3]
+    for before, stop in zip([None, *stops], stops):
+        if before == stop - 1:
+            play_on(picture, before, history, tags)
+        elif before == stop + 1:
+            picture.click(picture.back)
+        if stop in [0, last]:
+            picture.click(picture.next if stop else picture.back)
+        check_stop(picture, stop, history, tags)
+        pixels = picture.pixels()
+        assert looks.setdefault(stop, pixels) == pixels, stop
+
+
+def check_long_title(browser):
+    """A title with the longest number that's shown in full runs on under the buttons."""
+    picture = Picture(browser, "10^26 buses", "--steps")
+    picture.click(picture.next)
+    picture.wait(HOUR)
+    assert picture.buttons() == [["Back", 0], ["Next", 0]]
+
+
+def check_hasty_clicks(browser):
+    """However fast the clicks come, one stop is left showing, and never one beyond the next."""
+    picture = Picture(browser, "a guest, a guest, a guest", "--steps")
+    rng, stop = random.Random(1924), 0
+    for _ in range(60):
+        for _ in range(rng.randint(1, 3)):
+            burst = rng.choices([picture.next, picture.back], [3, 1 + stop], k=rng.randint(1, 2))
+            browser.click(*burst)
+            picture.wait(rng.choice([0, 0, FRAME]))
+        picture.wait(HOUR)
+        before, stop = stop, picture.stop()
+        assert stop <= min(before + 1, 6)
+
+
+def check_real_time(browser):
+    """With its own clock, the picture takes a half's time to reach the next stop."""
+    picture = Picture(browser, "a guest", "--steps")
+    browser.evaluate("picture.unpauseAnimations()")
+    clicked = time.monotonic()
+    browser.click(picture.next)
+    while picture.stop() != 1:
+        assert time.monotonic() < clicked + 60
+        time.sleep(0.1)
+    assert time.monotonic() > clicked + FIRST_HALF - 0.2
+
+
+if not shutil.which("chromium"):
+    Path(os.environ["SKIP_FILE"]).write_text("Chromium isn't installed")
+    sys.exit()
+
+with Browser() as chromium:
+    arrivals = [("guests", 5), ("buses", None), ("buses", 3)]
+    check_stepping(chromium, arrivals, [(0, 1, 1), (1, 1, 2), (2, 10**3, 7)])
+    check_long_title(chromium)
+    check_hasty_clicks(chromium)
+    check_real_time(chromium)
