@@ -5,6 +5,7 @@ import ./arrivals { Arrival }
 import ./cast
 import ./corridor { Slot, Span }
 import ./diagonals { Ticket }
+import ./distance
 import ./film { Film }
 import ./formula { Positive }
 import ./guests
@@ -67,6 +68,7 @@ pub fn draw(plan: Film, stage: Int, scene: Scene) -> Html {
   Html.join([
     captions(plan, stage, scene),
     walls(corridors, scene),
+    distant_pause(arrival, corridors.open, scene),
     vehicles(plan, arrival, stage, scene),
     Html.join(plan.cards(stage - 1)),
     people(plan, stage, corridors, scene),
@@ -82,7 +84,13 @@ pub fn draw_halfway(plan: Film, stage: Int) -> Html {
   rule = wording.rule(arrival)
   corridors = corridors_for(plan, stage)
   parts = corridors.open.map(slot => {
-    placed(slot.span.left, 0, scenery.corridor_part(slot.part, slot.span.width))
+    part = if slot.part is :rest(_) {
+      scenery.rest(slot.span.width, distant_halfway(arrival, slot))
+    } else {
+      scenery.corridor_part(slot.part, slot.span.width)
+    }
+
+    placed(slot.span.left, 0, part)
   })
 
   waiting = street.draw(arrival, scenery.group_color(stage))
@@ -168,6 +176,22 @@ fn moving_part(slot: Slot, spans: [(Int, Span)], opacity: [Key], scene: Scene) -
   ])
   part = scenery.corridor_part(slot.part, home.width, away)
   placed(home.left, 0, "{slide}{stretch}{scene.fade(opacity)}{part}")
+}
+
+// The guests at the doors of the corridor's endless end, once those inside have moved.
+fn distant_halfway(arrival: Arrival, rest: Slot, fade: Html = "") -> Html {
+  width = rest.span.width
+  doorways = distance.doorways(arrival, rest.part.first_room(), scenery.distant_door_count(width))
+  scenery.distant_guests(width, doorways, fade)
+}
+
+// A scene that pauses shows those guests from when they've moved until the newcomers join them.
+fn distant_pause(arrival: Arrival, open: [Slot], scene: Scene) -> Html {
+  if scene.pause is none { return "" }
+
+  rest = open[open.size - 1]
+  fade = scene.fade(appearing(moved_time) + [(last_seating_time, 1.0), (folding_time, 0.0)])
+  placed(rest.span.left, 0, distant_halfway(arrival, rest, fade))
 }
 
 fn vehicles(plan: Film, arrival: Arrival, stage: Int, scene: Scene) -> Html {

@@ -43,6 +43,18 @@ pub fn Formula.backward(self, room: Integer) -> Positive? {
   Positive.of(division.quotient)
 }
 
+// Returns the first number, from `room` on, that the formula sends someone to.
+pub fn Formula.first_reached(self, room: Integer) -> Integer {
+  claim result.value() >= room.value()
+  claim any n: Positive { @at(n.value()) == result.value() }
+  claim every n: Positive {
+    if @at(n.value()) >= room.value() { @at(n.value()) >= result.value() }
+  }
+
+  last_below = divide(room.sub(@offset).sub_int(1), @scale).quotient
+  @forward(Positive.of(last_below.add_int(1)) else positive(1))
+}
+
 // Returns the one formula that does this one and then `next`.
 pub fn Formula.then(self, next: Formula) -> Formula {
   claim every n: Integer { result.at(n.value()) == next.at(@at(n.value())) }

@@ -2,6 +2,7 @@
 import big
 import markup
 import ./corridor { Part }
+import ./distance { Doorway }
 import ./formula { Positive, positive }
 import ./numbers
 
@@ -56,7 +57,10 @@ pub fn corridor_part(part: Part, width: Int, distant_motion: Html = "") -> Html 
   match part {
     :door(room) => "<g class=\"door\">{door(room, width)}</g>"
     :fold(first, last) => "<g class=\"fold\">{fold(last.sub(first).add_int(1), width)}</g>"
-    :rest(_) => rest(width, distant_motion)
+    :rest(_) => {
+      everyone = List.filled(distant_door_count(width), Doorway.taken)
+      rest(width, distant_guests(width, everyone, distant_motion))
+    }
   }
 }
 
@@ -124,29 +128,58 @@ fn backdrop(width: Int) -> Html {
     """
 }
 
-// The corridor running on to a vanishing point, with a guest at every door.
-fn rest(width: Int, distant_motion: Html) -> Html {
-  depth = width - 40
-  var doors = "", people = ""
+fn distant_depth(width: Int) -> Int { width - 40 }
 
-  // Each door is smaller than the one before by the same ratio, so that together they fill `depth`.
+// The scales at the near and the far side of each distant door. Each door is smaller than the one
+// before by the same ratio, so that together they fill `depth`.
+fn distant_doors(depth: Int) -> List<(F64, F64)> {
   ratio = F64(depth) / F64(depth + 44)
-  var scale = 1.0
+  var doors = List<(F64, F64)>(), scale = 1.0
   while scale > 0.08 {
-    next = scale * ratio
-    doors.add(arch(depth, scale, next, 0.78, 0.0, 112.0))
-    people.add(
-      arch(depth, scale, next, 0.6, 0.0, 33.0) + arch(depth, scale, next, 0.34, 35.0, 52.0)
-    )
-    scale = next
+    doors.push((scale, scale * ratio))
+    scale *= ratio
   }
 
+  doors
+}
+
+pub fn distant_door_count(width: Int) -> Size { distant_doors(distant_depth(width)).size }
+
+// Whoever is in these doorways of a `rest` of this width. `motion` animates them.
+pub fn distant_guests(width: Int, doorways: [Doorway], motion: Html = "") -> Html {
+  depth = distant_depth(width)
+  var people = "", dots = List<Html>()
+  for at, (near, far) in distant_doors(depth) {
+    match doorways[at] {
+      :taken => people.add(
+        arch(depth, near, far, 0.6, 0.0, 33.0) + arch(depth, near, far, 0.34, 35.0, 52.0)
+      )
+      :free => {}
+      :skipped => {
+        (left, right) = (0.8 * near + 0.2 * far, 0.2 * near + 0.8 * far)
+        line =
+          [left, (left + right) / 2.0, right].map(scale => "M{distant_point(depth, scale, 40.0)}h0")
+        dots.push("""
+          <path d="{line.join("")}" stroke="{gold}" stroke-width="4" stroke-linecap="round"/>
+          """)
+      }
+    }
+  }
+
+  "<g>{motion}<path d=\"{people}\" fill=\"#9d97b8\"/>{dots}</g>"
+}
+
+// The corridor running on to a vanishing point, with these `distant_guests` at its doors.
+pub fn rest(width: Int, people: Html) -> Html {
+  depth = distant_depth(width)
+  doors =
+    distant_doors(depth).map(((near, far)) => arch(depth, near, far, 0.78, 0.0, 112.0)).join("")
   """
     {backdrop(width)}
     <path d="M0 {ceiling_y}L{depth} {horizon_y}L0 {floor_y}Z" fill="#ecd9b4"/>
     <path d="M0 {ceiling_y}L{depth} {horizon_y}L0 {ceiling_y + 12}Z" fill="#b98d5a"/>
     <path d="M0 {floor_y}L{depth} {horizon_y}L0 {carpet_end_y}Z" fill="#9c2f45"/>
-    <path d="{doors}" fill="#3b2d4a"/><g>{distant_motion}<path d="{people}" fill="#9d97b8"/></g>
+    <path d="{doors}" fill="#3b2d4a"/>{people}
     <text x="{depth + 20}" y="{horizon_y + 11}" font-size="36" text-anchor="middle" fill="{gold}">∞</text>
     """
 }

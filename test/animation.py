@@ -1,5 +1,6 @@
 #!/usr/bin/env python3
 """Checks what the built program draws against Python's own big integers."""
+import bisect
 import copy
 import random
 import re
@@ -14,6 +15,7 @@ FLOOR_Y = 412
 TRAIL_HEIGHT = 24
 HALF_A_GUEST = 25
 SHOWN_BUSES, SHOWN_SEATS = 4, 12
+DOORWAY, DISTANT_GUEST = "#3b2d4a", "#9d97b8"
 
 # Times in an arrival's scene, while the corridor is unfolded.
 BEFORE_WALKS, AFTER_WALKS = 0.2, 0.9
@@ -362,11 +364,39 @@ def half_of(scene, half):
     return alone
 
 
+def distant_paths(scene, fraction, color):
+    """For each outline in these paths of the endless end, how far along the corridor it starts."""
+    return [
+        float(start)
+        for _, _, group in shown_groups(scene, fraction)
+        for path in group.findall(SVG + "path")
+        if path.get("fill") == color and not group.get("class")
+        for start in re.findall(r"M([\d.]+) [\d.]+L", path.get("d"))
+    ]
+
+
+def check_distance(stop, arrival, first):
+    """Expects a guest at just the distant doors whose rooms have one. If the nearer half would have
+    nobody, the second door has dots and the third is the next room that has a guest."""
+    doors = distant_paths(stop, 0, DOORWAY)
+    taken = {bisect.bisect(doors, x) - 1 for x in distant_paths(stop, 0, DISTANT_GUEST)}
+    rooms = dict(enumerate(range(first, first + len(doors))))
+    is_skipping = all(guest_in([arrival], first + at)[0] for at in range(len(doors) // 2))
+    if is_skipping:
+        step = moved(arrival, 2) - moved(arrival, 1)
+        next_taken = max(moved(arrival, 1), first + -first % step)
+        rooms = {at: next_taken + at - 2 for at in range(2, len(doors))}
+    assert taken == {at for at, room in rooms.items() if not guest_in([arrival], room)[0]}
+    assert min(taken) < len(doors) // 2
+    assert sum("h0" in path.get("d") for path in stop.iter(SVG + "path")) == is_skipping
+
+
 def check_halfway(stop, stage, history, tags, traced):
     """Expects the guests inside in their new rooms and the other doors empty, the newcomers in
     their seats, and no word yet of where they go."""
     parts = corridor_for(history, [stage - 1, stage], tags)
     check_corridor(stop, 0, history[:stage], tags, parts, is_halfway=True)
+    check_distance(stop, history[stage - 1], parts[-1][1] + 1)
 
     street = seat_spots(stop, history[stage - 1])
     tickets = tickets_of(history[stage - 1], range(1, SHOWN_BUSES + 1), range(1, SHOWN_SEATS + 1))
@@ -403,6 +433,8 @@ def check_steps(script, picture, history, tags, traced):
         check_no_jump(second, 1, after)
         for half, fraction in [(first, 1), (second, 0)]:
             assert guests_in_corridor(half, fraction) == guests_in_corridor(halfway, 0)
+            distant = distant_paths(half, fraction, DISTANT_GUEST)
+            assert distant == distant_paths(halfway, 0, DISTANT_GUEST)
 
 
 def lesson_for(history, guests):
