@@ -30,7 +30,12 @@ pub fn doorways(arrival: Arrival, first: Positive, count: Size) -> List<Doorway>
     })
 
   next: Positive = arrival.moving_rule().first_reached(first)
-  if next.compare(first.add_int(count / 2)) < 0 { return in_a_row(arrival, first, count) }
+  if next.compare(first.add_int(count / 2)) < 0 {
+    row = in_a_row(arrival, first, count)
+    prove row[next.value() - first.value()] == :taken
+    return row
+  }
+
   [Doorway.free, :skipped] + in_a_row(arrival, next, count - 2)
 }
 

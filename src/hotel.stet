@@ -293,3 +293,13 @@ pub proof fn tracing_recovers_the_guest(history: [Arrival], guest: Guest, found:
 
   if found != guest { no_two_guests_share_a_room(history, found, guest) }
 }
+
+// Asking about a stage finds a guest in the room that their whole journey gives them then, whatever
+// arrives later.
+pub proof fn stages_agree(history: [Arrival], guest: Guest, stage: Int, found: Guest) {
+  require is_staying(history, guest), guest.first_stage() <= stage <= history.size
+  require found == guest_in(history[..stage], journey(history, guest)[stage - guest.first_stage()])
+  claim found == guest
+
+  if found != guest { no_two_guests_share_a_room(history[..stage], found, guest) }
+}
