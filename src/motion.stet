@@ -37,7 +37,7 @@ fn Scene.halves(self, pause: Int) -> (Scene, Scene) {
 
 // What's played without a pause, which is the scene or each of its halves, with the keys for each.
 fn Scene.runs(self, keys: [Key]) -> List<(Scene, List<Key>)> {
-  if keys.is_empty() { return [] }
+  require keys.size > 0
 
   pause = @pause else return [(self, keys)]
   before = keys.filter(key => key.0 <= pause)
@@ -49,6 +49,8 @@ fn Scene.runs(self, keys: [Key]) -> List<(Scene, List<Key>)> {
   [(first, before + [(pause, held)]), (second, [(0, held)] + after)]
 }
 
+fn is_always(keys: [Key], value: F64) -> Bool { keys.all(key => key.1 == value) }
+
 // An element for each run in which the value isn't just `usual`. `start` is how it begins.
 fn Scene.animate(
   self,
@@ -58,9 +60,11 @@ fn Scene.animate(
   name: Literal = "values",
   suffix: Literal = "",
 ) -> Html {
+  if is_always(keys, usual) { return "" }
+
   var source = ""
   for (run, own_keys) in @runs(keys) {
-    if own_keys.all(key => key.1 == usual) { continue }
+    if is_always(own_keys, usual) { continue }
     source.add("<{start} {run.through(own_keys, name, suffix)}/>")
   }
 
