@@ -12,7 +12,10 @@ from devtools import Browser
 from reference import guest_in, hotel, name_of, rooms_of, script_of, texts_for
 
 # Times are in seconds. The picture's clock is stopped, and moved on by the test.
-FRAME, FIRST_HALF, HOUR = 0.016, 5.2, 3600
+FRAME, HOUR = 0.016, 3600
+
+# For each half of an arrival: just before anyone reaches a door, after everyone has, and its end.
+HALVES = [(4.7, 5.1, 5.2), (1.7, 5.4, 6.8)]
 BUTTONS_END_Y = 52
 
 
@@ -77,18 +80,24 @@ def check_stop(picture, stop, history, tags):
     assert picture.buttons() == buttons
 
 
+def top_cards(frame):
+    """Each guest's card. While a scene plays, a newer card covers an older one."""
+    return {caption.split(":")[0]: (caption, rooms) for caption, rooms in frame["cards"]}
+
+
 def play_on(picture, stop, history, tags):
     """Clicks Next at this stop, and then both buttons' places while the guests walk."""
+    before_arrivals, after_walks, end = HALVES[stop % 2]
+    cards = top_cards(picture.frame())
     picture.click(picture.next)
-    picture.wait(3)
-    assert picture.stop() > 2 * len(history) and picture.buttons() == []
+    picture.wait(before_arrivals)
+    assert picture.buttons() == [] and top_cards(picture.frame()) == cards
     picture.click(picture.next, picture.back)
 
-    # Just before each half ends, its walks are over. The second then folds the corridor up again.
-    picture.wait([2.1, 2.4][stop % 2])
+    picture.wait(after_walks - before_arrivals)
     check_doors(picture.frame(), stop + 1, history, tags)
     assert picture.stop() > 2 * len(history)
-    picture.wait([0.1, 1.4][stop % 2])
+    picture.wait(end - after_walks)
 
 
 def check_stepping(browser, history, guests):
@@ -146,7 +155,7 @@ def check_real_time(browser):
     while picture.stop() != 1:
         assert time.monotonic() < clicked + 60
         time.sleep(0.1)
-    assert time.monotonic() > clicked + FIRST_HALF - 0.2
+    assert time.monotonic() > clicked + HALVES[0][-1] - 0.2
 
 
 if not shutil.which("chromium"):
