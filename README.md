@@ -19,8 +19,33 @@ The last one prints:
       That's arrival 2, seat 507.
 
 Give `-` as the script to read standard input. The exit code is 1 for a mistake in the script, a
-guest or a room, 2 for a wrong command line or a script that can't be read, and 3 if the output
-can't be written. A pipe that closes early, as with `| head`, ends it quietly with 141.
+guest, a room, a stage or a count, 2 for a wrong command line or a script that can't be read, and 3
+if the output can't be written. A pipe that closes early, as with `| head`, ends it quietly with 141.
+
+## One arrival at a time
+
+Stage K is the hotel after K arrivals, and stage 0 is the start. `draw`, `trace` and `rooms` take
+`--after K`, and still read and check the whole script.
+
+    tmp/hotel draw examples/lesson.txt --steps -o tmp/steps.svg      # waits for your clicks
+    tmp/hotel draw examples/lesson.txt --after 2 -o tmp/slide.svg    # a still, with no animation
+    tmp/hotel trace examples/lesson.txt 7 --after 2                  # who is in room 7 then?
+    tmp/hotel rooms examples/lesson.txt --from 9 --count 3 --after 2
+
+The last one prints:
+
+    after arrival 2
+      room 9   arrival 2, seat 5
+      room 10  arrival 1, guest 5
+      room 11  arrival 2, seat 6
+
+By default `rooms` lists twelve rooms, from room 1, after the last arrival. It lists up to 1,000, and
+the first may be of any size.
+
+The `--steps` picture opens on stage 0, and each arrival takes two clicks of Next. After the first,
+the guests inside have moved, the freed rooms stand empty and the newcomers wait in the street. The
+second brings them in. Back jumps to the stop before. Open the file itself in a browser, since a
+picture that's placed in a slide or an `<img>` gets no clicks. `--steps` can't go with `--after`.
 
 ## Scripts
 
@@ -56,14 +81,19 @@ A `#` starts a comment, unless it comes straight after a character of a name. So
 `as Ada # the first` is Ada.
 
 `follow` chooses a guest for the picture and for `explain`, and `trace room` chooses whoever ends up
-in that room. `as NAME` is optional. The picture shows the first twelve rooms and the chosen guests'
-rooms, and folds away the rest. A coat has its arrival's color, and the guest's number, seat or
-bus·seat. Up to about five chosen guests fit well on a projector.
+in that room. `trace room 7 after arrival 2` chooses whoever is in room 7 then, and follows them
+through the whole lesson. `as NAME` is optional on all three.
+
+The picture shows the first twelve rooms and the chosen guests' rooms, and folds away the rest. A
+coat has its arrival's color, and the guest's number, seat or bus·seat. Up to about five chosen
+guests fit well on a projector.
 
 A script may be of any size, but its picture grows by about 110 KB for each arrival. That's 350 KB
 for the lesson above, 11 MB for 100 arrivals and 100 MB for 900, and a browser is slow to open one
 of many megabytes. Each chosen guest adds 10 to 20 KB for each arrival. Cards hold every digit, so a
 guest whose room has a million digits adds about 4 MB for each arrival, and takes seconds to draw.
+A `--steps` picture is about half as large again, and a still is about 30 KB. `rooms` takes about a
+quarter of a second for each room that has a million digits.
 
 ## What's proved, and what's tested
 
@@ -78,11 +108,15 @@ The hotel:
   composed moves lead to the same rooms as the moves one by one.
 - Tracing a guest's room backward gives that same guest. Working out a guest's rooms, or a room's
   guest, always comes to an end.
+- At every stage, tracing the room that a guest has then gives that same guest, whatever arrives
+  later. The guests that are found for a row of rooms are the ones in those rooms.
 
 What you write:
 - If a script is accepted, its arrivals are just those on its lines, in the order written, however
   many share a line. No word of such a line is passed over, and there's a comma between any two
-  arrivals on it. The script's chosen guests are just those that its lines follow or trace.
+  arrivals on it. The script's chosen guests are just those that its lines follow or trace,
+  at the end or after the arrival that a line names.
+- A stage that's accepted is read as its own value, and is one that the script has.
 - A number that's accepted is read as its own value, and has commas only where they belong.
 - A guest's name that's accepted is read as that guest. It never leaves out which of several buses.
 - A number that's written out in full has its own digits, and is read back as the same number.
@@ -95,12 +129,15 @@ The picture's plan:
 - Each walk takes its guest from the room or the seat that they had to the room that they get, and
   no two end in the same room. For any doors and seats, the walks include one from each, and one to
   each door.
+- Halfway through an arrival, the plan for the distant doors has a guest in its nearer half. Each
+  door is taken just if someone moved to its room, and any rooms that are skipped are all free.
 
 The proofs stop there. These are only tested:
 - That a well-written script is accepted, the messages for one that isn't, where a name ends and a
-  comment starts, and which name goes with which guest.
+  comment starts, and which name and which traced stage go with which guest.
 - Putting the numbers into sentences and formulas. Python works out the printed formulas forward and
-  backward, and checks each line that `follow` and `trace` print.
+  backward, and checks each line that `follow`, `trace` and `rooms` print. It asks at every stage,
+  so it also checks that each command uses the stage that was asked for.
 - That each scene asks for the right doors and seats, and turning the plan into SVG, which includes
   each fold's count and the shortening of long numbers. Python reads the animation before and after
   the walks, with rooms of over 1,000 digits. It checks each door, fold, card and formula, where each
@@ -110,7 +147,13 @@ The proofs stop there. These are only tested:
 - That a browser plays it. If Chromium is installed, a test looks there at who stands at each door,
   through two loops of the animation, at whether each door's and fold's number fits its plate, and
   at whether each card's text fits its card. No other browser is tried.
+- That a still is just what the animation shows at that stage, and that the stepping picture stops on
+  those stills and halfway between them. Python checks each stop's doors, street and cards.
+- That the stepping picture never goes past a stop without a click, and that a stop looks the same
+  however you got there. If Chromium is installed, a test clicks through it there, forward and back,
+  during the walks and in bursts. It also checks that the buttons cover nothing.
 - The command line, its exit codes, and that a picture is saved whole or not at all.
 
 The tests also compare the hotel with a porter who hands out rooms without formulas. That the
-corridor fits the picture's width is checked each time it's drawn.
+corridor fits the picture's width is checked each time it's drawn, and so is that nothing is moving or
+fading at a halfway stop.

@@ -13,9 +13,20 @@ import ./script { Script }
 //
 // A script lists arrivals, such as "5 guests", "an endless bus", "3 buses" or "endlessly many
 // buses", a line each or with commas between them. Give - as the script to read standard input.
+// It may also choose guests, as in "follow guest 1 as Ada", "trace room 100" or
+// "trace room 7 after arrival 2 as Emmy".
+//
+// To teach one arrival at a time, where stage K is the hotel after K arrivals and 0 is the start:
+//     hotel draw SCRIPT --steps
+//     hotel draw SCRIPT --after K
+//     hotel rooms SCRIPT [--from ROOM] [--count N] [--after K]
+//     hotel trace SCRIPT ROOM --after K
+//
+// The commands are:
 type Command =
-  | draw(script: cli.FileOrDash, Drawing)  // make an animated SVG of the corridor
-  | explain(script: cli.FileOrDash)        // print each arrival's rule, forward and backward
+  // make an SVG of the corridor: animated, still or stepping
+  | draw(script: cli.FileOrDash, Drawing)
+  | explain(script: cli.FileOrDash)  // print each arrival's rule, forward and backward
   // list the rooms of a guest, such as "arrival 2 seat 7"
   | follow(script: cli.FileOrDash, guest: Words)
   | rooms(script: cli.FileOrDash, Listing)              // list who is in some rooms in a row
