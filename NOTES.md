@@ -1,10 +1,9 @@
 # Notes
 
 ## Open questions
-- Halfway through an arrival, the freed rooms have to stand empty, but the distant doors mustn't all
-  look empty. After a large party or many buses, every room that they'd show may really be free. For
-  now the second distant door then shows "⋯" for the rest of those rooms, and the third is the next
-  room that has a guest. Is that what you want?
+- A name is the rest of its line, so `five guests as the Smiths, an endless bus` is one arrival,
+  named "the Smiths, an endless bus", and no bus comes. A guest's name is read the same way. Would
+  you rather be told of a mistake when a name ends in what looks like another arrival?
 
 ## Rules that must always hold
 1. No two guests ever share a room.
@@ -15,11 +14,13 @@
 6. The picture tells the truth: each guest walks to the room that the formulas give, a followed
    guest's room is never folded away, and each fold counts exactly the rooms that it hides.
 7. An accepted script's arrivals are exactly those that were written, in the order written, however
-   they're spread over lines.
+   they're spread over lines. Whatever follows a line's `as` is a name, and never an arrival.
 8. A card never gives a room that its guest hasn't yet reached.
 9. Every list, trace, still and stop for a stage puts the same guest in the same room: the one who's
    really there then, whatever arrives later.
 10. The stepping picture never goes past a stop until the teacher clicks.
+11. An arrival's name is only ever shown with the arrival that it was given to.
+12. No name breaks the picture, and a `<` or `&` in one shows as itself.
 
 ## Other rules that a user would notice
 - A party of 0, or 0 buses, is a mistake. A script with no arrivals is allowed.
@@ -30,7 +31,11 @@
 - Any word of an arrival may have one comma after it. Only one after "guest", "guests", "bus" or
   "buses" ends the arrival, so `5, guests, a bus,` is two arrivals. A comma can't follow a space.
 - A full stop may have spaces or a comma before it. A `follow` or `trace` line can have one only in
-  its name.
+  its name. On a line of arrivals it goes after the name, and not before the `as`.
+- A name starts after its line's first `as`, and a comma may come before or after that word. An
+  arrival's name that's just a full stop is no name, and so a mistake.
+- A control character or a direction mark in an arrival's name shows as "�", in `explain` and in
+  the picture, so that it can't garble the words around it.
 - Each run of spaces in a name, no-break ones included, becomes one plain space.
 - Capitals don't matter, except in names.
 - A script's lines may end in LF, CR LF, CR or any other of Unicode's line breaks: VT, FF, NEL,
@@ -47,6 +52,8 @@
   theirs says "not here yet". "Traced from room 7 after arrival 2" also waits until the guest
   reaches that room in that arrival, and then stays.
 - A card's first line shrinks until it fits the card, however small that makes it.
+- A line of the heading that has an arrival's name shrinks in the same way. It ends to the left of
+  the buttons' place, even in a picture that has no buttons. A number in the name is never shortened.
 - Newcomers and their dotted paths go around the cards, and never over or behind them.
 - Printed text has every digit. In the picture, a number that doesn't fit shows its two ends and
   how many digits it has, and is never rounded. Hovering over a card's room shows all of it.
@@ -60,7 +67,8 @@
   arrivals it has none. A viewer that doesn't animate shows stage 0.
 - Halfway through an arrival, the cards of the guests inside have their new rooms, and the
   newcomers' cards say "not here yet". The distant doors go on room by room, each with a guest or
-  empty, unless the nearer half of them would have nobody. Then they skip to the next guest.
+  empty, unless the nearer half of them would have nobody. Then the second shows "⋯" for the rest of
+  the free rooms, and the third is the next room that has a guest.
 - `--steps` with `--after` exits with 2, whatever the stage or the script.
 - `draw` replaces its `--out` file all at once, and refuses to replace the script, even one that
   comes by `- < FILE`. It can't tell where a script that comes through a pipe is from.
