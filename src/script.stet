@@ -8,7 +8,9 @@ import ./numbers { Mistake, spells }
 // If the teacher chose the guest by their room, `traced_at` is the stage at which they have it.
 pub data Followed { guest: Guest, name: Text?, traced_at: Int? }
 
-pub data Script { history: List<Arrival>, followed: List<Followed> }
+// `names` has an entry for each arrival. They're kept out of `history`, so that nothing which
+// describes a guest can show one.
+pub data Script { history: List<Arrival>, names: List<Text?>, followed: List<Followed> }
 
 pub data BadLine { number: Int, message: Text }
 
@@ -32,7 +34,7 @@ spec fn lines_in(text: [u8]) -> List<List<u8>> {
 spec fn before_comment(line: [u8]) -> [u8] {
   start = line.cut('#').0
   words = words_in(start)
-  has_name = is_choice(start) and any at in 1..words.size { words[at - 1] == "as" }
+  has_name = any at in 1..words.size { words[at - 1] == "as" }
   if has_name { line[..line.find_bytes(" #") else line.size] } else { start }
 }
 
@@ -70,10 +72,12 @@ spec fn lists(list: [u8], count: Int, listed: [Arrival]) -> Bool {
   }
 }
 
-// Whether all of this line's words, without a full stop at the end, are a list of these arrivals.
+// Whether all of this line's words, up to an "as" or a full stop at the end, are a list of these
+// arrivals.
 spec fn is_list_of(line: [u8], listed: [Arrival]) -> Bool {
   list = line.strip_suffix(".") else line
-  listed.size > 0 and lists(list, words_in(list).size, listed)
+  words = words_in(list)
+  listed.size > 0 and lists(list, words.find_where(word => word == "as") else words.size, listed)
 }
 
 // Whether these are each line's arrivals, in the order written, and no others.
@@ -127,9 +131,9 @@ pub fn read(text: Str) -> Script {
   lines = lines_of(text)
 
   // The arrivals come first, since a guest can be named above the line that brings them.
-  history = read_arrivals(lines)
+  (history, names) = read_arrivals(lines)
   followed = read_choices(history, lines)
-  Script { history, followed }
+  Script { history, names, followed }
 }
 
 // Reads a stage of this script, which is 0 for the start or else the number of an arrival.
@@ -164,27 +168,30 @@ fn without_comment(line: Str) -> Str {
 
   (start, some(_)) = line.cut('#') else return line
   words = guests.words_of(start)
-  is_in_name = names_a_guest(start) and words[..words.size - 1].has("as")
+  is_in_name = words.size > 0 and words[..words.size - 1].has("as")
   if is_in_name { line[..line.find_bytes(" #") else line.size] } else { start }
 }
 
 fn names_a_guest(line: Str) -> Bool { guests.words_of(line) is ["follow" | "trace", ..] }
 
-fn read_arrivals(lines: [Text]) -> List<Arrival> {
-  claim if succeeds { are_arrivals_of(result, lines) }
+// Returns the arrivals, and the name of each.
+fn read_arrivals(lines: [Text]) -> (List<Arrival>, List<Text?>) {
+  claim if succeeds { are_arrivals_of(result.0, lines) }
 
-  var history = List<Arrival>()
+  var history = List<Arrival>(), names = List<Text?>()
   for at, line in lines {
     // The lines that are done have given their arrivals, in order.
     invariant are_arrivals_of(history, lines[..at])
 
     if line.is_empty() or names_a_guest(line) { continue }
-    listed = read_list(line) catch e { fail BadLine { number: at + 1, message: e.message } }
+    (listed, name) = read_list(line) catch e { fail BadLine { number: at + 1, message: e.message } }
     proof one_more_line(history, listed, lines[..at + 1])
+    names.grow_by(listed.size - 1, none)
+    names.push(name)
     history.append(listed)
   }
 
-  history
+  (history, names)
 }
 
 proof fn one_more_line(history: [Arrival], listed: [Arrival], lines: [Text]) {
@@ -196,15 +203,16 @@ proof fn one_more_line(history: [Arrival], listed: [Arrival], lines: [Text]) {
   prove (history + listed)[history.size..] == listed
 }
 
-// Reads a line of one or more arrivals. Only a comma after an arrival's last word ends it, so
-// "5, guests" is one arrival.
-fn read_list(line: Str) -> List<Arrival> {
-  claim if succeeds { words_in(line).size > 0 and is_list_of(line, result) }
+// Reads a line of one or more arrivals, and any name for the last of them. Only a comma after an
+// arrival's last word ends it, so "5, guests" is one arrival.
+fn read_list(line: Str) -> (List<Arrival>, Text?) {
+  claim if succeeds { words_in(line).size > 0 and is_list_of(line, result.0) }
 
   list = line.trim_suffix(".")
   (written, words) = (list.words().list(), guests.words_of(list))
+  (end, name) = read_name(written, words)
   var listed = List<Arrival>(), start = 0
-  for next in 1..words.size {
+  for next in 1..end {
     // The words before `start` have given their arrivals.
     invariant lists(list, start, listed)
     invariant start == 0 or written[start - 1].ends_with(",")
@@ -216,8 +224,16 @@ fn read_list(line: Str) -> List<Arrival> {
     }
   }
 
-  listed.push(read_arrival(words[start..]))
-  listed
+  listed.push(read_arrival(words[start..end]))
+  (listed, name)
+}
+
+// Returns how many of a line's words come before its first "as", and the name that follows it.
+// `written` has the same words, with their capitals and commas.
+fn read_name(written: [Str], words: [Text]) -> (Int, Text?) {
+  end = words.find_where(word => word == "as") else return (words.size, none)
+  if end == written.size - 1 { fail Mistake { message: "expected a name after \"as\"" } }
+  (end, written[end + 1..].join(" "))
 }
 
 fn read_arrival(words: [Text]) -> Arrival {
@@ -271,9 +287,7 @@ fn read_followed(history: [Arrival], line: Str) -> Followed {
   }
 
   (written, words) = (line.words().list(), guests.words_of(line))
-  end = words.find_where(word => word == "as") else words.size
-  if end == written.size - 1 { fail Mistake { message: "expected a name after \"as\"" } }
-  name: Text? = if end < written.size { written[end + 1..].join(" ") } else { none }
+  (end, name) = read_name(written, words)
 
   match words[..end] {
     ["trace", "room", room] => {

@@ -39,7 +39,7 @@ test "a comment ends at each character that breaks a line, and at no other" {
 }
 
 test "an empty script is a hotel where nobody arrives" {
-  expect read("") == Script { history: [], followed: [] }
+  expect read("") == Script { history: [], names: [], followed: [] }
 }
 
 test "an arrival's description is a line that brings it" (arrival: Arrival) {
@@ -193,6 +193,62 @@ test "a name is read whole, and the comment after it isn't" (
   expect read("{choice}{gap.text}{words.join(gap.text)}{end}").followed[0].name == words.join(" ")
 }
 
+test "an arrival's name is read as a guest's is, but for one full stop at its end" (
+  first: NameWord,
+  more: List<NameWord>,
+  gap: Gap,
+  comment: NameWord?,
+) {
+  list = each("5 guests as", "5 Guests, AS,")
+  name = ([first] + more).map(word => word.text()).join(gap.text)
+  end = if comment is some(word) { "{gap.text}#{word.text()}" } else { "" }
+  lesson = read("{list}{gap.text}{name}.{end}\nfollow guest 1 as {name}{end}")
+  expect lesson.history == [:party(positive(5))] and lesson.names == [lesson.followed[0].name]
+}
+
+test "an arrival's name is the rest of its line" {
+  (written, name) = each(
+    ("the Smiths", "the Smiths"),
+    (" Class   7B.", "Class 7B"),
+    ("the Smiths . # hi", "the Smiths"),
+    ("Smith & Co..", "Smith & Co."),
+    ("Mr. Smith,", "Mr. Smith,"),
+    ("the C# <R&D> club # they come twice", "the C# <R&D> club"),
+    ("as", "as"),
+    ("the Smiths, a bus as The Choir", "the Smiths, a bus as The Choir"),
+  )
+  lesson = read("a guest, 3 buses as {written}")
+  expect lesson.history == [:party(positive(1)), :buses(positive(3))]
+  expect lesson.names.size == 2 and lesson.names[0] is none and lesson.names[1] == name
+}
+
+test "a name stays with its own arrival, however they're spread over lines" (
+  parts: List<(Arrival, u8?, Separator)>,
+) {
+  names = parts.map(part => part.1.map(number => "Class {number % 3}"))
+  written = List.filled_by(parts.size, at => {
+    (arrival, _, separator) = parts[at]
+    guests.describe_arrival(arrival)
+      + if names[at] is some(name) { " as {name}\n" } else { "{separator.text}" }
+  })
+
+  lesson = read(written.join(""))
+  expect lesson.history == parts.map(part => part.0) and lesson.names == names
+}
+
+test "an as with no name after it is a mistake" {
+  end = each("", " ", ",", ".", " .", ", .", "#1", " #1", " . # hi", "\u{a0}")
+  expect read("5 guests as the Smiths\na bus as{end}\nthe Choir") fails BadLine {
+    number: 2,
+    message: "expected a name after \"as\"",
+  }
+}
+
+test "a name needs an arrival just before it" {
+  line = each("as the Smiths", "5 as guests", "a bus, 5 as guests", "a bus. as X", "a bus,as X")
+  expect read("5 guests\n{line}") fails BadLine { number: 2, .. }
+}
+
 test "a # anywhere before a name starts a comment" {
   line = each("follow guest 12 as C", "trace room 12 as, C", "12 guests as C")
   before = line[..each(0..line.size)]
@@ -250,7 +306,7 @@ test "a damaged script is read or refused, without a panic" (position: u16, new_
   var input = concat([
     "5 guests # hi\n3 endless buses\nendlessly many buses\na guest, an infinite bus.\n",
     "follow arrival 3, bus 10^2, seat 1,000 as Ada#\ntrace room 9\n",
-    "trace room 7 after arrival 2 as Emmy\n",
+    "trace room 7 after arrival 2 as Emmy\na bus, 2 guests as the C# club. # hi\n",
   ])
   index = Int(position) % input.size
   if new_byte is some(byte) { input[index] = byte } else { input.truncate(index) }
