@@ -317,6 +317,72 @@ test "explain traces a room from an earlier stage, and then follows its guest on
   })
 }
 
+const named_lesson = "five guests as the Smiths\nan endless bus as The Choir\n"
+
+test "explain heads an arrival with its name, and is otherwise the same" with scenarios {
+  (named, unnamed, headings) = each(
+    (
+      "{named_lesson}follow arrival 1 guest 2 as Ada\n",
+      "five guests\nan endless bus\nfollow arrival 1 guest 2 as Ada\n",
+      ["Arrival 1: 5 guests (the Smiths)", "Arrival 2: an endless bus (The Choir)"][..],
+    ),
+    (
+      "a guest, 3 buses AS  Class   7B.\ninfinitely many buses\n",
+      "a guest, 3 buses\ninfinitely many buses\n",
+      [
+        "Arrival 1: 1 guest",
+        "Arrival 2: 3 endless buses (Class 7B)",
+        "Arrival 3: endlessly many buses",
+      ][..],
+    ),
+    (
+      "2 guests as the C# <R&D> club # they come twice\na bus as the C# <R&D> club\n",
+      "2 guests\na bus\n",
+      [
+        "Arrival 1: 2 guests (the C# <R&D> club)",
+        "Arrival 2: an endless bus (the C# <R&D> club)",
+      ][..],
+    ),
+  )
+  with_tool(() => {
+    var expected = run_command("explain -", input: unnamed).stdout
+    for heading in headings {
+      plain = "\n{heading.cut_text(" (").0}\n"
+      expect expected.count(plain) == 1
+      expected = expected.replace(plain, "\n{heading}\n")
+    }
+
+    expect run_command("explain -", input: named) == CommandResult { stdout: expected }
+  })
+}
+
+test "trace, rooms and follow never show an arrival's name" with scenarios {
+  expect_printed("trace - 6", named_lesson, """
+    room 6
+      after arrival 2   room 6
+      after arrival 1   room 3
+      That's arrival 1, guest 3.
+
+    """)
+  expect_printed("rooms - --from 4 --count 3 --after 1", named_lesson, """
+    after arrival 1
+      room 4  arrival 1, guest 4
+      room 5  arrival 1, guest 5
+      room 6  original guest 1
+
+    """)
+  expect_printed(
+    "follow - arrival 3 bus 2 seat 3",
+    "{named_lesson}endlessly many buses as the Martians.\n",
+    "arrival 3, bus 2, seat 3\n  after arrival 3   room 15\n",
+  )
+}
+
+test "an arrival's missing name is reported with its line" with scenarios {
+  input = "five guests as the Smiths\nan endless bus as\n"
+  expect_mistake("draw -", input, "line 2: expected a name")
+}
+
 test "a trace after an arrival that doesn't exist is reported with its line" with scenarios {
   input = "five guests, a bus\n\ntrace room 7 after arrival 3\n"
   expect_mistake("rooms - --after 1", input, "line 3: there's no arrival 3")

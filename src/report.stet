@@ -15,7 +15,7 @@ pub fn explain(lesson: Script) -> Text {
     rule = wording.rule(arrival)
     text.add("""
 
-      Arrival {at + 1}: {guests.describe_arrival(arrival)}
+      Arrival {at + 1}: {guests.describe_arrival(arrival)}{wording.name_suffix(lesson.names[at])}
         {rule.idea}
         forward   {rule.moving}
                   {rule.seating}

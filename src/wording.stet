@@ -1,6 +1,7 @@
 // The rules as a class reads them. In a formula, n is a room before a move and r a room after it,
 // g is a guest of a party, b a bus, s a seat, and q a place in the diagonal queue.
 import big { Integer }
+import printf
 import ./arrivals { Arrival }
 import ./formula { Formula, Positive, positive }
 import ./guests
@@ -81,6 +82,12 @@ pub fn rule(arrival: Arrival) -> Rule {
       arrived_from: "an odd room r holds whoever has place q = (r + 1) / 2 in the queue",
     }
   }
+}
+
+// What follows an arrival's description: its name, if it has one. A control character or a
+// direction mark could garble the words around it, so those are replaced.
+pub fn name_suffix(name: Text?) -> Text {
+  if name is some(given) { " ({printf.replace_control_chars(given)})" } else { "" }
 }
 
 // Names a room that's traced from this stage. The last stage goes without saying.

@@ -42,3 +42,8 @@ test "each group's moves are composed into one formula" {
     "arrival 5, guest g: g",
   ]
 }
+
+test "a name keeps its letters, but can't send a terminal commands or turn a line around" {
+  expect name_suffix("שם 👩\u{200d}🏫 <&>") == " (שם 👩\u{200d}🏫 <&>)"
+  expect name_suffix("a\u{1b}[2J\u{202e}b") == " (a\u{fffd}[2J\u{fffd}b)"
+}
