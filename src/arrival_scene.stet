@@ -8,9 +8,8 @@ import ./diagonals { Ticket }
 import ./distance
 import ./film { Film }
 import ./formula { Positive }
-import ./guests
 import ./motion { Curve, Key, Scene }
-import ./panels
+import ./panels { Sentence }
 import ./scenery { floor_y, placed }
 import ./street
 import ./walks { Walk }
@@ -112,9 +111,8 @@ pub fn draw_halfway(plan: Film, stage: Int) -> Html {
 fn appearing(time: Int) -> List<Key> { [(time - fade_duration, 0.0), (time, 1.0)] }
 
 fn heading(plan: Film, stage: Int, rule: Rule) -> Html {
-  arrival = plan.history[stage - 1]
-  title = "Arrival {stage} of {plan.history.size}: {guests.describe_arrival(arrival)}"
-  plan.heading(title, rule.idea)
+  title = plan.about_arrival(stage, "Arrival {stage} of {plan.history.size}:")
+  plan.heading(title, Sentence { start: rule.idea })
 }
 
 fn moving_caption(rule: Rule) -> Html {

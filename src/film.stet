@@ -5,7 +5,7 @@ import ./cast { Star }
 import ./corridor { Part, Slot, Span }
 import ./guests
 import ./hotel { Guest }
-import ./panels
+import ./panels { Sentence }
 import ./scenery
 import ./script { Script }
 
@@ -19,6 +19,7 @@ const cards_left = 880
 
 pub type Film {
   pub readonly history: List<Arrival>,
+  pub readonly names: List<Text?>,
   pub readonly stars: List<Star>,
   pub readonly width: Int,
   pub readonly height: Int,
@@ -27,7 +28,7 @@ pub type Film {
 
 // The frame grows if it needs to, so that every followed guest has a door and a card.
 pub fn plan(lesson: Script) -> Film {
-  claim result.history == lesson.history
+  claim result.history == lesson.history and result.names == lesson.names
   claim every followed in lesson.followed {
     any star in result.stars { star.guest == followed.guest }
   }
@@ -40,7 +41,7 @@ pub fn plan(lesson: Script) -> Film {
   }
 
   height = max(least_height, lower_top + panels.cards_height(stars) + margin)
-  Film { history: lesson.history, stars, width, height }
+  Film { history: lesson.history, names: lesson.names, stars, width, height }
 }
 
 fn parts_for(stars: [Star], before: Int, after: Int) -> List<Part> {
@@ -86,7 +87,15 @@ fn Film.badge(self, guest: Guest) -> Text {
   if written.char_count() <= 4 { written } else { "…" }
 }
 
-pub fn Film.heading(self, title: Str, subtitle: Str) -> Html {
+// A sentence with the arrival that leads to this stage in the middle.
+pub fn Film.about_arrival(self, stage: Int, start: Str, end: Str = "") -> Sentence {
+  require 1 <= stage <= @history.size
+
+  described = guests.describe_arrival(@history[stage - 1])
+  Sentence { start: "{start} {described}", name: @names[stage - 1], end }
+}
+
+pub fn Film.heading(self, title: Sentence, subtitle: Sentence) -> Html {
   scenery.placed(margin, 0, panels.heading(title, subtitle, @width - 2 * margin))
 }
 

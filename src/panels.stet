@@ -25,11 +25,52 @@ pub fn line(text: Str, x: Int, y: Int, font_size: Int, color: Str, width: Int) -
   "<text x=\"{x}\" y=\"{y}\" font-size=\"{size}\" fill=\"{color}\">{short}</text>\n"
 }
 
-pub fn heading(title: Str, subtitle: Str, width: Int) -> Html {
-  "{line(title, 0, 88, 36, paper, width)}{line(subtitle, 0, 124, 20, muted, width)}"
+// The lines that may have a name in them. `clip` is the id of the path that cuts one off.
+table Row  | x: Int | y: Int | font_size: Int | color: Str | clip: Literal {
+  title    | 0      | 88     | 36             | paper      | "title"
+  subtitle | 0      | 124    | 20             | muted      | "subtitle"
+  caption  | 44     | 27     | 16             | paper      | "caption"
+}
+
+// A name may have any letters, in whatever font the viewer finds for them, so their width is only a
+// guess. The viewer is told to fit the line to that.
+fn fitted_line(row: Row, text: Str, width: Int) -> Html {
+  ems = F64(text.char_list().sum(char => usual_width(char))) / 100.0
+  size = min(F64(row.font_size), F64(width) / ems)
+  """
+    <text x="{row.x}" y="{row.y}" font-size="{size.to_fixed(2)}" textLength="{(size * ems).to_fixed(1)}" lengthAdjust="spacingAndGlyphs" clip-path="url(#{row.clip})" fill="{row.color}">{text}</text>
+
+    """
+}
+
+// The words for a line of the heading. An arrival's name goes between `start` and `end`, and is
+// kept apart so that a long number in it isn't shortened.
+pub data Sentence { start: Text, name: Text? = none, end: Text = "" }
+
+pub fn heading(title: Sentence, subtitle: Sentence, width: Int) -> Html {
+  "{heading_line(:title, title, width)}{heading_line(:subtitle, subtitle, width)}"
+}
+
+fn heading_line(row: Row, sentence: Sentence, width: Int) -> Html {
+  if sentence.name is none {
+    return line(sentence.start + sentence.end, row.x, row.y, row.font_size, row.color, width)
+  }
+
+  text = numbers.abridge(sentence.start) + wording.name_suffix(sentence.name) + sentence.end
+  fitted_line(row, text, width - 2 * (button_width + button_gap))
+}
+
+// These keep a name's pile of accents off the lines above and below. A picture that names an
+// arrival has to hold them once.
+pub fn heading_clips(width: Int) -> Html {
+  """
+    <clipPath id="title"><rect y="52" width="{width}" height="50"/></clipPath>
+    <clipPath id="subtitle"><rect y="102" width="{width}" height="40"/></clipPath>
+    """
 }
 
 pub const button_width = 130
+pub const button_gap = 14
 
 // It's low enough to fit above the heading. Its label can't be selected, as by a double click.
 pub fn button(label: Str) -> Html {
@@ -105,16 +146,9 @@ pub fn cards(cast: [Star], stage: Int) -> List<Html> {
   drawn
 }
 
-// A card's first line. A name may have any letters, in whatever font the viewer finds for them, so
-// their width is only a guess. The viewer is told to fit the line to that.
+// A card's first line.
 fn caption(text: Str) -> Html {
-  short = numbers.abridge(text)
-  ems = F64(short.char_list().sum(char => usual_width(char))) / 100.0
-  size = min(16.0, F64(card_width - 56) / ems)
-  """
-    <text x="44" y="27" font-size="{size.to_fixed(2)}" textLength="{(size * ems).to_fixed(1)}" lengthAdjust="spacingAndGlyphs" clip-path="url(#caption)" fill="{paper}">{short}</text>
-
-    """
+  fitted_line(:caption, numbers.abridge(text), card_width - 56)
 }
 
 // Accents can be piled on a letter to any height, so a caption is cut off at the top of its card

@@ -2,10 +2,9 @@
 import markup
 import ./arrival_scene
 import ./film { Film }
-import ./guests
 import ./hotel
 import ./motion { Scene }
-import ./panels
+import ./panels { Sentence }
 import ./scenery { placed }
 import ./script { Script }
 
@@ -14,7 +13,6 @@ const last_still_length = 8000
 
 // The buttons are in the top right corner, where nothing else is ever drawn.
 const button_top = 10
-const button_gap = 14
 
 pub fn draw(lesson: Script) -> Text {
   plan = film.plan(lesson)
@@ -45,16 +43,18 @@ pub fn draw_steps(lesson: Script) -> Text {
   }
 
   next_x = plan.width - film.margin - panels.button_width
-  back = placed(next_x - button_gap - panels.button_width, button_top, panels.button("Back"))
+  back = placed(next_x - panels.button_gap - panels.button_width, button_top, panels.button("Back"))
   next = placed(next_x, button_top, panels.button("Next"))
   framed(plan, motion.step(stops, between, back, next))
 }
 
 fn framed(plan: Film, drawings: [Html]) -> Text {
+  has_names = plan.names.any(name => name is not none)
+  heading_clips: Html = if has_names { panels.heading_clips(plan.width) } else { "" }
   page: Html = """
     <svg xmlns="http://www.w3.org/2000/svg" viewBox="0 0 {plan.width} {plan.height}" style="background: #171a33" font-family="DejaVu Sans, Verdana, sans-serif">
     <title>Room at the Infinite Hotel</title>
-    {panels.caption_clip()}
+    {panels.caption_clip()}{heading_clips}
     <rect width="{plan.width}" height="{plan.height}" fill="{scenery.night}"/>
     <text x="{film.margin}" y="40" font-size="15" letter-spacing="4" fill="{scenery.gold}">ROOM AT THE INFINITE HOTEL</text>
     {drawings}
@@ -92,13 +92,16 @@ fn still(plan: Film, stage: Int) -> Html {
     }
   }
 
-  heading = if history.last() is some(arrival) {
+  heading = if stage > 0 {
     plan.heading(
-      "After arrival {stage} of {plan.history.size}: every room is full again",
-      "The hotel made room for {guests.describe_arrival(arrival)}. Nobody left, and nobody shares.",
+      Sentence { start: "After arrival {stage} of {plan.history.size}: every room is full again" },
+      plan.about_arrival(stage, "The hotel made room for", ". Nobody left, and nobody shares."),
     )
   } else {
-    plan.heading("Every room is full", "The corridor never ends, and room n holds guest n.")
+    plan.heading(
+      Sentence { start: "Every room is full" },
+      Sentence { start: "The corridor never ends, and room n holds guest n." },
+    )
   }
 
   summary = placed(plan.lower_left(), film.lower_top, panels.summary(history))

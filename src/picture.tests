@@ -1,5 +1,6 @@
 import ./arrivals { Arrival }
 import ./formula { Positive, positive }
+import ./guests
 
 const lesson = "5 guests\na bus\nendlessly many buses\nfollow guest 1\ntrace room 10^20 as Ada"
 
@@ -33,6 +34,33 @@ test "a pile of accents is clipped to its card" {
   caption = drawn.lines().first_where(line => line.contains(": original guest 1<")) else ""
   expect caption.contains("clip-path=\"url(#caption)\"")
   expect drawn.count("<clipPath id=\"caption\">") == 1
+}
+
+test "a name is in its own arrival's headings, and nowhere else" {
+  named = script.read("a guest, five guests as the Smiths\na bus\nfollow arrival 2 guest 2")
+  title = ">Arrival 2 of 3: 5 guests (the Smiths)<"
+  subtitle = ">The hotel made room for 5 guests (the Smiths). Nobody left, and nobody shares.<"
+  (drawn, titles, subtitles) = each(
+    (draw(named), 1, 1),
+    (draw_steps(named), 2, 1),
+    (draw_still(named, 0), 0, 0),
+    (draw_still(named, 1), 0, 0),
+    (draw_still(named, 2), 0, 1),
+    (draw_still(named, 3), 0, 0),
+  )
+  expect drawn.count(title) == titles and drawn.count(subtitle) == subtitles
+  expect drawn.count("Smiths") == titles + subtitles
+}
+
+test "an arrival's name can't add markup, or a character that XML forbids" {
+  drawn = draw(script.read("a bus as </text><R&D>\u{0}\u{ffff}"))
+  expect drawn.count("bus (&lt;/text&gt;&lt;R&amp;D&gt;\u{fffd}\u{fffd})") == 2
+}
+
+test "a long number is shortened in an arrival, but not in its name" {
+  name = "1{",000".repeat(10)}"
+  expect draw(script.read("10^30 guests as {name}")).count("[1,000…000: 31 digits] guests ({name})")
+    == 2
 }
 
 test "the frame grows to fit many followed guests" {
