@@ -53,6 +53,13 @@ function buttons() {
   ]);
 }
 
+// The line of the heading that has this baseline.
+function headingAt(y) {
+  const [line] = showing(`g[transform="translate(30 0)"] > text[y="${y}"]`);
+  const { left, right } = line.getBoundingClientRect();
+  return { text: line.textContent, left, right };
+}
+
 function frameAt(time) {
   picture.setCurrentTime(time);
   const guests = showing(".guest");

@@ -16,7 +16,15 @@ FRAME, HOUR = 0.016, 3600
 
 # For each half of an arrival: just before anyone reaches a door, after everyone has, and its end.
 HALVES = [(4.7, 5.1, 5.2), (1.7, 5.4, 6.8)]
-BUTTONS_END_Y = 52
+BUTTONS_END_Y, CORRIDOR_Y = 52, 196
+
+# The title's and the subtitle's baselines, each with the top and the bottom of its band.
+HEADING_LINES = [(88, 52, 102), (124, 102, 142)]
+
+# The widest letters, the narrowest and the least usual, and accents that pile up and down.
+LETTERS = [*"Wi@<&Щ‱⸻﷽名😀שم", "e\u0301"]
+NAMES = [letter * count for letter in LETTERS for count in [1, 45, 400]]
+NAMES += ["Z" + "\u0301\u0316" * 40, "the Smiths" * 2000]
 
 
 class Picture:
@@ -132,6 +140,31 @@ def check_long_title(browser):
     assert picture.buttons() == [["Back", 0], ["Next", 0]]
 
 
+def heading_stops(browser, script):
+    """Yields the picture at each stop that has its one arrival in the heading, with that line's
+    text and where it is, and screenshots of all that's above and below the line's own band."""
+    picture = Picture(browser, script, "--steps")
+    for y, top, bottom in HEADING_LINES:
+        picture.click(picture.next)
+        picture.wait(HOUR)
+        line = browser.evaluate(f"headingAt({y})")
+        above = browser.screenshot(0, 0, picture.width, top)
+        below = browser.screenshot(0, bottom, picture.width, CORRIDOR_Y - bottom)
+        yield picture, line, (above, below)
+
+
+def check_names(browser, arrival, names):
+    """Expects each name to be whole, left of the buttons, and to leave no mark outside its line."""
+    unnamed = [around for _, _, around in heading_stops(browser, arrival)]
+    for name in names:
+        stops = heading_stops(browser, f"{arrival} as {name}")
+        for (picture, line, around), expected in zip(stops, unnamed, strict=True):
+            assert f" ({name})" in line["text"]
+            assert 0 <= line["left"] < line["right"] < picture.width - 305, (name[:9], line["right"])
+            assert all(covered == 0 for _, covered in picture.buttons()), name[:9]
+            assert around == expected, name[:9]
+
+
 def check_hasty_clicks(browser):
     """However fast the clicks come, one stop is left showing, and never one beyond the next."""
     picture = Picture(browser, "a guest, a guest, a guest", "--steps")
@@ -166,5 +199,7 @@ with Browser() as chromium:
     arrivals = [("guests", 5), ("buses", None), ("buses", 3)]
     check_stepping(chromium, arrivals, [(0, 1, 1), (1, 1, 2), (2, 10**3, 7)])
     check_long_title(chromium)
+    check_names(chromium, "5 guests", NAMES)
+    check_names(chromium, "10^26 buses", ["the Smiths", "W" * 45])
     check_hasty_clicks(chromium)
     check_real_time(chromium)
