@@ -80,13 +80,32 @@ spec fn is_list_of(line: [u8], listed: [Arrival]) -> Bool {
   listed.size > 0 and lists(list, words.find_where(word => word == "as") else words.size, listed)
 }
 
-// Whether these are each line's arrivals, in the order written, and no others.
-spec fn are_arrivals_of(history: [Arrival], lines: [Text]) -> Bool {
+// Whether this is what follows the line's first "as", without one full stop at the end and with a
+// space between each word and the next. A line with no "as" gives no name.
+spec fn gives_name(line: [u8], name: Text?) -> Bool {
+  list = line.strip_suffix(".") else line
+  at = words_in(list).find_where(word => word == "as") else return name is none
+  words = list.word_list()[at + 1..]
+  words.size > 0 and name is some(given) and given == words.join(" ")
+}
+
+// Whether the last of a line's arrivals has the name that the line gives, and the others have none.
+spec fn are_names_of(line: [u8], names: [Text?]) -> Bool {
+  names.size > 0
+    and gives_name(line, names[names.size - 1])
+    and every at in 0..names.size - 1 { names[at] is none }
+}
+
+// Whether these are each line's arrivals with their names, in the order written, and no others.
+spec fn are_arrivals_of(history: [Arrival], names: [Text?], lines: [Text]) -> Bool {
+  if names.size != history.size { return false }
   line = lines.last() else return history.size == 0
   above = lines[..lines.size - 1]
-  if not has_arrivals(line) { return are_arrivals_of(history, above) }
+  if not has_arrivals(line) { return are_arrivals_of(history, names, above) }
   any start in 0..history.size {
-    are_arrivals_of(history[..start], above) and is_list_of(line, history[start..])
+    are_arrivals_of(history[..start], names[..start], above)
+      and is_list_of(line, history[start..])
+      and are_names_of(line, names[start..])
   }
 }
 
@@ -119,7 +138,10 @@ spec fn are_choices_of(followed: [Followed], history: [Arrival], lines: [Text]) 
 }
 
 pub fn read(text: Str) -> Script {
-  claim if succeeds { are_arrivals_of(result.history, lines_of(text)) }
+  claim if succeeds {
+    are_arrivals_of(result.history, result.names, lines_of(text))
+  }
+
   claim if succeeds {
     are_choices_of(result.followed, result.history, lines_of(text))
   }
@@ -176,37 +198,48 @@ fn names_a_guest(line: Str) -> Bool { guests.words_of(line) is ["follow" | "trac
 
 // Returns the arrivals, and the name of each.
 fn read_arrivals(lines: [Text]) -> (List<Arrival>, List<Text?>) {
-  claim if succeeds { are_arrivals_of(result.0, lines) }
+  claim if succeeds { are_arrivals_of(result.0, result.1, lines) }
 
   var history = List<Arrival>(), names = List<Text?>()
   for at, line in lines {
     // The lines that are done have given their arrivals, in order.
-    invariant are_arrivals_of(history, lines[..at])
+    invariant are_arrivals_of(history, names, lines[..at])
 
     if line.is_empty() or names_a_guest(line) { continue }
     (listed, name) = read_list(line) catch e { fail BadLine { number: at + 1, message: e.message } }
-    proof one_more_line(history, listed, lines[..at + 1])
-    names.grow_by(listed.size - 1, none)
-    names.push(name)
+    var new_names: List<Text?> = List.filled(listed.size - 1, none)
+    new_names.push(name)
+    proof one_more_line(history, names, listed, new_names, lines[..at + 1])
     history.append(listed)
+    names.append(new_names)
   }
 
   (history, names)
 }
 
-proof fn one_more_line(history: [Arrival], listed: [Arrival], lines: [Text]) {
-  require lines.size > 0, are_arrivals_of(history, lines[..lines.size - 1])
+proof fn one_more_line(
+  history: [Arrival],
+  names: [Text?],
+  listed: [Arrival],
+  new_names: [Text?],
+  lines: [Text],
+) {
+  require lines.size > 0, are_arrivals_of(history, names, lines[..lines.size - 1])
   require has_arrivals(lines[lines.size - 1]), is_list_of(lines[lines.size - 1], listed)
-  claim are_arrivals_of(history + listed, lines)
+  require new_names.size == listed.size, are_names_of(lines[lines.size - 1], new_names)
+  claim are_arrivals_of(history + listed, names + new_names, lines)
 
   prove (history + listed)[..history.size] == history
   prove (history + listed)[history.size..] == listed
+  prove (names + new_names)[..history.size] == names
+  prove (names + new_names)[history.size..] == new_names
 }
 
 // Reads a line of one or more arrivals, and any name for the last of them. Only a comma after an
 // arrival's last word ends it, so "5, guests" is one arrival.
 fn read_list(line: Str) -> (List<Arrival>, Text?) {
   claim if succeeds { words_in(line).size > 0 and is_list_of(line, result.0) }
+  claim if succeeds { gives_name(line, result.1) }
 
   list = line.trim_suffix(".")
   (written, words) = (list.words().list(), guests.words_of(list))
