@@ -229,10 +229,7 @@ proof fn one_more_line(
   require new_names.size == listed.size, are_names_of(lines[lines.size - 1], new_names)
   claim are_arrivals_of(history + listed, names + new_names, lines)
 
-  prove (history + listed)[..history.size] == history
   prove (history + listed)[history.size..] == listed
-  prove (names + new_names)[..history.size] == names
-  prove (names + new_names)[history.size..] == new_names
 }
 
 // Reads a line of one or more arrivals, and any name for the last of them. Only a comma after an
