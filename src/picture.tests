@@ -36,6 +36,14 @@ test "a pile of accents is clipped to its card" {
   expect drawn.count("<clipPath id=\"caption\">") == 1
 }
 
+test "a pile of accents in an arrival's name is clipped to its line of the heading" {
+  drawn = draw(script.read("a bus as Z{"\u{301}".repeat(40)}"))
+  (clip, start) = each(("title", ">Arrival 1 of 1"), ("subtitle", ">The hotel made room"))
+  heading = drawn.lines().first_where(line => line.contains(start)) else ""
+  expect heading.contains("clip-path=\"url(#{clip})\"")
+  expect drawn.count("<clipPath id=\"{clip}\">") == 1
+}
+
 test "a name is in its own arrival's headings, and nowhere else" {
   named = script.read("a guest, five guests as the Smiths\na bus\nfollow arrival 2 guest 2")
   title = ">Arrival 2 of 3: 5 guests (the Smiths)<"

@@ -32,3 +32,9 @@ grep -qF 'After arrival 300 of 300' long.svg
 # A million arrivals on one line.
 yes 'a guest,' | head -n 1000000 | tr '\n' ' ' | "$PROGRAM" trace - 5 | tail -n 1 > traced
 echo "  That's arrival 999996, guest 1." | cmp - traced
+
+# 100,000 named arrivals, and a name of a million characters.
+seq 100000 | sed 's/.*/a guest as Class &/' | "$PROGRAM" explain - > named
+[ "$(grep -c '^Arrival \([0-9]*\): 1 guest (Class \1)$' named)" -eq 100000 ]
+{ printf 'a bus as '; yes 'R&D' | head -n 250000 | tr '\n' ' '; } | "$PROGRAM" draw - --steps > named
+[ "$(grep -oF 'R&amp;D' named | wc -l)" -eq 750000 ]
