@@ -74,6 +74,16 @@ with a full stop. They're numbered from left to right, so this is the same three
 
     five guests, an infinite bus, infinitely many buses.
 
+A line of arrivals may end with `as NAME`, which names the arrival just before the `as`:
+
+    five guests as the Smiths
+    a guest, an endless bus as The Choir.
+
+The name is the rest of the line, commas and all, without one full stop at its end. So start a new
+line for the next arrival. `explain` and the picture's headings then say "5 guests (the Smiths)", and
+a long name shrinks its line to fit. Two arrivals may have the same name. Guests are still chosen and
+described by their arrival's number, so `follow`, `trace`, `rooms` and the cards don't show it.
+
 `infinite` may stand for any `endless`, and `infinitely` for `endlessly`. A no-break space (U+00A0 or
 U+202F), as in pasted text, counts as a space. A `follow` or a `trace` needs a line of its own.
 
@@ -113,9 +123,11 @@ The hotel:
 
 What you write:
 - If a script is accepted, its arrivals are just those on its lines, in the order written, however
-  many share a line. No word of such a line is passed over, and there's a comma between any two
-  arrivals on it. The script's chosen guests are just those that its lines follow or trace,
-  at the end or after the arrival that a line names.
+  many share a line. No word before such a line's `as` or its end is passed over, and there's a comma
+  between any two arrivals on it. The script's chosen guests are just those that its lines follow or
+  trace, at the end or after the arrival that a line names.
+- An arrival is read with a name just if it comes straight before its line's `as`, and that name is
+  the words after it, without one full stop at the end. Showing the name is only tested.
 - A stage that's accepted is read as its own value, and is one that the script has.
 - A number that's accepted is read as its own value, and has commas only where they belong.
 - A guest's name that's accepted is read as that guest. It never leaves out which of several buses.
@@ -152,6 +164,10 @@ The proofs stop there. These are only tested:
 - That the stepping picture never goes past a stop without a click, and that a stop looks the same
   however you got there. If Chromium is installed, a test clicks through it there, forward and back,
   during the walks and in bursts. It also checks that the buttons cover nothing.
+- That an arrival's name is shown in its own headings and nowhere else, with `<` and `&` as
+  themselves. Python compares each kind of picture, and the printed text, with and without the names.
+  If Chromium is installed, a test checks there that names of up to 20,000 characters stay in their
+  line, clear of the buttons.
 - The command line, its exit codes, and that a picture is saved whole or not at all.
 
 The tests also compare the hotel with a porter who hands out rooms without formulas. That the

@@ -13,7 +13,8 @@ import ./script { Script }
 //
 // A script lists arrivals, such as "5 guests", "an endless bus", "3 buses" or "endlessly many
 // buses", a line each or with commas between them. Give - as the script to read standard input.
-// It may also choose guests, as in "follow guest 1 as Ada", "trace room 100" or
+// A line may end with a name for its last arrival, as in "five guests as the Smiths".
+// A script may also choose guests, as in "follow guest 1 as Ada", "trace room 100" or
 // "trace room 7 after arrival 2 as Emmy".
 //
 // To teach one arrival at a time, where stage K is the hotel after K arrivals and 0 is the start:

@@ -27,7 +27,8 @@ expect_text err 'no such file or folder'
 
 expect_exit 0 "$PROGRAM" --help
 expect_text out usage
-for form in --steps '--after K' '--from ROOM' '--count N' 'trace room 7 after arrival 2'; do
+for form in --steps '--after K' '--from ROOM' '--count N' 'trace room 7 after arrival 2' \
+  'five guests as the Smiths'; do
   expect_text out "$form"
 done
 
