@@ -122,31 +122,34 @@ The hotel:
   later. The guests that are found for a row of rooms are the ones in those rooms.
 
 What you write:
-- If a script is accepted, its arrivals are just those on its lines, in the order written, however
-  many share a line. No word before such a line's `as` or its end is passed over, and there's a comma
-  between any two arrivals on it. The script's chosen guests are just those that its lines follow or
-  trace, at the end or after the arrival that a line names.
-- An arrival is read with a name just if it comes straight before its line's `as`, and that name is
-  the words after it, without one full stop at the end. Showing the name is only tested.
+- If a script is accepted, its arrivals are just those that you wrote, in that order, with a comma
+  between any two on a line. No word before the line's first `as` is passed over. Whatever comes
+  after that `as` is a name, even if it looks like another arrival.
+- An arrival's name goes to the arrival just before the `as`, and to no other. It's the words after
+  the `as`, without one full stop at the end. Showing the name is only tested.
+- The chosen guests are just those that the script's `follow` and `trace` lines ask for.
 - A stage that's accepted is read as its own value, and is one that the script has.
 - A number that's accepted is read as its own value, and has commas only where they belong.
-- A guest's name that's accepted is read as that guest. It never leaves out which of several buses.
-- A number that's written out in full has its own digits, and is read back as the same number.
+- Words such as `arrival 3 bus 2 seat 9`, if accepted, are read as just that guest. Where there are
+  several buses, you have to say which.
+- A number that's printed in full has the right digits, and is read back as the same number.
 
-The picture's plan:
+The picture's plan, which says what to draw (the drawing itself is only tested):
 - The corridor is divided into doors, folds and its endless end with no room left out or repeated.
 - The first twelve rooms have doors, and so does each chosen guest's room at every stage.
-- No two chosen guests have the same tag.
-- A room that the corridor isn't asked to show gets a door only if it's alone between two that are.
+- Past the first twelve, a room gets a door only if the scene asks for it, or if it's alone between
+  two doors.
+- No two chosen guests have the same tag. Two can still look alike, as when they differ only by an
+  invisible character or by how an accent was typed.
 - Each walk takes its guest from the room or the seat that they had to the room that they get, and
-  no two end in the same room. For any doors and seats, the walks include one from each, and one to
-  each door.
-- Halfway through an arrival, the plan for the distant doors has a guest in its nearer half. Each
-  door is taken just if someone moved to its room, and any rooms that are skipped are all free.
+  no two end in the same room. Someone leaves each door and seat that a scene asks for, and someone
+  comes to each of those doors.
+- At a halfway stop of the `--steps` picture, a distant door has a guest just if someone moved to its
+  room. At least one of the nearer half has a guest, and the rooms that "⋯" skips are all free.
 
 The proofs stop there. These are only tested:
-- That a well-written script is accepted, the messages for one that isn't, where a name ends and a
-  comment starts, and which name and which traced stage go with which guest.
+- That a well-written script is accepted, the messages for one that isn't, where a line ends and
+  a comment starts, and which `as NAME` and which traced stage go with which guest.
 - Putting the numbers into sentences and formulas. Python works out the printed formulas forward and
   backward, and checks each line that `follow`, `trace` and `rooms` print. It asks at every stage,
   so it also checks that each command uses the stage that was asked for.
@@ -154,8 +157,9 @@ The proofs stop there. These are only tested:
   each fold's count and the shortening of long numbers. Python reads the animation before and after
   the walks, with rooms of over 1,000 digits. It checks each door, fold, card and formula, where each
   guest sets out and arrives, and the dotted paths.
-- That a card never gives a room before its guest reaches it, and that no walk or dotted path goes
+- That a card never shows a room before its guest reaches it, and that no walk or dotted path goes
   over a card. Python checks both in each of those pictures, from the times and the paths in the SVG.
+  Hovering over a card in the looping picture does give its next room early (see REVIEWS.md).
 - That a browser plays it. If Chromium is installed, a test looks there at who stands at each door,
   through two loops of the animation, at whether each door's and fold's number fits its plate, and
   at whether each card's text fits its card. No other browser is tried.
