@@ -60,3 +60,58 @@ All exit with 0 and give no warning.
   through links and to a folder, and six runs that save to one file at once.
 - Sizes: 1,000 followed guests drew in 0.7 s, 900 arrivals in 1.3 s, and three arrivals of
   10^1000000 buses in 17 s. Tracing a room of a million digits took 0.6 s.
+
+## 2027-01-07, second review, at f90bdac
+
+Two slight bugs in the picture, neither of which gives a wrong room or loses data. The code hasn't
+changed since the review above, so its bugs and questions still stand.
+
+### Bugs, worst first
+
+1. **The passenger in seat 12 passes over a card as the bus drives in.** It's faint and brief.
+   - Input: `printf 'a bus\nfollow arrival 1 seat 12 as Ada\n' | hotel draw - -o hotel.svg`, in
+     Chromium at second 4.3. It's also in examples/lesson.txt at second 36.3, for three passengers.
+   - Right answer: nobody touches a card. NOTES.md says that newcomers "go around the cards, and
+     never over or behind them".
+   - What it did: Ada is drawn over her card's left edge for about a third of a second, while she
+     fades in, at up to about a quarter of full strength. The card can still be read.
+
+2. **A very long number in a guest's name is shortened on their card.** Few names would have one.
+   - Input: `follow guest 1 as 1,000,000,000,000,000,000,000,000,000,000`, drawn with `--after 0`.
+   - Right answer: the name as written. NOTES.md says that a card shows "the whole name", and that
+     its first line shrinks to fit. `explain` prints it whole.
+   - What it did: the card reads "[1,000…000: 31 digits]: original guest 1".
+
+### For the owner to decide
+
+Each of these follows a written rule or a gap that's named. All exit with 0 and give no warning.
+
+- **A stage that's written after the name traces another guest.** After `five guests, a bus, a bus`,
+  the line `trace room 7 as Emmy after arrival 2` traces room 7 at the end, and finds arrival 3,
+  seat 4. The teacher meant arrival 2, seat 4. `explain` heads it "Emmy after arrival 2: room 7",
+  which reads much like what was asked for. A `follow` after a name vanishes in the same way, as in
+  `five guests as the Smiths, follow guest 2 as Bob`. NOTES.md's open question asks only about
+  arrivals. Should these be mistakes too?
+- **In the looping picture, every distant door stands empty after the guests have moved.** With
+  `five guests`, that's from about second 7 to second 13. From second 8.8, rooms 6 to 12 have their
+  guests and rooms 13 onward look free, though only five were freed. The `--steps` picture shows
+  those guests, and README.md promises them only there. Should the loop show them too?
+- **`-o` writes SVG whatever the file is called.** `-o hotel.ppm` and `-o hotel.png` both hold SVG,
+  and `-o other-lesson.txt` replaces that other script with the picture.
+
+### What I tried
+
+- The stepping picture on Chromium's real clock: Next and Back after 100 s at a stop, 100 s in a
+  background tab during a walk, a stalled page, taps, and the other mouse buttons. It always came
+  to the right stop. The loop also went on properly after 72 s in a background tab.
+- The pictures inside an `<img>`, an `<iframe>` and an `<object>`, and in a 1024 by 768 window.
+  With 99 arrivals they opened in 4 s or less, and played at about 43 frames a second.
+- All 718 stops of 60 generated lessons, with up to ten arrivals, seven chosen guests and numbers
+  up to 10^100. No heading, formula, plate or card's text overlapped another or left its place.
+  I also looked at frames during the folding and the walks. No other browser was tried.
+- About 30 odd command lines, a script that comes slowly and is split inside a character, and names
+  with U+FFFF, NUL, joined emoji, Arabic, Hebrew and Persian.
+- Saving to a named pipe, past a limit on the file's size, with a bad script or stage, and
+  interrupted. A failed run always left the old file whole, and a saved one kept its mode.
+- Sizes: `--steps` with rooms of a million digits or more took up to 10 s, a still of a script with
+  100,000 arrivals 0.8 s, and one with 3,000 chosen guests 0.2 s.
