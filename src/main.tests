@@ -383,6 +383,49 @@ test "an arrival's missing name is reported with its line" with scenarios {
   expect_mistake("draw -", input, "line 2: expected a name")
 }
 
+test "an arrival, a choice or a stage after a name is a mistake, in every command" with scenarios {
+  (input, line, words) = each(
+    ("five guests as the Smiths, an endless bus\n", 1, "an endless bus"),
+    ("a guest as Ada\nfive guests as well as 1,000 Endless Buses.\n", 2, "1,000 endless buses"),
+    ("five guests, a bus, a bus\n\ntrace room 7 as Emmy after arrival 2\n", 3, "after arrival"),
+    ("a bus as The Choir\nfollow guest 1 as Ada. Follow guest 2 as Bob\n", 2, "follow guest"),
+  )
+  expect_mistake(
+    each("trace - 7", "draw -", "explain -", "rooms - --after 0", "follow - guest 1"),
+    input,
+    "line {line}: a name can't have \"{words}\" in it, so move those words or reword the name\n",
+  )
+}
+
+test "a name that only sounds like part of a lesson is kept" with scenarios {
+  input = """
+    five guests as Paris, France # and a bus
+    a bus as the school bus
+    follow guest 1 as the guest of honour
+    trace room 7 as Room 7, after dark
+
+    """
+  with_tool(() => {
+    expected = run_command("explain -", input: "five guests\na bus").stdout
+      .replace("1: 5 guests\n", "1: 5 guests (Paris, France)\n")
+      .replace("2: an endless bus\n", "2: an endless bus (the school bus)\n")
+    expect run_command("explain -", input: input) == CommandResult {
+      stdout: expected + """
+
+        the guest of honour: original guest 1
+          at the start      room 1
+          after arrival 1   room 6
+          after arrival 2   room 12
+
+        Room 7, after dark: room 7
+          after arrival 2   room 7
+          That's arrival 2, seat 4.
+
+        """,
+    }
+  })
+}
+
 test "a trace after an arrival that doesn't exist is reported with its line" with scenarios {
   input = "five guests, a bus\n\ntrace room 7 after arrival 3\n"
   expect_mistake("rooms - --after 1", input, "line 3: there's no arrival 3")
