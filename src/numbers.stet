@@ -59,6 +59,14 @@ pub spec fn spells(word: [u8], number: Int) -> Bool {
   (word_value(word) else power_value(word)) == number
 }
 
+// Whether this word is a power that's refused for its size.
+pub spec fn is_too_large(word: [u8]) -> Bool {
+  (left, some(right)) = word.cut('^') else return false
+  base = digits_value(left) else return false
+  exponent = digits_value(right) else return false
+  exponent * max(big.bit_size(base), 1) > 4_000_000
+}
+
 // Whether this word has the number's digits, with the usual commas or with none.
 spec fn writes_out(word: [u8], number: Int) -> Bool {
   number >= 1 and (word == decimal(number) or word == decimal_with_commas(number))
@@ -66,8 +74,11 @@ spec fn writes_out(word: [u8], number: Int) -> Bool {
 
 // Reads a number such as five, 1200, 1,200 or 10^100.
 pub fn read(word: Str) -> Positive {
-  claim if succeeds { spells(word, result.value()) }
+  claim if succeeds { spells(word, result.value()) and not is_too_large(word) }
   claim if word_value(word) is not none { succeeds }
+  claim every number: Positive {
+    if spells(word, number.value()) and not is_too_large(word) { succeeds }
+  }
 
   // Whatever `exact` prints is read back, at any size.
   claim every number: Positive {
@@ -82,7 +93,9 @@ pub fn read(word: Str) -> Positive {
 }
 
 fn read_power(word: Str) -> Nat? {
+  claim fails == is_too_large(word)
   claim if succeeds and result is some(number) { power_value(word) == number.value() }
+  claim if succeeds and result is none { power_value(word) is none }
   claim every number: Positive {
     if writes_out(word, number.value()) {
       succeeds and result is some(found) and found.value() == number.value()
@@ -104,6 +117,7 @@ fn read_power(word: Str) -> Nat? {
 // Commas have to be in the usual places, so that "1,5" isn't taken for 15.
 fn read_digits(written: Str) -> Nat? {
   claim if result is some(number) { digits_value(written) == number.value() }
+  claim if result is none { digits_value(written) is none }
   claim every number: Positive {
     if writes_out(written, number.value()) {
       result is some(found) and found.value() == number.value()

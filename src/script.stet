@@ -96,11 +96,51 @@ spec fn are_names_of(line: [u8], names: [Text?]) -> Bool {
     and every at in 0..names.size - 1 { names[at] is none }
 }
 
-// Whether these are each line's arrivals with their names, in the order written, and no others.
+// Whether these words are an arrival that a script accepts, or the start of a choice or a stage.
+spec fn is_instruction(words: [[u8]]) -> Bool {
+  match words {
+    ["follow", "guest" | "arrival"] | ["follow", "original", "guest"] => true
+    ["trace", "room"] | ["after", "arrival"] => true
+    else => is_arrival(words)
+  }
+}
+
+spec fn is_arrival(words: [[u8]]) -> Bool {
+  words.size > 0
+    and not numbers.is_too_large(words[0])
+    and any arrival: Arrival { brings(words, arrival) }
+}
+
+spec fn has_instruction(words: [[u8]]) -> Bool {
+  any start in 0..words.size {
+    any end in start..=words.size { is_instruction(words[start..end]) }
+  }
+}
+
+// Whether this is a comma or a full stop, other than one inside a number such as 1,000 or 2.5.
+spec fn is_pause(text: [u8], at: Int) -> Bool {
+  0 <= at < text.size
+    and text[at] is ',' | '.'
+    and not (0 < at < text.size - 1 and text[at - 1].is_digit() and text[at + 1].is_digit())
+}
+
+spec fn without_pauses(text: [u8]) -> List<u8> {
+  range_list(0, text.size).map(at => if is_pause(text, at) { ' ' } else { text[at] })
+}
+
+// Whether there's an instruction after this line's first "as", where it would pass for a name.
+spec fn hides_instruction(line: [u8]) -> Bool {
+  at = words_in(line).find_where(word => word == "as") else return false
+  has_instruction(words_in(without_pauses(line.word_list()[at + 1..].join(" "))))
+}
+
+// Whether these are each line's arrivals with their names, in the order written, and no others are
+// written anywhere on a line, even in a name.
 spec fn are_arrivals_of(history: [Arrival], names: [Text?], lines: [Text]) -> Bool {
   if names.size != history.size { return false }
   line = lines.last() else return history.size == 0
   above = lines[..lines.size - 1]
+  if hides_instruction(line) { return false }
   if not has_arrivals(line) { return are_arrivals_of(history, names, above) }
   any start in 0..history.size {
     are_arrivals_of(history[..start], names[..start], above)
@@ -226,6 +266,7 @@ proof fn one_more_line(
 ) {
   require lines.size > 0, are_arrivals_of(history, names, lines[..lines.size - 1])
   require has_arrivals(lines[lines.size - 1]), is_list_of(lines[lines.size - 1], listed)
+  require not hides_instruction(lines[lines.size - 1])
   require new_names.size == listed.size, are_names_of(lines[lines.size - 1], new_names)
   claim are_arrivals_of(history + listed, names + new_names, lines)
 
@@ -268,6 +309,7 @@ fn read_name(written: [Str], words: [Text]) -> (Int, Text?) {
 
 fn read_arrival(words: [Text]) -> Arrival {
   claim if succeeds { brings(words, result) }
+  claim succeeds == is_arrival(words)
 
   match words {
     ["endlessly" | "infinitely", "many", "buses"] => :endless_buses

@@ -222,6 +222,95 @@ test "an arrival's name is the rest of its line" {
   expect lesson.names.size == 2 and lesson.names[0] is none and lesson.names[1] == name
 }
 
+// Each line that can end with a name.
+const named_lines: List<Text> = [
+  "five guests as",
+  "a guest, a bus, AS,",
+  "follow guest 1 as",
+  "trace room 7 after arrival 1 as",
+]
+
+// What may be next to a word, with no effect on whether it's part of an instruction.
+table Pause    | text: Str {
+  space        | " "
+  comma        | ", "
+  stop         | ". "
+  tight_comma  | ","
+  tight_stop   | "."
+  spaced_comma | " , "
+  dots         | "... "
+  no_break     | "\u{a0}"
+}
+
+const key_phrases: List<Text> = [
+  "follow guest",
+  "follow original guest",
+  "follow arrival",
+  "trace room",
+  "after arrival",
+]
+
+const wordy_arrivals: List<Text> = [
+  "a guest",
+  "a bus",
+  "an infinite bus",
+  "twelve guests",
+  "one bus",
+  "10^100 infinite buses",
+  "007 guests",
+  "1000 buses",
+  "infinitely many buses",
+]
+
+test "no arrival, choice or stage is taken as part of a name, wherever it is in one" (
+  arrival: Arrival,
+  pick: u8,
+  pauses: [Pause; 4],
+  has_start: Bool,
+  has_end: Bool,
+  is_upper: Bool,
+) {
+  phrases = key_phrases + wordy_arrivals
+  phrase = each(guests.describe_arrival(arrival), phrases[Int(pick) % phrases.size])
+  var name = if has_start { "the Smiths" } else { "" }
+  for at, word in phrase.words().list() { name.add("{pauses[at].text}{word}") }
+  if has_end { name.add("{pauses[3].text}as Bob") }
+  if is_upper { name = name.upper_ascii() }
+
+  // The mistake is on its own line, even if one above needs the arrival that it hides.
+  expect read("a bus\nfollow arrival 2 guest 1\n{each(named_lines)} {name}\n") fails BadLine {
+    number: 3,
+    message: "a name can't have \"{phrase}\" in it, so move those words or reword the name",
+  }
+}
+
+test "a name is a mistake just if some of its words are a line of arrivals or a key phrase" {
+  first = each(
+    "a",
+    "an",
+    "the",
+    "extra",
+    "0",
+    "5",
+    "1,20",
+    "2.5",
+    "thirteen",
+    "9^99999999999",
+    "endlessly",
+    "follow",
+    "trace",
+    "after",
+  )
+  second = each("", "endless ", "many ", "original ", "school ")
+  name = "{first} {second}{each("guest", "guests", "bus", "buses", "busker", "room", "arrival")}"
+  is_lesson = key_phrases.has(name) or ((read(name).history.size > 0) catch _ { false })
+  if is_lesson {
+    expect read("a bus as {name}") fails BadLine { number: 1, .. }
+  } else {
+    expect read("a bus as {name}").names == [name]
+  }
+}
+
 test "a name stays with its own arrival, however they're spread over lines" (
   parts: List<(Arrival, u8?, Separator)>,
 ) {
