@@ -1,9 +1,7 @@
 # Notes
 
 ## Open questions
-- A name is the rest of its line, so `five guests as the Smiths, an endless bus` is one arrival,
-  named "the Smiths, an endless bus", and no bus comes. A guest's name is read the same way. Would
-  you rather be told of a mistake when a name ends in what looks like another arrival?
+None.
 
 ## Rules that must always hold
 1. No two guests ever share a room.
@@ -14,7 +12,8 @@
 6. The picture tells the truth: each guest walks to the room that the formulas give, a followed
    guest's room is never folded away, and each fold counts exactly the rooms that it hides.
 7. An accepted script's arrivals are exactly those that were written, in the order written, however
-   they're spread over lines. Whatever follows a line's `as` is a name, and never an arrival.
+   they're spread over lines. No correctly written arrival, choice of guest or stage is ever taken as
+   part of a name.
 8. A card never gives a room that its guest hasn't yet reached.
 9. Every list, trace, still and stop for a stage puts the same guest in the same room: the one who's
    really there then, whatever arrives later.
@@ -34,6 +33,8 @@
   its name. On a line of arrivals it goes after the name, and not before the `as`.
 - A name starts after its line's first `as`, and a comma may come before or after that word. An
   arrival's name that's just a full stop is no name, and so a mistake.
+- When a name is checked, a comma or a full stop parts words even with no space beside it, unless it's
+  between two digits. So `Smiths,a bus` and `the L.A. bus` are mistakes, and `2.5 guests` is a name.
 - A control character or a direction mark in an arrival's name shows as "�", in `explain` and in
   the picture, so that it can't garble the words around it.
 - Each run of spaces in a name, no-break ones included, becomes one plain space.

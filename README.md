@@ -84,6 +84,16 @@ line for the next arrival. `explain` and the picture's headings then say "5 gues
 a long name shrinks its line to fit. Two arrivals may have the same name. Guests are still chosen and
 described by their arrival's number, so `follow`, `trace`, `rooms` and the cards don't show it.
 
+A name, an arrival's or a guest's, is a mistake if it has any of these in it as whole words in a row:
+- an arrival, in any form that a script accepts, such as `a bus` or `1,000 guests`
+- `follow guest`, `follow original guest`, `follow arrival`, `trace room` or `after arrival`
+
+Capitals don't matter, nor do commas or full stops next to those words. So `five guests as the Smiths,
+an endless bus` and `trace room 7 as Emmy after arrival 2` are refused: move those words, or reword
+the name. `Paris, France` and `the school bus` are names. **A misspelt arrival isn't noticed,** so
+`five guests as the Smiths, an endles bus` is one arrival with a long name, and no bus comes. Nor is
+one that touches any other mark, as in `(a bus)` or `a bus#note`.
+
 `infinite` may stand for any `endless`, and `infinitely` for `endlessly`. A no-break space (U+00A0 or
 U+202F), as in pasted text, counts as a space. A `follow` or a `trace` needs a line of its own.
 
@@ -123,8 +133,9 @@ The hotel:
 
 What you write:
 - If a script is accepted, its arrivals are just those that you wrote, in that order, with a comma
-  between any two on a line. No word before the line's first `as` is passed over. Whatever comes
-  after that `as` is a name, even if it looks like another arrival.
+  between any two on a line. No word before the line's first `as` is passed over. What comes after
+  it, on any line, holds no arrival that a script would accept, and none of the phrases above that
+  start a choice or a stage. The check of a name refuses nothing else.
 - An arrival's name goes to the arrival just before the `as`, and to no other. It's the words after
   the `as`, without one full stop at the end. Showing the name is only tested.
 - The chosen guests are just those that the script's `follow` and `trace` lines ask for.

@@ -15,7 +15,7 @@ import ./script { Script }
 // buses", a line each or with commas between them. Give - as the script to read standard input.
 // A line may end with a name for its last arrival, as in "five guests as the Smiths".
 // A script may also choose guests, as in "follow guest 1 as Ada", "trace room 100" or
-// "trace room 7 after arrival 2 as Emmy".
+// "trace room 7 after arrival 2 as Emmy". A name can't have an arrival, a choice or a stage in it.
 //
 // To teach one arrival at a time, where stage K is the hotel after K arrivals and 0 is the start:
 //     hotel draw SCRIPT --steps

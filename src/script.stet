@@ -245,6 +245,8 @@ fn read_arrivals(lines: [Text]) -> (List<Arrival>, List<Text?>) {
     // The lines that are done have given their arrivals, in order.
     invariant are_arrivals_of(history, names, lines[..at])
 
+    // A guest's name is checked here too, or the arrival that it hides would be missed elsewhere.
+    check_name(line) catch e { fail BadLine { number: at + 1, message: e.message } }
     if line.is_empty() or names_a_guest(line) { continue }
     (listed, name) = read_list(line) catch e { fail BadLine { number: at + 1, message: e.message } }
     var new_names: List<Text?> = List.filled(listed.size - 1, none)
@@ -305,6 +307,58 @@ fn read_name(written: [Str], words: [Text]) -> (Int, Text?) {
   end = words.find_where(word => word == "as") else return (words.size, none)
   if end == written.size - 1 { fail Mistake { message: "expected a name after \"as\"" } }
   (end, written[end + 1..].join(" "))
+}
+
+// A name is the rest of its line, so anything else that's written there would be lost in it.
+fn check_name(line: Str) {
+  claim fails == hides_instruction(line)
+
+  at = guests.words_of(line).find_where(word => word == "as") else return
+  words = guests.words_of(with_spaces_for_pauses(line.words().list()[at + 1..].join(" ")))
+  for start in 0..words.size {
+    invariant every earlier in 0..start {
+      every end in earlier..=words.size { not is_instruction(words[earlier..end]) }
+    }
+
+    // Every instruction has two or three words.
+    for end in start + 2..min(start + 3, words.size) + 1 {
+      invariant every shorter in start..end {
+        if shorter <= words.size { not is_instruction(words[start..shorter]) }
+      }
+
+      if reads_as_instruction(words[start..end]) {
+        fail Mistake {
+          message: "a name can't have \"{words[start..end].join(" ")}\" in it, "
+            + "so move those words or reword the name",
+        }
+      }
+    }
+  }
+}
+
+// Commas and full stops part words as spaces do, unless they're inside a number.
+fn with_spaces_for_pauses(name: Str) -> Text {
+  claim result == without_pauses(name)
+
+  spaced: List<u8> = List.filled_by(name.size, at => {
+    is_in_number = 0 < at < name.size - 1 and name[at - 1].is_digit() and name[at + 1].is_digit()
+    if name[at] is ',' | '.' and not is_in_number { ' ' } else { name[at] }
+  })
+
+  spaced.into_text() else panic("only ASCII was replaced")
+}
+
+fn reads_as_instruction(words: [Text]) -> Bool {
+  claim result == is_instruction(words)
+
+  match words {
+    ["follow", "guest" | "arrival"] | ["follow", "original", "guest"] => true
+    ["trace", "room"] | ["after", "arrival"] => true
+    else => {
+      _ = read_arrival(words) catch _ { return false }
+      true
+    }
+  }
 }
 
 fn read_arrival(words: [Text]) -> Arrival {

@@ -71,7 +71,7 @@ table Filler | text: Str {
   nothing    | ""
   blank      | "\n \t\n"
   comment    | "# 3 buses\r"
-  choice     | "follow guest 2 as a bus\r\n"
+  choice     | "follow guest 2 as the bus\r\n"
 }
 
 test "every arrival is kept in order, whatever is between them" (
@@ -93,7 +93,7 @@ table Separator    | text: Str {
   comma_and_line   | ",\n"
   full_stop        | ".\r\n"
   stop_and_comment | ". # a guest, a bus.\n"
-  choice           | ".#\nfollow guest 1 as C#, 5 guests.\n"
+  choice           | ".#\nfollow guest 1 as C#, my guests.\n"
 }
 
 test "every arrival is kept in order, however they're spread over lines" (
@@ -112,8 +112,8 @@ test "a comma inside an arrival or a name doesn't make a list" {
   expect read("1,200 guests, 1,000 buses").history
     == [:party(positive(1200)), :buses(positive(1000))]
 
-  lesson = read("follow guest 1 as Dr. Ada, 5 guests.")
-  expect lesson.history.is_empty() and lesson.followed[0].name == "Dr. Ada, 5 guests."
+  lesson = read("follow guest 1 as Dr. Ada, my guests.")
+  expect lesson.history.is_empty() and lesson.followed[0].name == "Dr. Ada, my guests."
 }
 
 test "a mistake in a list is reported with its line" {
@@ -181,6 +181,12 @@ fn NameWord.text(self) -> Text {
   @first.text + @rest.map(piece => "{piece?.text else "#"}").join("")
 }
 
+// The pieces can spell an arrival, such as "1 bus".
+fn is_refused(name: Str) -> Bool {
+  check_name("as {name}") catch _ { return true }
+  false
+}
+
 test "a name is read whole, and the comment after it isn't" (
   first: NameWord,
   more: List<NameWord>,
@@ -190,7 +196,12 @@ test "a name is read whole, and the comment after it isn't" (
   choice = each("follow guest 1 as", "Trace Room 1, AS,")
   words = ([first] + more).map(word => word.text())
   end = if comment is some(word) { "{gap.text}#{word.text()}" } else { "" }
-  expect read("{choice}{gap.text}{words.join(gap.text)}{end}").followed[0].name == words.join(" ")
+  line = "{choice}{gap.text}{words.join(gap.text)}{end}"
+  if is_refused(words.join(" ")) {
+    expect read(line) fails BadLine { number: 1, .. }
+  } else {
+    expect read(line).followed[0].name == words.join(" ")
+  }
 }
 
 test "an arrival's name is read as a guest's is, but for one full stop at its end" (
@@ -200,9 +211,16 @@ test "an arrival's name is read as a guest's is, but for one full stop at its en
   comment: NameWord?,
 ) {
   list = each("5 guests as", "5 Guests, AS,")
-  name = ([first] + more).map(word => word.text()).join(gap.text)
+  words = ([first] + more).map(word => word.text())
+  name = words.join(gap.text)
   end = if comment is some(word) { "{gap.text}#{word.text()}" } else { "" }
-  lesson = read("{list}{gap.text}{name}.{end}\nfollow guest 1 as {name}{end}")
+  text = "{list}{gap.text}{name}.{end}\nfollow guest 1 as {name}{end}"
+  if is_refused(words.join(" ")) {
+    expect read(text) fails BadLine { number: 1, .. }
+    return
+  }
+
+  lesson = read(text)
   expect lesson.history == [:party(positive(5))] and lesson.names == [lesson.followed[0].name]
 }
 
@@ -215,7 +233,7 @@ test "an arrival's name is the rest of its line" {
     ("Mr. Smith,", "Mr. Smith,"),
     ("the C# <R&D> club # they come twice", "the C# <R&D> club"),
     ("as", "as"),
-    ("the Smiths, a bus as The Choir", "the Smiths, a bus as The Choir"),
+    ("the Smiths, known as The Choir", "the Smiths, known as The Choir"),
   )
   lesson = read("a guest, 3 buses as {written}")
   expect lesson.history == [:party(positive(1)), :buses(positive(3))]

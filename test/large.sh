@@ -38,3 +38,10 @@ seq 100000 | sed 's/.*/a guest as Class &/' | "$PROGRAM" explain - > named
 [ "$(grep -c '^Arrival \([0-9]*\): 1 guest (Class \1)$' named)" -eq 100000 ]
 { printf 'a bus as '; yes 'R&D' | head -n 250000 | tr '\n' ' '; } | "$PROGRAM" draw - --steps > named
 [ "$(grep -oF 'R&amp;D' named | wc -l)" -eq 750000 ]
+
+# An arrival at the end of a name of a million words.
+code=0
+{ printf 'a bus as '; yes 'the bus,' | head -n 500000 | tr '\n' ' '; echo '10^1000000 buses'; } |
+  "$PROGRAM" explain - 2> refused || code=$?
+[ "$code" -eq 1 ]
+grep -qF '"10^1000000 buses" in it' refused

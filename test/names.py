@@ -7,7 +7,7 @@ import xml.etree.ElementTree as xml
 from frames import SVG
 from reference import any_history, hotel
 
-NAMES = ["the Smiths", "The Choir", "<b>R&D</b> &amp; ]]>", "C# \"7B\"", "a bus, 5 guests", "名שם😀"]
+NAMES = ["the Smiths", "The Choir", "<b>R&D</b> &amp; ]]>", "C# \"7B\"", "the bus, 5 gests", "名שם😀"]
 CHOICES = "follow arrival 1 {} as Ada\ntrace room 7\n"
 
 
