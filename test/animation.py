@@ -364,15 +364,22 @@ def half_of(scene, half):
     return alone
 
 
+def distant_outlines(scene, fraction, paint):
+    """The paths with this paint that are showing in the endless end, even while people walk."""
+    return [
+        path.get("d")
+        for part in scene.findall(f"{SVG}g")
+        if part.find(f".//{SVG}path{paint}") is not None
+        for _, _, group in shown_groups(part, fraction)
+        if not group.get("class")
+        for path in group.findall(f"{SVG}path{paint}")
+    ]
+
+
 def distant_paths(scene, fraction, color):
     """For each outline in these paths of the endless end, how far along the corridor it starts."""
-    return [
-        float(start)
-        for _, _, group in shown_groups(scene, fraction)
-        for path in group.findall(SVG + "path")
-        if path.get("fill") == color and not group.get("class")
-        for start in re.findall(r"M([\d.]+) [\d.]+L", path.get("d"))
-    ]
+    outlines = distant_outlines(scene, fraction, f"[@fill='{color}']")
+    return [float(start) for start in re.findall(r"M([\d.]+) [\d.]+L", "".join(outlines))]
 
 
 def check_distance(stop, arrival, first):
@@ -501,3 +508,8 @@ for arrival in [("buses", k) for k in [1, 4, 5, None]] + [("guests", 12), ("gues
 
 # More arrivals than the list of composed formulas has space for.
 check_picture([("guests", 5), ("buses", 3), ("buses", None)] * 3, [(0, 1, 1), (8, 2, 10**50)])
+
+# Five guests free only five rooms, so at second 10, halfway through their scene, no distant door is
+# empty.
+five = xml.fromstring(hotel("five guests", "draw")).findall(SVG + "g")[1]
+assert len(distant_paths(five, 0.5, DISTANT_GUEST)) == 2 * len(distant_paths(five, 0.5, DOORWAY)) > 0
