@@ -16,6 +16,7 @@ TRAIL_HEIGHT = 24
 HALF_A_GUEST = 25
 SHOWN_BUSES, SHOWN_SEATS = 4, 12
 DOORWAY, DISTANT_GUEST = "#3b2d4a", "#9d97b8"
+DOTS = "[@stroke='#ffcf4a'][@stroke-width='4']"
 
 # Times in an arrival's scene, while the corridor is unfolded.
 BEFORE_WALKS, AFTER_WALKS = 0.2, 0.9
@@ -368,7 +369,7 @@ def distant_outlines(scene, fraction, paint):
     """The paths with this paint that are showing in the endless end, even while people walk."""
     return [
         path.get("d")
-        for part in scene.findall(f"{SVG}g")
+        for part in scene.findall(SVG + "g")
         if part.find(f".//{SVG}path{paint}") is not None
         for _, _, group in shown_groups(part, fraction)
         if not group.get("class")
@@ -382,11 +383,17 @@ def distant_paths(scene, fraction, color):
     return [float(start) for start in re.findall(r"M([\d.]+) [\d.]+L", "".join(outlines))]
 
 
-def check_distance(stop, arrival, first):
+def distant_doors(scene, fraction):
+    """Where each distant door starts, and the places in that list of those that have a guest."""
+    doors = distant_paths(scene, fraction, DOORWAY)
+    guests = distant_paths(scene, fraction, DISTANT_GUEST)
+    return doors, {bisect.bisect(doors, x) - 1 for x in guests}
+
+
+def check_distance(scene, fraction, arrival, first):
     """Expects a guest at just the distant doors whose rooms have one. If the nearer half would have
     nobody, the second door has dots and the third is the next room that has a guest."""
-    doors = distant_paths(stop, 0, DOORWAY)
-    taken = {bisect.bisect(doors, x) - 1 for x in distant_paths(stop, 0, DISTANT_GUEST)}
+    doors, taken = distant_doors(scene, fraction)
     rooms = dict(enumerate(range(first, first + len(doors))))
     is_skipping = all(guest_in([arrival], first + at)[0] for at in range(len(doors) // 2))
     if is_skipping:
@@ -395,7 +402,19 @@ def check_distance(stop, arrival, first):
         rooms = {at: next_taken + at - 2 for at in range(2, len(doors))}
     assert taken == {at for at, room in rooms.items() if not guest_in([arrival], room)[0]}
     assert min(taken) < len(doors) // 2
-    assert sum("h0" in path.get("d") for path in stop.iter(SVG + "path")) == is_skipping
+    assert len(distant_outlines(scene, fraction, DOTS)) == is_skipping
+
+
+def check_distance_in_loop(scene, arrival, first):
+    """Expects the distant doors to be right from when the guests inside have moved until the last
+    newcomer sets out, and all full before and after the walks."""
+    walks = [keys_of(motion)[0][1:3] for motion in scene.iter(SVG + "animateMotion")]
+    (_, all_moved), (last_departs, _) = min(walks), max(walks)
+    for step in range(9):
+        check_distance(scene, all_moved + (last_departs - all_moved) * step / 8, arrival, first)
+    for fraction in [BEFORE_WALKS, AFTER_WALKS]:
+        doors, taken = distant_doors(scene, fraction)
+        assert len(taken) == len(doors) and not distant_outlines(scene, fraction, DOTS)
 
 
 def check_halfway(stop, stage, history, tags, traced):
@@ -403,7 +422,7 @@ def check_halfway(stop, stage, history, tags, traced):
     their seats, and no word yet of where they go."""
     parts = corridor_for(history, [stage - 1, stage], tags)
     check_corridor(stop, 0, history[:stage], tags, parts, is_halfway=True)
-    check_distance(stop, history[stage - 1], parts[-1][1] + 1)
+    check_distance(stop, 0, history[stage - 1], parts[-1][1] + 1)
 
     street = seat_spots(stop, history[stage - 1])
     tickets = tickets_of(history[stage - 1], range(1, SHOWN_BUSES + 1), range(1, SHOWN_SEATS + 1))
@@ -475,6 +494,7 @@ def check_picture(history, guests):
         check_corridor(scene, BEFORE_WALKS, history[:stage - 1], tags, parts)
         check_corridor(scene, AFTER_WALKS, history[:stage], tags, parts)
         check_walks(scene, history[:stage], tags, parts)
+        check_distance_in_loop(scene, history[stage - 1], parts[-1][1] + 1)
         check_scene_cards(scene, stage, history, tags, traced)
         check_cards_are_clear(scene)
         check_formulas(scenes[2 * stage], scene, history[:stage])
