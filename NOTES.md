@@ -20,6 +20,7 @@ None.
 10. The stepping picture never goes past a stop until the teacher clicks.
 11. An arrival's name is only ever shown with the arrival that it was given to.
 12. No name breaks the picture, and a `<` or `&` in one shows as itself.
+13. Once the guests inside have moved, a door is empty only if its room is free.
 
 ## Other rules that a user would notice
 - A party of 0, or 0 buses, is a mistake. A script with no arrivals is allowed.
@@ -69,7 +70,10 @@ None.
 - Halfway through an arrival, the cards of the guests inside have their new rooms, and the
   newcomers' cards say "not here yet". The distant doors go on room by room, each with a guest or
   empty, unless the nearer half of them would have nobody. Then the second shows "⋯" for the rest of
-  the free rooms, and the third is the next room that has a guest.
+  the free rooms, and the third is the next room that has a guest. The looping picture shows the
+  same from when the guests inside have moved.
+- The free distant doors all fill together, in the two seconds before the corridor folds up. A
+  newcomer who has walked off down the corridor before that is still on the way.
 - `--steps` with `--after` exits with 2, whatever the stage or the script.
 - `draw` replaces its `--out` file all at once, and refuses to replace the script, even one that
   comes by `- < FILE`. It can't tell where a script that comes through a pipe is from.

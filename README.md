@@ -155,8 +155,8 @@ The picture's plan, which says what to draw (the drawing itself is only tested):
 - Each walk takes its guest from the room or the seat that they had to the room that they get, and
   no two end in the same room. Someone leaves each door and seat that a scene asks for, and someone
   comes to each of those doors.
-- At a halfway stop of the `--steps` picture, a distant door has a guest just if someone moved to its
-  room. At least one of the nearer half has a guest, and the rooms that "⋯" skips are all free.
+- Halfway through an arrival, a distant door has a guest just if someone moved to its room. At least
+  one of the nearer half has a guest, and the rooms that "⋯" skips are all free.
 
 The proofs stop there. These are only tested:
 - That a well-written script is accepted, the messages for one that isn't, where a line ends and
@@ -167,7 +167,8 @@ The proofs stop there. These are only tested:
 - That each scene asks for the right doors and seats, and turning the plan into SVG, which includes
   each fold's count and the shortening of long numbers. Python reads the animation before and after
   the walks, with rooms of over 1,000 digits. It checks each door, fold, card and formula, where each
-  guest sets out and arrives, and the dotted paths.
+  guest sets out and arrives, and the dotted paths. It also checks that the loop shows the halfway
+  distant doors from when the guests inside have moved until the last newcomer sets out.
 - That a card never shows a room before its guest reaches it, and that no walk or dotted path goes
   over a card. Python checks both in each of those pictures, from the times and the paths in the SVG.
   Hovering over a card in the looping picture does give its next room early (see REVIEWS.md).

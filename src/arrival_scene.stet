@@ -67,7 +67,7 @@ pub fn draw(plan: Film, stage: Int, scene: Scene) -> Html {
   Html.join([
     captions(plan, stage, scene),
     walls(corridors, scene),
-    distant_pause(arrival, corridors.open, scene),
+    distant_moved(arrival, corridors.open, scene),
     vehicles(plan, arrival, stage, scene),
     Html.join(plan.cards(stage - 1)),
     people(plan, stage, corridors, scene),
@@ -165,7 +165,7 @@ fn moving_part(slot: Slot, spans: [(Int, Span)], opacity: [Key], scene: Scene) -
   slide = scene.slide(spans.map(((time, span)) => (time, F64(span.left - home.left))))
   stretch = scene.stretch(spans.map(((time, span)) => (time, F64(span.width) / F64(home.width))))
 
-  // The guests in the distance are on the move too, so they aren't shown at their doors meanwhile.
+  // The guests in the distance leave their doors too, and `distant_moved` shows where they get to.
   away = scene.fade([
     (moving_time, 1.0),
     (moving_time + fade_duration, 0.0),
@@ -183,10 +183,8 @@ fn distant_halfway(arrival: Arrival, rest: Slot, fade: Html = "") -> Html {
   scenery.distant_guests(width, doorways, fade)
 }
 
-// A scene that pauses shows those guests from when they've moved until the newcomers join them.
-fn distant_pause(arrival: Arrival, open: [Slot], scene: Scene) -> Html {
-  if scene.pause is none { return "" }
-
+// Those guests are shown from when they've moved until the newcomers join them.
+fn distant_moved(arrival: Arrival, open: [Slot], scene: Scene) -> Html {
   rest = open[open.size - 1]
   fade = scene.fade(appearing(moved_time) + [(last_seating_time, 1.0), (folding_time, 0.0)])
   placed(rest.span.left, 0, distant_halfway(arrival, rest, fade))
