@@ -467,6 +467,17 @@ test "draw prints its picture or saves it, but never over the script" with scena
   })
 }
 
+test "draw doesn't replace a script that comes through a pipe, or another one" with scenarios {
+  with_tool(() => {
+    expect run_command("draw - -o lesson", input: each(lesson, "a bus")) == CommandResult {
+      exit_code: 2,
+      stderr: "hotel: --out would overwrite \"lesson\", which doesn't begin with <svg\n",
+    }
+
+    expect run_command("trace lesson 6").stdout.ends_with("That's arrival 2, seat 2.\n")
+  })
+}
+
 test "draw saves a still, but not of a stage that the script doesn't have" with scenarios {
   with_tool(() => {
     expect run_command("draw lesson --after two -o still.svg") == CommandResult {}
