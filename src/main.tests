@@ -1,5 +1,7 @@
 // These tests run the real main on a simulated machine.
-import server/scenarios { CommandResult, check_all_or_nothing, read_file, run_command }
+import server/scenarios {
+  CommandResult, check_all_or_nothing, read_file, read_file_bytes, run_command, write_file,
+}
 
 const lesson = "five guests\nan endless bus\nendlessly many buses\n"
 
@@ -475,6 +477,23 @@ test "draw doesn't replace a script that comes through a pipe, or another one" w
     }
 
     expect run_command("trace lesson 6").stdout.ends_with("That's arrival 2, seat 2.\n")
+  })
+}
+
+test "draw replaces a file just if it's empty or begins with <svg" (rest: List<u8>, form: u8)
+    with scenarios {
+  start = each("", "<", "<sv", "<svg", "<SVG", " <svg", "\u{feff}<svg", "<?xml?><svg", "# <svg")
+  had = concat([start, rest])
+  command = ["draw -", "draw - --steps", "draw - --after 0"][Int(form) % 3]
+  with_tool(() => {
+    write_file("old.svg", had)
+    run = run_command("{command} -o old.svg")
+    if had.is_empty() or had.starts_with("<svg") {
+      expect run == CommandResult {} and read_file("old.svg") == run_command(command).stdout
+    } else {
+      expect run.exit_code == 2 and run.stdout == "" and run.stderr.contains("old.svg")
+      expect read_file_bytes("old.svg") == had
+    }
   })
 }
 

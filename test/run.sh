@@ -45,7 +45,7 @@ for words in 'explain lesson' 'draw lesson' 'follow lesson guest 1' 'trace lesso
   done
 done
 
-# However the script and the picture are named, the script is never replaced and another file is.
+# However the script and the picture are named, no script is ever replaced, and a picture is.
 cp lesson kept
 ln -s lesson soft
 ln lesson hard
@@ -53,11 +53,48 @@ for source in lesson ./soft hard '- < lesson' '- < soft' '- < hard' '- 0<> lesso
   '/dev/stdin < lesson' '/dev/fd/3 3< lesson'; do
   for target in lesson "$PWD/lesson" soft hard; do
     expect_exit 2 sh -c "\"\$PROGRAM\" draw $source -o '$target'"
-    expect_text err 'would overwrite the script'
+    expect_text err "would overwrite the script \"$target\""
     cmp "$target" kept
   done
 
   cp lesson copy
-  expect_exit 0 sh -c "\"\$PROGRAM\" draw $source -o copy"
-  expect_text copy '>After arrival 3 of 3'
+  expect_exit 2 sh -c "\"\$PROGRAM\" draw $source -o copy"
+  expect_text err '"copy"'
+  cmp copy kept
+
+  echo '<svg/>' > picture
+  expect_exit 0 sh -c "\"\$PROGRAM\" draw $source -o picture"
+  expect_text picture '>After arrival 3 of 3'
+done
+
+for target in lesson "$PWD/lesson" soft hard; do
+  expect_exit 2 sh -c "cat lesson | \"\$PROGRAM\" draw - -o '$target'"
+  expect_text err "\"$target\""
+  cmp "$target" kept
+done
+
+# An empty script is a script too.
+: > empty
+expect_exit 2 "$PROGRAM" draw empty -o empty
+[ ! -s empty ]
+
+# New files, empty ones, pipes and devices get SVG, whatever they're called.
+"$PROGRAM" draw lesson > printed
+for target in new.txt empty; do
+  expect_exit 0 "$PROGRAM" draw lesson -o "$target"
+  cmp "$target" printed
+done
+
+mkfifo pipe.txt
+timeout 60 cat pipe.txt > piped &
+expect_exit 0 "$PROGRAM" draw lesson -o pipe.txt
+wait
+cmp piped printed
+expect_exit 0 "$PROGRAM" draw lesson -o /dev/null
+
+# A standard stream is added to, even if it leads to a file that has something in it.
+for stream in '/dev/stdout >>' '/dev/fd/1 >>' '/dev/stderr 2>>' '/dev/fd/2 2>>'; do
+  echo '<html>' > page
+  expect_exit 0 sh -c "\"\$PROGRAM\" draw lesson -o $stream page"
+  { echo '<html>'; cat printed; } | cmp - page
 done
