@@ -21,6 +21,7 @@ None.
 11. An arrival's name is only ever shown with the arrival that it was given to.
 12. No name breaks the picture, and a `<` or `&` in one shows as itself.
 13. Once the guests inside have moved, a door is empty only if its room is free.
+14. Drawing never destroys a script.
 
 ## Other rules that a user would notice
 - A party of 0, or 0 buses, is a mistake. A script with no arrivals is allowed.
@@ -75,5 +76,8 @@ None.
 - The free distant doors all fill together, in the two seconds before the corridor folds up. A
   newcomer who has walked off down the corridor before that is still on the way.
 - `--steps` with `--after` exits with 2, whatever the stage or the script.
-- `draw` replaces its `--out` file all at once, and refuses to replace the script, even one that
-  comes by `- < FILE`. It can't tell where a script that comes through a pipe is from.
+- `draw` replaces its `--out` file all at once. It refuses the script's own file even if that's
+  empty, and exits with 2 for a file whose start it can't read. Nothing may come before `<svg`, not
+  even a space or `<?xml`. The file is looked at just before the save, and isn't locked.
+- `-o /dev/stdout` and `-o /dev/stderr` add to whatever they lead to, as do their names in /dev/fd and
+  /proc/self/fd. A link of your own to one is judged by the file that it leads to.

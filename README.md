@@ -22,6 +22,10 @@ Give `-` as the script to read standard input. The exit code is 1 for a mistake 
 guest, a room, a stage or a count, 2 for a wrong command line or a script that can't be read, and 3
 if the output can't be written. A pipe that closes early, as with `| head`, ends it quietly with 141.
 
+`draw -o` replaces an existing file only if it's empty or begins with `<svg`, so a slip can't cost you
+a script. Otherwise it exits with 2 and leaves the file alone. A new file, a pipe or a device gets
+SVG, whatever it's called. The shell's `>` empties a file before `hotel` starts, so prefer `-o`.
+
 ## One arrival at a time
 
 Stage K is the hotel after K arrivals, and stage 0 is the start. `draw`, `trace` and `rooms` take
@@ -158,6 +162,10 @@ The picture's plan, which says what to draw (the drawing itself is only tested):
 - Halfway through an arrival, a distant door has a guest just if someone moved to its room. At least
   one of the nearer half has a guest, and the rooms that "⋯" skips are all free.
 
+Your files:
+- Saving a picture is the only way that a file is written, and the file that `-o` names has always
+  passed its check first. What that check lets through is only tested.
+
 The proofs stop there. These are only tested:
 - That a well-written script is accepted, the messages for one that isn't, where a line ends and
   a comment starts, and which `as NAME` and which traced stage go with which guest.
@@ -184,7 +192,7 @@ The proofs stop there. These are only tested:
   themselves. Python compares each kind of picture, and the printed text, with and without the names.
   If Chromium is installed, a test checks there that names of up to 20,000 characters stay in their
   line, clear of the buttons.
-- The command line, its exit codes, and that a picture is saved whole or not at all.
+- The command line, its exit codes, which files `draw` will replace, and that a picture is saved whole or not at all.
 
 The tests also compare the hotel with a porter who hands out rooms without formulas. That the
 corridor fits the picture's width is checked each time it's drawn, and so is that nothing is moving or

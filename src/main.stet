@@ -34,7 +34,7 @@ type Command =
   | trace(script: cli.FileOrDash, room: Text, Tracing)  // find out who ends up in a room, and how
 
 data Drawing {
-  out: cli.File?,  // where to save it, in place of printing it
+  out: cli.File?,  // where to save it, in place of printing it: a new or empty file, or an SVG
   after: Text?,    // make a still of the hotel after K arrivals, where 0 is the start
   steps: Bool,     // make a picture with Next and Back buttons, which waits for a click
 } where not steps or after is none, "--steps can't be used with --after"
@@ -65,6 +65,13 @@ Tracing is cli.Cli { after as "--after K" }
 // The ways that a run can fail. Each one holds the message for the user.
 type Failure = mistake(Text) | wrong_option(Text) | read_failed(Text) | write_failed(Text)
 
+// A file is only written by saving a picture, and only once it has been checked.
+claim before io.save_or_print(out, _) {
+  if out is some(path) { check_target(target: path) returned _ }
+}
+
+claim never uses files except [files.read, io.save_or_print]
+
 fn read_script(file: cli.FileOrDash) -> Script {
   input = io.reader_or_stdin(file.path()).read_all() catch e { fail Failure.read_failed("{e}") }
   text = input.utf8() else fail Failure.mistake("the script isn't UTF-8 text")
@@ -93,22 +100,38 @@ fn print(text: Str) {
   io.with_stdout(add => add(text)) catch e { fail Failure.write_failed("{e}") }
 }
 
-// Only a file can be overwritten, so one terminal may both give the script and show the picture.
-fn would_overwrite(script_file: cli.FileOrDash, target: Path) -> Bool {
-  source = io.stat(script_file.path() else "/dev/stdin") else return false
-  source.kind is :file and io.stat(target) is some(existing) and existing.is_same_file(source)
+// These are added to and never replaced, even when they lead to a file.
+const standard_streams: List<Text> = [
+  "/dev/stdout", "/dev/fd/1", "/proc/self/fd/1", "/dev/stderr", "/dev/fd/2", "/proc/self/fd/2",
+]
+
+// Fails if a picture that's saved here would replace the script, or anything but another picture.
+fn check_target(script_file: cli.FileOrDash, target: Path) {
+  found = io.stat(target) catch e { fail Failure.write_failed("{e}") }
+
+  // Only a file can be overwritten, so one terminal may both give the script and show the picture.
+  existing = found else return
+  if existing.kind is not :file { return }
+
+  name = target.display()
+  source = io.stat(script_file.path() else "/dev/stdin") catch e {
+    fail Failure.write_failed("{e}")
+  }
+
+  if source is some(own) and own.is_same_file(existing) {
+    fail Failure.wrong_option("--out would overwrite the script \"{name}\"")
+  }
+
+  if existing.size == 0 or standard_streams.has(name) { return }
+  start = io.open(target).read_exact(0, "<svg".size) catch e { fail Failure.read_failed("{e}") }
+  if not (start is some(bytes) and bytes == "<svg") {
+    fail Failure.wrong_option("--out would overwrite \"{name}\", which doesn't begin with <svg")
+  }
 }
 
 fn draw(file: cli.FileOrDash, out: Path?, after: Text?, has_steps: Bool) {
   lesson = read_script(file)
   stage = read_stage(lesson, after)
-  if out is some(target) {
-    is_script = would_overwrite(file, target) catch e { fail Failure.write_failed("{e}") }
-    if is_script {
-      fail Failure.wrong_option("--out would overwrite the script")
-    }
-  }
-
   svg = if has_steps {
     picture.draw_steps(lesson)
   } else if after is none {
@@ -117,6 +140,8 @@ fn draw(file: cli.FileOrDash, out: Path?, after: Text?, has_steps: Bool) {
     picture.draw_still(lesson, stage)
   }
 
+  // Drawing can take seconds, so the file is looked at only now.
+  if out is some(target) { check_target(file, target) }
   io.save_or_print(out, add => add(svg)) catch e { fail Failure.write_failed("{e}") }
 }
 

@@ -462,8 +462,11 @@ test "draw prints its picture or saves it, but never over the script" with scena
     expect run_command("draw lesson -o hotel.svg") == CommandResult {}
     expect read_file("hotel.svg") == printed
 
-    expect run_command("draw lesson -o ./lesson")
-      == CommandResult { exit_code: 2, stderr: "hotel: --out would overwrite the script\n" }
+    expect run_command("draw lesson -o ./lesson") == CommandResult {
+      exit_code: 2,
+      stderr: "hotel: --out would overwrite the script \"./lesson\"\n",
+    }
+
     expect read_file("lesson") == lesson
     expect run_command("draw lesson -o missing/hotel.svg").exit_code == 3
   })
@@ -524,7 +527,7 @@ test "draw replaces its file all at once, whatever fails" with scenarios {
   scenarios.run(
     main,
     autostart: false,
-    files: [("quiet", "# Nobody"), ("hotel.svg", "old")],
+    files: [("quiet", "# Nobody"), ("hotel.svg", "<svg>old</svg>")],
     () => { check_all_or_nothing("draw quiet -o hotel.svg") },
   )
 }
