@@ -5,18 +5,16 @@ import random
 import shutil
 import sys
 import time
-import xml.etree.ElementTree as xml
 from pathlib import Path
 
 from devtools import Browser
-from reference import guest_in, hotel, name_of, rooms_of, script_of, texts_for
+from reference import guest_in, name_of, rooms_of, script_of, texts_for
+from viewer import FRAME, HOUR, Picture
 
-# Times are in seconds. The picture's clock is stopped, and moved on by the test.
-FRAME, HOUR = 0.016, 3600
-
-# For each half of an arrival: just before anyone reaches a door, after everyone has, and its end.
+# The seconds into each half of an arrival: just before anyone reaches a door, after everyone has,
+# and its end.
 HALVES = [(4.7, 5.1, 5.2), (1.7, 5.4, 6.8)]
-BUTTONS_END_Y, CORRIDOR_Y = 52, 196
+CORRIDOR_Y = 196
 
 # The title's and the subtitle's baselines, each with the top and the bottom of its band.
 HEADING_LINES = [(88, 52, 102), (124, 102, 142)]
@@ -25,42 +23,6 @@ HEADING_LINES = [(88, 52, 102), (124, 102, 142)]
 LETTERS = [*"Wi@<&Щ‱⸻﷽名😀שم", "e\u0301"]
 NAMES = [letter * count for letter in LETTERS for count in [1, 45, 400]]
 NAMES += ["Z" + "\u0301\u0316" * 40, "the Smiths" * 2000]
-
-
-class Picture:
-    def __init__(self, browser, script, *options):
-        path = Path("picture.svg")
-        path.write_text(hotel(script, "draw", *options), encoding="utf-8")
-        self.width, self.height = map(int, xml.parse(path).getroot().get("viewBox").split()[2:])
-        self.next, self.back = (self.width - 95, 30), (self.width - 240, 30)
-        self.browser = browser
-        browser.open(path, self.width, self.height)
-        browser.evaluate(Path(__file__).with_name("measure.js").read_text())
-        browser.evaluate("new Promise(requestAnimationFrame).then(() => picture.pauseAnimations())")
-
-    def wait(self, seconds):
-        self.browser.evaluate(f"picture.setCurrentTime(picture.getCurrentTime() + {seconds})")
-
-    def click(self, *points):
-        self.browser.click(*points)
-        self.wait(FRAME)
-
-    def frame(self):
-        return self.browser.evaluate("frameAt(picture.getCurrentTime())")
-
-    def buttons(self):
-        return self.browser.evaluate("buttons()")
-
-    def stop(self):
-        """The number of the one thing that's showing. The stops come before the scenes."""
-        [number] = self.browser.evaluate(
-            "[...picture.querySelectorAll(':scope > g')].flatMap((g, at) => isShowing(g) ? [at] : [])"
-        )
-        return number
-
-    def pixels(self):
-        """A screenshot of everything below the buttons."""
-        return self.browser.screenshot(0, BUTTONS_END_Y, self.width, self.height - BUTTONS_END_Y)
 
 
 def check_doors(frame, stop, history, tags):
