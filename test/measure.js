@@ -60,6 +60,20 @@ function headingAt(y) {
   return { text: line.textContent, left, right };
 }
 
+// The tooltips that the pointer can find, going along each of a card's lines.
+function tooltipsOver(card) {
+  const { left, right, top, bottom } = card.querySelector("rect").getBoundingClientRect();
+  const found = new Set();
+  for (let y = top + 7; y < bottom; y += 20) {
+    for (let x = left + 47; x < right; x += 100) {
+      let under = document.elementFromPoint(x, y);
+      while (under !== picture && !under.querySelector(":scope > title")) under = under.parentNode;
+      if (under !== picture) found.add(under.querySelector(":scope > title").textContent);
+    }
+  }
+  return [...found];
+}
+
 function frameAt(time) {
   picture.setCurrentTime(time);
   const guests = showing(".guest");
