@@ -74,6 +74,26 @@ function tooltipsOver(card) {
   return [...found];
 }
 
+const opacityOf = element =>
+  element === picture ? 1 : getComputedStyle(element).opacity * opacityOf(element.parentNode);
+
+// For each guest: the latest room on each card of theirs that can be seen, or null for none, and
+// what hovering gives there. There are two while a newer card fades in over an older one.
+function hovers() {
+  const piles = new Map();
+  for (const card of cardsShowing()) {
+    const place = card.querySelector("rect").getBoundingClientRect().top;
+    piles.set(place, [...(opacityOf(card) < 1 ? piles.get(place) ?? [] : []), card]);
+  }
+  return [...piles.values()].map(pile => ({
+    rooms: pile.map(card => {
+      const [, earlier, ...room] = card.querySelectorAll("text")[1].childNodes;
+      return earlier ? room.map(line => line.textContent).join("") : null;
+    }),
+    tooltips: tooltipsOver(pile[0]),
+  }));
+}
+
 function frameAt(time) {
   picture.setCurrentTime(time);
   const guests = showing(".guest");
