@@ -14,7 +14,8 @@ None.
 7. An accepted script's arrivals are exactly those that were written, in the order written, however
    they're spread over lines. No correctly written arrival, choice of guest or stage is ever taken as
    part of a name.
-8. A card never gives a room that its guest hasn't yet reached.
+8. A card never gives a room that its guest hasn't yet reached. Hovering over one gives only a room
+   that it shows then, and nothing for "not here yet".
 9. Every list, trace, still and stop for a stage puts the same guest in the same room: the one who's
    really there then, whatever arrives later.
 10. The stepping picture never goes past a stop until the teacher clicks.
@@ -59,7 +60,8 @@ None.
   the buttons' place, even in a picture that has no buttons. A number in the name is never shortened.
 - Newcomers and their dotted paths go around the cards, and never over or behind them.
 - Printed text has every digit. In the picture, a number that doesn't fit shows its two ends and
-  how many digits it has, and is never rounded. Hovering over a card's room shows all of it.
+  how many digits it has, and is never rounded. Hovering over a card's room shows all of it, except
+  while the card is changing, or while an arrival plays in the stepping picture.
 - A coat whose number is longer than four characters shows "…". Colors repeat after seven arrivals.
 - A single room between two doors gets a door and not a fold.
 - The picture is 1600 by 900, and grows to fit more chosen guests. Its list of composed formulas has

@@ -179,7 +179,8 @@ The proofs stop there. These are only tested:
   distant doors from when the guests inside have moved until the last newcomer sets out.
 - That a card never shows a room before its guest reaches it, and that no walk or dotted path goes
   over a card. Python checks both in each of those pictures, from the times and the paths in the SVG.
-  Hovering over a card in the looping picture does give its next room early (see REVIEWS.md).
+- That hovering over a card gives only the room that it shows. If Chromium is installed, a test hovers
+  there five times a second, in all three kinds of picture.
 - That a browser plays it. If Chromium is installed, a test looks there at who stands at each door,
   through two loops of the animation, at whether each door's and fold's number fits its plate, and
   at whether each card's text fits its card. No other browser is tried.

@@ -69,7 +69,6 @@ pub fn draw(plan: Film, stage: Int, scene: Scene) -> Html {
     walls(corridors, scene),
     distant_moved(arrival, corridors.open, scene),
     vehicles(plan, arrival, stage, scene),
-    Html.join(plan.cards(stage - 1)),
     people(plan, stage, corridors, scene),
   ])
 }
@@ -233,14 +232,14 @@ fn ends_of(plan: Film, walk: Walk, corridors: Corridors, tickets: [Ticket]) -> (
   (start, room_spot(walk.room, corridors.open, corridors.after, corridors.spans_after))
 }
 
-// Everyone who walks, with the followed guests' paths, and their new cards to cover the old ones.
+// Everyone who walks, with the followed guests' paths and cards.
 fn people(plan: Film, stage: Int, corridors: Corridors, scene: Scene) -> Html {
   tickets = street.shown_tickets(plan.history[stage - 1])
   doors = corridor.doors(corridors.open)
   all = walks.during_last(plan.history[..stage], doors, tickets)
   whole_queue = all.sum(walk => turn_length(walk, doors))
-  cards = plan.cards(stage)
-  var new_cards = List<Html>()
+  new_cards = plan.cards(stage)
+  var cards = plan.cards(stage - 1)
   var queue = 0, trails = List<Html>(), crowd = List<Html>(), stars = List<Html>()
   for walk in all {
     var departs = moving_time, arrives = moved_time
@@ -257,15 +256,23 @@ fn people(plan: Film, stage: Int, corridors: Corridors, scene: Scene) -> Html {
       stars.push(drawn)
       shown = appearing(departs) + [(folding_time - fade_duration, 1.0), (folding_time, 0.0)]
       trails.push(trail(start, way, scene.fade(shown)))
-
-      // A card mustn't give the room away, so it only starts to change once its guest is there.
-      new_cards.push("<g>{scene.fade(appearing(arrives + fade_duration))}{cards[at]}</g>")
+      cards[at] = changing_card(cards[at], new_cards[at], arrives, scene)
     } else {
       crowd.push(drawn)
     }
   }
 
-  "{new_cards}{trails}{crowd}{stars}"
+  "{cards}{trails}{crowd}{stars}"
+}
+
+// A card mustn't give the room away, so the new one only starts to cover the old once its guest is
+// there. Each can be hovered over only while it's the one that's seen.
+fn changing_card(before: Html, after: Html, arrives: Int, scene: Scene) -> Html {
+  changed = arrives + fade_duration
+  """
+    <g>{scene.ignore_pointer(arrives, length)}{before}</g>
+    <g>{scene.ignore_pointer(0, changed)}{scene.fade(appearing(changed))}{after}</g>
+    """
 }
 
 // The guests inside at the ends of their walks, and the newcomers at the starts of theirs.

@@ -75,6 +75,17 @@ pub fn Scene.fade(self, keys: [Key]) -> Html {
   @animate(`animate attributeName="opacity"`, keys, 1.0)
 }
 
+// Even what's transparent or faint can be hovered over. This lets the pointer through the parent
+// between these times. A scene with a pause needs none of it, since `step` has it ignore the
+// pointer.
+pub fn Scene.ignore_pointer(self, from: Int, until: Int) -> Html {
+  if @pause is not none { return "" }
+
+  element("""
+    <set attributeName="pointer-events" to="none" begin="scene{@number}.begin+{from}ms" dur="{until - from}ms"/>
+    """)
+}
+
 // Moves the parent sideways from where it's been placed.
 pub fn Scene.slide(self, keys: [Key]) -> Html {
   start = `animateTransform attributeName="transform" type="translate" additive="sum"`
