@@ -71,6 +71,18 @@ test "a long number is shortened in an arrival, but not in its name" {
     == 2
 }
 
+test "a direction mark in a guest's name can't turn their card or their tag around" {
+  drawn = draw(script.read("follow guest 123 as \u{202e}Emmy"))
+  expect drawn.contains(">\u{fffd}Emmy: original guest 123<") and drawn.contains(">\u{fffd}Emmy<")
+}
+
+test "a long number is shortened on a card, but not in its guest's name" {
+  (name, short) = ("1{",000".repeat(10)}", "[1,000…000: 31 digits]")
+  drawn = draw(script.read("trace room 10^30 as {name}"))
+  expect drawn.contains(">{name}: original guest {short}, traced from room {short}<")
+  expect drawn.contains(">1,000…<")
+}
+
 test "the frame grows to fit many followed guests" {
   followed = List.filled_by(30, at => "follow guest 10^{at + 3}\n").join("")
   plan = film.plan(script.read("a bus\n{followed}"))
