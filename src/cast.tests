@@ -23,6 +23,7 @@ test "two followed guests can be told apart by their tags" {
   lesson = each(
     "follow guest 10^6 as Student A\nfollow guest 10^7 as Student B",
     "follow guest 10^6 as B\nfollow guest 10^7",
+    "follow guest 10^6 as \u{202e}Emmy\nfollow guest 10^7 as \u{202b}Emmy",
   )
   cast = stars(script.read(lesson))
   expect cast[0].tag != cast[1].tag

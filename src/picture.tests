@@ -83,6 +83,44 @@ test "a long number is shortened on a card, but not in its guest's name" {
   expect drawn.contains(">1,000…<")
 }
 
+type NamePiece = char(Char) | mark(u8) | number(groups: u8)
+
+const marks: List<Text> = [
+  "\u{0}",
+  "\u{1b}",
+  "\u{7f}",
+  "\u{9b}",
+  "\u{61c}",
+  "\u{200f}",
+  "\u{202b}",
+  "\u{202e}",
+  "\u{2067}",
+]
+
+fn NamePiece.text(self) -> Text {
+  match self {
+    :char(char) => "{char}"
+    :mark(pick) => marks[Int(pick) % marks.size]
+    :number(groups) => "1" + ",000".repeat(Int(groups))
+  }
+}
+
+test "any name shows on a card as it does in a heading, and garbles nothing anywhere" (
+  pieces: List<NamePiece>,
+) {
+  name = "N" + pieces.map(piece => piece.text()).join("")
+  named = Script {
+    history: [:party(positive(1))],
+    names: [name],
+    followed: [script.Followed { guest: :original(positive(1)), name, traced_at: none }],
+  }
+
+  drawn = each(draw(named), draw_steps(named), draw_still(named, 1))
+  heading = drawn.cut_text("made room for 1 guest (").1 else panic("the arrival has a heading")
+  expect drawn.contains(">{heading.cut_text("). Nobody left").0}: original guest 1<")
+  expect not drawn.char_list().any(char => char != '\n' and char.is_unsafe_to_print())
+}
+
 test "the frame grows to fit many followed guests" {
   followed = List.filled_by(30, at => "follow guest 10^{at + 3}\n").join("")
   plan = film.plan(script.read("a bus\n{followed}"))
