@@ -38,8 +38,8 @@ None.
   arrival's name that's just a full stop is no name, and so a mistake.
 - When a name is checked, a comma or a full stop parts words even with no space beside it, unless it's
   between two digits. So `Smiths,a bus` and `the L.A. bus` are mistakes, and `2.5 guests` is a name.
-- A control character or a direction mark in an arrival's name shows as "�", in `explain` and in
-  the picture, so that it can't garble the words around it.
+- A control character or a direction mark in any name shows as "�", in `explain` and in the picture's
+  headings, cards and tags, so that it can't garble the words around it.
 - Each run of spaces in a name, no-break ones included, becomes one plain space.
 - Capitals don't matter, except in names.
 - A script's lines may end in LF, CR LF, CR or any other of Unicode's line breaks: VT, FF, NEL,
@@ -55,7 +55,8 @@ None.
 - A card gains a room within a second of its own guest reaching that door. Until a newcomer does,
   theirs says "not here yet". "Traced from room 7 after arrival 2" also waits until the guest
   reaches that room in that arrival, and then stays.
-- A card's first line shrinks until it fits the card, however small that makes it.
+- A card's first line shrinks until it fits the card, however small that makes it. A number in the
+  guest's name is never shortened there.
 - A line of the heading that has an arrival's name shrinks in the same way. It ends to the left of
   the buttons' place, even in a picture that has no buttons. A number in the name is never shortened.
 - Newcomers and their dotted paths go around the cards, and never over or behind them.

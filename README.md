@@ -193,6 +193,8 @@ The proofs stop there. These are only tested:
   themselves. Python compares each kind of picture, and the printed text, with and without the names.
   If Chromium is installed, a test checks there that names of up to 20,000 characters stay in their
   line, clear of the buttons.
+- That a guest's name shows on their card just as an arrival's does in a heading, and that no control
+  character or direction mark gets into a picture.
 - The command line, its exit codes, which files `draw` will replace, and that a picture is saved whole or not at all.
 
 The tests also compare the hotel with a porter who hands out rooms without formulas. That the

@@ -3,6 +3,7 @@ import ./arrivals { Arrival }
 import ./formula { Positive, positive }
 import ./guests
 import ./hotel { Guest }
+import ./numbers { abridge }
 import ./script { Followed, Script }
 import ./wording
 
@@ -50,7 +51,7 @@ fn free_tag(lesson: Script, followed: Followed, earlier: [Star]) -> Text {
   claim every other in earlier { other.tag != result }
 
   if followed.name is some(name) {
-    tag = shortened(name)
+    tag = shortened(wording.shown_name(name))
     if not earlier.any(other => other.tag == tag) { return tag }
   }
 
@@ -69,9 +70,9 @@ fn star(lesson: Script, followed: Followed, tag: Str) -> Star {
   claim hotel.is_journey(lesson.history, result.guest, result.rooms)
 
   rooms = hotel.journey(lesson.history, followed.guest)
-  name = followed.name else tag
+  name = wording.shown_name(followed.name else tag)
   title = if shortened(name) == tag { name } else { "{tag} ({name})" }
-  who = "{title}: {guests.describe(lesson.history, followed.guest)}"
+  who = "{title}: {abridge(guests.describe(lesson.history, followed.guest))}"
   Star { guest: followed.guest, tag, who, rooms, traced_at: followed.traced_at }
 }
 
@@ -91,14 +92,15 @@ pub fn Star.rooms_until(self, stage: Int) -> [Positive] {
   @rooms[..max(stage + 1 - @guest.first_stage(), 0)]
 }
 
-// The first line of this guest's card. A traced room waits until the stage at which they have it.
+// The first line of this guest's card, with long numbers shortened except in their name. A traced
+// room waits until the stage at which they have it.
 pub fn Star.caption(self, stage: Int) -> Text {
   traced_at = @traced_at else return @who
   if stage < traced_at { return @who }
 
   first = @guest.first_stage()
   room = wording.traced_room(@rooms[traced_at - first], traced_at, first + @rooms.size - 1)
-  "{@who}, traced from {room}"
+  "{@who}, traced from {abridge(room)}"
 }
 
 pub fn rooms_at(cast: [Star], stage: Int) -> List<Positive> {

@@ -147,9 +147,7 @@ pub fn cards(cast: [Star], stage: Int) -> List<Html> {
 }
 
 // A card's first line.
-fn caption(text: Str) -> Html {
-  fitted_line(:caption, numbers.abridge(text), card_width - 56)
-}
+fn caption(text: Str) -> Html { fitted_line(:caption, text, card_width - 56) }
 
 // Accents can be piled on a letter to any height, so a caption is cut off at the top of its card
 // and above the rooms. The picture has to hold this once.

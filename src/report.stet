@@ -1,5 +1,4 @@
 // What the command prints as text.
-import printf
 import ./arrivals { Arrival }
 import ./formula { Positive }
 import ./guests
@@ -34,7 +33,7 @@ pub fn explain(lesson: Script) -> Text {
 
   for followed in lesson.followed {
     text.add("\n")
-    if followed.name is some(name) { text.add("{printf.replace_control_chars(name)}: ") }
+    if followed.name is some(name) { text.add("{wording.shown_name(name)}: ") }
     text.add(
       if followed.traced_at is some(stage) {
         trace_from(lesson.history, stage, hotel.room_of(lesson.history[..stage], followed.guest))

@@ -84,10 +84,13 @@ pub fn rule(arrival: Arrival) -> Rule {
   }
 }
 
-// What follows an arrival's description: its name, if it has one. A control character or a
-// direction mark could garble the words around it, so those are replaced.
+// An arrival's or a guest's name, as it's shown anywhere. A control character or a direction mark
+// could garble the words around it, so those are replaced.
+pub fn shown_name(name: Str) -> Text { printf.replace_control_chars(name) }
+
+// What follows an arrival's description: its name, if it has one.
 pub fn name_suffix(name: Text?) -> Text {
-  if name is some(given) { " ({printf.replace_control_chars(given)})" } else { "" }
+  if name is some(given) { " ({shown_name(given)})" } else { "" }
 }
 
 // Names a room that's traced from this stage. The last stage goes without saying.
