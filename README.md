@@ -112,7 +112,7 @@ The picture shows the first twelve rooms and the chosen guests' rooms, and folds
 coat has its arrival's color, and the guest's number, seat or bus·seat. Up to about five chosen
 guests fit well on a projector.
 
-A script may be of any size, but its picture grows by about 110 KB for each arrival. That's 350 KB
+A script may be of any size, but its picture grows by about 110 KB for each arrival. That's 380 KB
 for the lesson above, 11 MB for 100 arrivals and 100 MB for 900, and a browser is slow to open one
 of many megabytes. Each chosen guest adds 10 to 20 KB for each arrival. Cards hold every digit, so a
 guest whose room has a million digits adds about 4 MB for each arrival, and takes seconds to draw.
