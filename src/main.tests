@@ -1,13 +1,32 @@
-// These tests run the real main on a simulated machine.
+// These tests run the real main on a simulated machine. After the helpers they go by command:
+// explain, follow, trace, rooms and draw, and then what several commands share.
 import server/scenarios {
   CommandResult, check_all_or_nothing, read_file, read_file_bytes, run_command, write_file,
 }
 
 const lesson = "five guests\nan endless bus\nendlessly many buses\n"
+const named_lesson = "five guests as the Smiths\nan endless bus as The Choir\n"
 
 fn with_tool(scene: fn()) {
   scenarios.run(main, autostart: false, files: [("lesson", lesson)], scene)
 }
+
+// Runs a command on a script from standard input, and expects it to print just this.
+fn expect_printed(command: Str, input: Str, stdout: Str) {
+  with_tool(() => {
+    expect run_command(command, input: input) == CommandResult { stdout }
+  })
+}
+
+fn expect_mistake(command: Str, input: Str, message: Str) {
+  with_tool(() => {
+    refused = run_command(command, input: input)
+    expect refused.exit_code == 1 and refused.stdout == ""
+    expect refused.stderr.starts_with("hotel: {message}")
+  })
+}
+
+// The explain command.
 
 test "explain prints each rule both ways, and then the composed formulas" with scenarios {
   expected = """
@@ -47,16 +66,137 @@ test "explain prints each rule both ways, and then the composed formulas" with s
   })
 }
 
-test "a bad script exits with 1, and a missing one with 2" with scenarios {
+test "explain ends with the guests that the script chooses" with scenarios {
+  expected = """
+
+    Ada: arrival 1, guest 1
+      after arrival 1   room 1
+
+    room 1,000
+      after arrival 1   room 1,000
+      at the start      room 999
+      That's original guest 999.
+
+    """
+  input = "a guest\nfollow arrival 1 guest 1 as Ada\ntrace room 1000"
   with_tool(() => {
-    expect run_command("explain -", input: "a bus\n0 guests")
-      == CommandResult { exit_code: 1, stderr: "hotel: line 2: numbers start from 1, not 0\n" }
-    expect run_command("explain -", input: [0xff])
-      == CommandResult { exit_code: 1, stderr: "hotel: the script isn't UTF-8 text\n" }
-    expect run_command("explain x")
-      == CommandResult { exit_code: 2, stderr: "hotel: \"x\": no such file or folder\n" }
+    expect run_command("explain -", input: input).stdout.ends_with(expected)
   })
 }
+
+test "explain traces a room from an earlier stage, and then follows its guest on" with scenarios {
+  input = """
+    trace room 3 after arrival 1 as Emmy
+    2 guests, a bus, a guest
+    trace room 7 as Ada
+    trace room 4 after arrival 3
+
+    """
+  with_tool(() => {
+    unchosen = run_command("explain -", input: "2 guests, a bus, a guest").stdout
+    expect run_command("explain -", input: input).stdout == unchosen + """
+
+      Emmy: room 3 after arrival 1
+        after arrival 1   room 3
+        at the start      room 1
+        That's original guest 1.
+        after arrival 2   room 6
+        after arrival 3   room 7
+
+      room 4
+        after arrival 3   room 4
+        after arrival 2   room 3
+        That's arrival 2, seat 2.
+
+      """
+  })
+}
+
+test "explain heads an arrival with its name, and is otherwise the same" with scenarios {
+  (named, unnamed, headings) = each(
+    (
+      "{named_lesson}follow arrival 1 guest 2 as Ada\n",
+      "five guests\nan endless bus\nfollow arrival 1 guest 2 as Ada\n",
+      ["Arrival 1: 5 guests (the Smiths)", "Arrival 2: an endless bus (The Choir)"][..],
+    ),
+    (
+      "a guest, 3 buses AS  Class   7B.\ninfinitely many buses\n",
+      "a guest, 3 buses\ninfinitely many buses\n",
+      [
+        "Arrival 1: 1 guest",
+        "Arrival 2: 3 endless buses (Class 7B)",
+        "Arrival 3: endlessly many buses",
+      ][..],
+    ),
+    (
+      "2 guests as the C# <R&D> club # they come twice\na bus as the C# <R&D> club\n",
+      "2 guests\na bus\n",
+      [
+        "Arrival 1: 2 guests (the C# <R&D> club)",
+        "Arrival 2: an endless bus (the C# <R&D> club)",
+      ][..],
+    ),
+  )
+  with_tool(() => {
+    var expected = run_command("explain -", input: unnamed).stdout
+    for heading in headings {
+      plain = "\n{heading.cut_text(" (").0}\n"
+      expect expected.count(plain) == 1
+      expected = expected.replace(plain, "\n{heading}\n")
+    }
+
+    expect run_command("explain -", input: named) == CommandResult { stdout: expected }
+  })
+}
+
+test "explain gives a name with its #, and without its comment" with scenarios {
+  input = "5 guests#note\nfollow guest 1 as C#\nfollow arrival 1, guest 2 as Ada # the first\n"
+  with_tool(() => {
+    expect run_command("explain -", input: input).stdout.ends_with("""
+        original guest n          room n + 5
+        arrival 1, guest g        room g
+
+      C#: original guest 1
+        at the start      room 1
+        after arrival 1   room 6
+
+      Ada: arrival 1, guest 2
+        after arrival 1   room 2
+
+      """)
+  })
+}
+
+test "a name that only sounds like part of a lesson is kept" with scenarios {
+  input = """
+    five guests as Paris, France # and a bus
+    a bus as the school bus
+    follow guest 1 as the guest of honour
+    trace room 7 as Room 7, after dark
+
+    """
+  with_tool(() => {
+    expected = run_command("explain -", input: "five guests\na bus").stdout
+      .replace("1: 5 guests\n", "1: 5 guests (Paris, France)\n")
+      .replace("2: an endless bus\n", "2: an endless bus (the school bus)\n")
+    expect run_command("explain -", input: input) == CommandResult {
+      stdout: expected + """
+
+        the guest of honour: original guest 1
+          at the start      room 1
+          after arrival 1   room 6
+          after arrival 2   room 12
+
+        Room 7, after dark: room 7
+          after arrival 2   room 7
+          That's arrival 2, seat 4.
+
+        """,
+    }
+  })
+}
+
+// The follow command.
 
 test "follow lists a guest's rooms" with scenarios {
   expected = """
@@ -73,6 +213,32 @@ test "follow lists a guest's rooms" with scenarios {
       .ends_with("after arrival 3   room 399,999,999,999,999,999,998\n")
   })
 }
+
+test "arrivals on one line are numbered from left to right" with scenarios {
+  input = "1,200 guests, 1,000 buses, a guest # not this, a bus\n2 guests\n"
+  expect_printed("follow - guest 1", input, """
+    original guest 1
+      at the start      room 1
+      after arrival 1   room 1,201
+      after arrival 2   room 1,202,201
+      after arrival 3   room 1,202,202
+      after arrival 4   room 1,202,204
+
+    """)
+}
+
+test "a textbook's words can be followed" with scenarios {
+  input = "Infinitely many buses\nan infinite bus. # just one\n3 infinite buses\n"
+  expect_printed("follow - arrival 1 bus 2 seat 3", input, """
+    arrival 1, bus 2, seat 3
+      after arrival 1   room 15
+      after arrival 2   room 30
+      after arrival 3   room 120
+
+    """)
+}
+
+// The trace command.
 
 test "trace goes back to where the guest came in" with scenarios {
   expected = """
@@ -109,6 +275,37 @@ test "a trace at a stage is the trace of just the arrivals until then" with scen
     expect shorter.exit_code == 0 and run_command("trace lesson 12 --after {written}") == shorter
   })
 }
+
+test "the spec's own list of arrivals can be traced" with scenarios {
+  expect_printed(
+    "trace - 2026",
+    "five guests, an endless bus, endlessly many buses.\n",
+    """
+      room 2,026
+        after arrival 3   room 2,026
+        after arrival 2   room 1,013
+        That's arrival 2, seat 507.
+
+      """,
+  )
+}
+
+test "a pasted list with no-break spaces can be traced" with scenarios {
+  expect_printed(
+    "trace - 18",
+    "five\u{a0}guests,\u{a0}two\u{202f}buses\u{a0}\n\u{a0}\n",
+    """
+      room 18
+        after arrival 2   room 18
+        after arrival 1   room 6
+        at the start      room 1
+        That's original guest 1.
+
+      """,
+  )
+}
+
+// The rooms command.
 
 test "rooms lists the first twelve rooms after the last arrival" with scenarios {
   expect_printed("rooms -", lesson, """
@@ -157,21 +354,6 @@ test "a script with no arrivals has its rooms listed at the start" with scenario
   expect_printed("rooms - --from Nine --count 1", "", "at the start\n  room 9  original guest 9\n")
 }
 
-fn expect_mistake(command: Str, input: Str, message: Str) {
-  with_tool(() => {
-    refused = run_command(command, input: input)
-    expect refused.exit_code == 1 and refused.stdout == ""
-    expect refused.stderr.starts_with("hotel: {message}")
-  })
-}
-
-const commands_with_stages: List<Text> = ["trace - 1", "rooms -", "draw -"]
-
-test "a stage that's badly written, or that the script doesn't have, exits with 1" with scenarios {
-  stage = each("4", "10^30", "-1", "1.5", "last", "''")
-  expect_mistake("{each(commands_with_stages)} --after {stage}", lesson, "--after: ")
-}
-
 test "a bad count or first room exits with 1" with scenarios {
   (option, message) = each(
     ("--count 0", "numbers start from 1"),
@@ -184,276 +366,7 @@ test "a bad count or first room exits with 1" with scenarios {
   expect_mistake("rooms - {option}", lesson, message)
 }
 
-test "the whole script is checked, whatever the stage" with scenarios {
-  expect_mistake("{each(commands_with_stages)} --after 1", "{lesson}a train", "line 4: ")
-}
-
-test "capitals don't matter on the command line" with scenarios {
-  with_tool(() => {
-    expect run_command("trace lesson Five") == run_command("trace lesson 5")
-    expect run_command("follow lesson GUEST Five") == run_command("follow lesson guest 5")
-  })
-}
-
-test "explain ends with the guests that the script chooses" with scenarios {
-  expected = """
-
-    Ada: arrival 1, guest 1
-      after arrival 1   room 1
-
-    room 1,000
-      after arrival 1   room 1,000
-      at the start      room 999
-      That's original guest 999.
-
-    """
-  input = "a guest\nfollow arrival 1 guest 1 as Ada\ntrace room 1000"
-  with_tool(() => {
-    expect run_command("explain -", input: input).stdout.ends_with(expected)
-  })
-}
-
-// Runs a command on a script from standard input, and expects it to print just this.
-fn expect_printed(command: Str, input: Str, stdout: Str) {
-  with_tool(() => {
-    expect run_command(command, input: input) == CommandResult { stdout }
-  })
-}
-
-test "arrivals on one line are numbered from left to right" with scenarios {
-  input = "1,200 guests, 1,000 buses, a guest # not this, a bus\n2 guests\n"
-  expect_printed("follow - guest 1", input, """
-    original guest 1
-      at the start      room 1
-      after arrival 1   room 1,201
-      after arrival 2   room 1,202,201
-      after arrival 3   room 1,202,202
-      after arrival 4   room 1,202,204
-
-    """)
-}
-
-test "the spec's own list of arrivals can be traced" with scenarios {
-  expect_printed(
-    "trace - 2026",
-    "five guests, an endless bus, endlessly many buses.\n",
-    """
-      room 2,026
-        after arrival 3   room 2,026
-        after arrival 2   room 1,013
-        That's arrival 2, seat 507.
-
-      """,
-  )
-}
-
-test "a textbook's words can be followed" with scenarios {
-  input = "Infinitely many buses\nan infinite bus. # just one\n3 infinite buses\n"
-  expect_printed("follow - arrival 1 bus 2 seat 3", input, """
-    arrival 1, bus 2, seat 3
-      after arrival 1   room 15
-      after arrival 2   room 30
-      after arrival 3   room 120
-
-    """)
-}
-
-test "a pasted list with no-break spaces can be traced" with scenarios {
-  expect_printed(
-    "trace - 18",
-    "five\u{a0}guests,\u{a0}two\u{202f}buses\u{a0}\n\u{a0}\n",
-    """
-      room 18
-        after arrival 2   room 18
-        after arrival 1   room 6
-        at the start      room 1
-        That's original guest 1.
-
-      """,
-  )
-}
-
-test "explain gives a name with its #, and without its comment" with scenarios {
-  input = "5 guests#note\nfollow guest 1 as C#\nfollow arrival 1, guest 2 as Ada # the first\n"
-  with_tool(() => {
-    expect run_command("explain -", input: input).stdout.ends_with("""
-        original guest n          room n + 5
-        arrival 1, guest g        room g
-
-      C#: original guest 1
-        at the start      room 1
-        after arrival 1   room 6
-
-      Ada: arrival 1, guest 2
-        after arrival 1   room 2
-
-      """)
-  })
-}
-
-test "explain traces a room from an earlier stage, and then follows its guest on" with scenarios {
-  input = """
-    trace room 3 after arrival 1 as Emmy
-    2 guests, a bus, a guest
-    trace room 7 as Ada
-    trace room 4 after arrival 3
-
-    """
-  with_tool(() => {
-    unchosen = run_command("explain -", input: "2 guests, a bus, a guest").stdout
-    expect run_command("explain -", input: input).stdout == unchosen + """
-
-      Emmy: room 3 after arrival 1
-        after arrival 1   room 3
-        at the start      room 1
-        That's original guest 1.
-        after arrival 2   room 6
-        after arrival 3   room 7
-
-      room 4
-        after arrival 3   room 4
-        after arrival 2   room 3
-        That's arrival 2, seat 2.
-
-      """
-  })
-}
-
-const named_lesson = "five guests as the Smiths\nan endless bus as The Choir\n"
-
-test "explain heads an arrival with its name, and is otherwise the same" with scenarios {
-  (named, unnamed, headings) = each(
-    (
-      "{named_lesson}follow arrival 1 guest 2 as Ada\n",
-      "five guests\nan endless bus\nfollow arrival 1 guest 2 as Ada\n",
-      ["Arrival 1: 5 guests (the Smiths)", "Arrival 2: an endless bus (The Choir)"][..],
-    ),
-    (
-      "a guest, 3 buses AS  Class   7B.\ninfinitely many buses\n",
-      "a guest, 3 buses\ninfinitely many buses\n",
-      [
-        "Arrival 1: 1 guest",
-        "Arrival 2: 3 endless buses (Class 7B)",
-        "Arrival 3: endlessly many buses",
-      ][..],
-    ),
-    (
-      "2 guests as the C# <R&D> club # they come twice\na bus as the C# <R&D> club\n",
-      "2 guests\na bus\n",
-      [
-        "Arrival 1: 2 guests (the C# <R&D> club)",
-        "Arrival 2: an endless bus (the C# <R&D> club)",
-      ][..],
-    ),
-  )
-  with_tool(() => {
-    var expected = run_command("explain -", input: unnamed).stdout
-    for heading in headings {
-      plain = "\n{heading.cut_text(" (").0}\n"
-      expect expected.count(plain) == 1
-      expected = expected.replace(plain, "\n{heading}\n")
-    }
-
-    expect run_command("explain -", input: named) == CommandResult { stdout: expected }
-  })
-}
-
-test "trace, rooms and follow never show an arrival's name" with scenarios {
-  expect_printed("trace - 6", named_lesson, """
-    room 6
-      after arrival 2   room 6
-      after arrival 1   room 3
-      That's arrival 1, guest 3.
-
-    """)
-  expect_printed("rooms - --from 4 --count 3 --after 1", named_lesson, """
-    after arrival 1
-      room 4  arrival 1, guest 4
-      room 5  arrival 1, guest 5
-      room 6  original guest 1
-
-    """)
-  expect_printed(
-    "follow - arrival 3 bus 2 seat 3",
-    "{named_lesson}endlessly many buses as the Martians.\n",
-    "arrival 3, bus 2, seat 3\n  after arrival 3   room 15\n",
-  )
-}
-
-test "an arrival's missing name is reported with its line" with scenarios {
-  input = "five guests as the Smiths\nan endless bus as\n"
-  expect_mistake("draw -", input, "line 2: expected a name")
-}
-
-test "an arrival, a choice or a stage after a name is a mistake, in every command" with scenarios {
-  (input, line, words) = each(
-    ("five guests as the Smiths, an endless bus\n", 1, "an endless bus"),
-    ("a guest as Ada\nfive guests as well as 1,000 Endless Buses.\n", 2, "1,000 endless buses"),
-    ("five guests, a bus, a bus\n\ntrace room 7 as Emmy after arrival 2\n", 3, "after arrival"),
-    ("a bus as The Choir\nfollow guest 1 as Ada. Follow guest 2 as Bob\n", 2, "follow guest"),
-  )
-  expect_mistake(
-    each("trace - 7", "draw -", "explain -", "rooms - --after 0", "follow - guest 1"),
-    input,
-    "line {line}: a name can't have \"{words}\" in it, so move those words or reword the name\n",
-  )
-}
-
-test "a name that only sounds like part of a lesson is kept" with scenarios {
-  input = """
-    five guests as Paris, France # and a bus
-    a bus as the school bus
-    follow guest 1 as the guest of honour
-    trace room 7 as Room 7, after dark
-
-    """
-  with_tool(() => {
-    expected = run_command("explain -", input: "five guests\na bus").stdout
-      .replace("1: 5 guests\n", "1: 5 guests (Paris, France)\n")
-      .replace("2: an endless bus\n", "2: an endless bus (the school bus)\n")
-    expect run_command("explain -", input: input) == CommandResult {
-      stdout: expected + """
-
-        the guest of honour: original guest 1
-          at the start      room 1
-          after arrival 1   room 6
-          after arrival 2   room 12
-
-        Room 7, after dark: room 7
-          after arrival 2   room 7
-          That's arrival 2, seat 4.
-
-        """,
-    }
-  })
-}
-
-test "a trace after an arrival that doesn't exist is reported with its line" with scenarios {
-  input = "five guests, a bus\n\ntrace room 7 after arrival 3\n"
-  expect_mistake("rooms - --after 1", input, "line 3: there's no arrival 3")
-}
-
-test "a bad list exits with 1, and gives only its line" with scenarios {
-  (input, line) = each(
-    ("a guest, a bus, 3 buses\n1, 200 guests\n", 2),
-    ("a bus\n\nfive guests, follow guest 1\n", 3),
-    ("five guests a bus\n", 1),
-  )
-  with_tool(() => {
-    refused = run_command("trace - 1", input: input)
-    expect refused.exit_code == 1 and refused.stdout == ""
-    expect refused.stderr.starts_with("hotel: line {line}: ")
-  })
-}
-
-test "a guest or a room that doesn't exist exits with 1" with scenarios {
-  with_tool(() => {
-    expect run_command("follow lesson arrival 1 guest 6")
-      == CommandResult { exit_code: 1, stderr: "hotel: arrival 1 is only 5 guests\n" }
-    expect run_command("trace lesson 0")
-      == CommandResult { exit_code: 1, stderr: "hotel: numbers start from 1, not 0\n" }
-  })
-}
+// The draw command.
 
 test "draw prints its picture or saves it, but never over the script" with scenarios {
   with_tool(() => {
@@ -469,6 +382,29 @@ test "draw prints its picture or saves it, but never over the script" with scena
 
     expect read_file("lesson") == lesson
     expect run_command("draw lesson -o missing/hotel.svg").exit_code == 3
+  })
+}
+
+test "draw saves a still, but not of a stage that the script doesn't have" with scenarios {
+  with_tool(() => {
+    expect run_command("draw lesson --after two -o still.svg") == CommandResult {}
+    expect read_file("still.svg") is some(saved) and saved.contains(">After arrival 2 of 3: ")
+    expect run_command("draw lesson --after 4 -o none.svg") == CommandResult {
+      exit_code: 1,
+      stderr: "hotel: --after: there's no arrival 4, as the script has 3 arrivals\n",
+    }
+
+    expect read_file("none.svg") is none
+  })
+}
+
+test "a picture can't both step and be a still" with scenarios {
+  stage = each("1", "4", "last")
+  with_tool(() => {
+    expect run_command("draw lesson --steps").stdout.contains(">Next<")
+    refused = run_command("draw lesson --steps --after {stage} -o none.svg")
+    expect refused.exit_code == 2 and refused.stdout == "" and read_file("none.svg") is none
+    expect refused.stderr.contains("--steps can't be used with --after")
   })
 }
 
@@ -500,34 +436,112 @@ test "draw replaces a file just if it's empty or begins with <svg" (rest: List<u
   })
 }
 
-test "draw saves a still, but not of a stage that the script doesn't have" with scenarios {
-  with_tool(() => {
-    expect run_command("draw lesson --after two -o still.svg") == CommandResult {}
-    expect read_file("still.svg") is some(saved) and saved.contains(">After arrival 2 of 3: ")
-    expect run_command("draw lesson --after 4 -o none.svg") == CommandResult {
-      exit_code: 1,
-      stderr: "hotel: --after: there's no arrival 4, as the script has 3 arrivals\n",
-    }
-
-    expect read_file("none.svg") is none
-  })
-}
-
-test "a picture can't both step and be a still" with scenarios {
-  stage = each("1", "4", "last")
-  with_tool(() => {
-    expect run_command("draw lesson --steps").stdout.contains(">Next<")
-    refused = run_command("draw lesson --steps --after {stage} -o none.svg")
-    expect refused.exit_code == 2 and refused.stdout == "" and read_file("none.svg") is none
-    expect refused.stderr.contains("--steps can't be used with --after")
-  })
-}
-
 test "draw replaces its file all at once, whatever fails" with scenarios {
   scenarios.run(
     main,
     autostart: false,
     files: [("quiet", "# Nobody"), ("hotel.svg", "<svg>old</svg>")],
     () => { check_all_or_nothing("draw quiet -o hotel.svg") },
+  )
+}
+
+// What several commands share.
+
+test "capitals don't matter on the command line" with scenarios {
+  with_tool(() => {
+    expect run_command("trace lesson Five") == run_command("trace lesson 5")
+    expect run_command("follow lesson GUEST Five") == run_command("follow lesson guest 5")
+  })
+}
+
+test "trace, rooms and follow never show an arrival's name" with scenarios {
+  expect_printed("trace - 6", named_lesson, """
+    room 6
+      after arrival 2   room 6
+      after arrival 1   room 3
+      That's arrival 1, guest 3.
+
+    """)
+  expect_printed("rooms - --from 4 --count 3 --after 1", named_lesson, """
+    after arrival 1
+      room 4  arrival 1, guest 4
+      room 5  arrival 1, guest 5
+      room 6  original guest 1
+
+    """)
+  expect_printed(
+    "follow - arrival 3 bus 2 seat 3",
+    "{named_lesson}endlessly many buses as the Martians.\n",
+    "arrival 3, bus 2, seat 3\n  after arrival 3   room 15\n",
+  )
+}
+
+test "a guest or a room that doesn't exist exits with 1" with scenarios {
+  with_tool(() => {
+    expect run_command("follow lesson arrival 1 guest 6")
+      == CommandResult { exit_code: 1, stderr: "hotel: arrival 1 is only 5 guests\n" }
+    expect run_command("trace lesson 0")
+      == CommandResult { exit_code: 1, stderr: "hotel: numbers start from 1, not 0\n" }
+  })
+}
+
+const commands_with_stages: List<Text> = ["trace - 1", "rooms -", "draw -"]
+
+test "a stage that's badly written, or that the script doesn't have, exits with 1" with scenarios {
+  stage = each("4", "10^30", "-1", "1.5", "last", "''")
+  expect_mistake("{each(commands_with_stages)} --after {stage}", lesson, "--after: ")
+}
+
+test "the whole script is checked, whatever the stage" with scenarios {
+  expect_mistake("{each(commands_with_stages)} --after 1", "{lesson}a train", "line 4: ")
+}
+
+// Mistakes in a script, which every command reads in the same way.
+
+test "a bad script exits with 1, and a missing one with 2" with scenarios {
+  with_tool(() => {
+    expect run_command("explain -", input: "a bus\n0 guests")
+      == CommandResult { exit_code: 1, stderr: "hotel: line 2: numbers start from 1, not 0\n" }
+    expect run_command("explain -", input: [0xff])
+      == CommandResult { exit_code: 1, stderr: "hotel: the script isn't UTF-8 text\n" }
+    expect run_command("explain x")
+      == CommandResult { exit_code: 2, stderr: "hotel: \"x\": no such file or folder\n" }
+  })
+}
+
+test "a bad list exits with 1, and gives only its line" with scenarios {
+  (input, line) = each(
+    ("a guest, a bus, 3 buses\n1, 200 guests\n", 2),
+    ("a bus\n\nfive guests, follow guest 1\n", 3),
+    ("five guests a bus\n", 1),
+  )
+  with_tool(() => {
+    refused = run_command("trace - 1", input: input)
+    expect refused.exit_code == 1 and refused.stdout == ""
+    expect refused.stderr.starts_with("hotel: line {line}: ")
+  })
+}
+
+test "a trace after an arrival that doesn't exist is reported with its line" with scenarios {
+  input = "five guests, a bus\n\ntrace room 7 after arrival 3\n"
+  expect_mistake("rooms - --after 1", input, "line 3: there's no arrival 3")
+}
+
+test "an arrival's missing name is reported with its line" with scenarios {
+  input = "five guests as the Smiths\nan endless bus as\n"
+  expect_mistake("draw -", input, "line 2: expected a name")
+}
+
+test "an arrival, a choice or a stage after a name is a mistake, in every command" with scenarios {
+  (input, line, words) = each(
+    ("five guests as the Smiths, an endless bus\n", 1, "an endless bus"),
+    ("a guest as Ada\nfive guests as well as 1,000 Endless Buses.\n", 2, "1,000 endless buses"),
+    ("five guests, a bus, a bus\n\ntrace room 7 as Emmy after arrival 2\n", 3, "after arrival"),
+    ("a bus as The Choir\nfollow guest 1 as Ada. Follow guest 2 as Bob\n", 2, "follow guest"),
+  )
+  expect_mistake(
+    each("trace - 7", "draw -", "explain -", "rooms - --after 0", "follow - guest 1"),
+    input,
+    "line {line}: a name can't have \"{words}\" in it, so move those words or reword the name\n",
   )
 }
