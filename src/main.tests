@@ -11,20 +11,44 @@ fn with_tool(scene: fn()) {
   scenarios.run(main, autostart: false, files: [("lesson", lesson)], scene)
 }
 
-// Runs a command on a script from standard input, and expects it to print just this.
+// Runs a command with this standard input, and expects it to print just this.
 fn expect_printed(command: Str, input: Str, stdout: Str) {
   with_tool(() => {
     expect run_command(command, input: input) == CommandResult { stdout }
   })
 }
 
-fn expect_mistake(command: Str, input: Str, message: Str) {
+// A run that prints only this message.
+fn refusal(exit_code: u8, message: Str) -> CommandResult {
+  CommandResult { exit_code, stderr: "hotel: {message}\n" }
+}
+
+// Runs a command with this standard input, and expects it to exit with 1 and just this message.
+fn expect_mistake(command: Str, input: [u8], message: Str) {
   with_tool(() => {
-    refused = run_command(command, input: input)
-    expect refused.exit_code == 1 and refused.stdout == ""
-    expect refused.stderr.starts_with("hotel: {message}")
+    expect run_command(command, input: input) == refusal(1, message)
   })
 }
+
+// What a command prints, for another's output to be compared with.
+fn output_of(command: Str, input: Str) -> Text {
+  var output = ""
+  with_tool(() => {
+    run = run_command(command, input: input)
+    expect run.exit_code == 0
+    output = run.stdout
+  })
+
+  output
+}
+
+fn not_a_number(word: Str) -> Text {
+  "\"{word}\" isn't a whole number such as five, 1,200 or 10^100"
+}
+
+const not_a_line = "expected a line such as \"5 guests\", \"an endless bus\", \"3 buses\", "
+  + "\"endlessly many buses\", \"follow guest 1\" or \"trace room 100\". "
+  + "A line may list arrivals, with a comma and a space between them"
 
 // The explain command.
 
@@ -60,10 +84,8 @@ test "explain prints each rule both ways, and then the composed formulas" with s
       arrival 3, bus b, seat s  room 2q − 1
 
     """
-  with_tool(() => {
-    expect run_command("explain lesson") == CommandResult { stdout: expected }
-    expect run_command("explain -", input: lesson) == CommandResult { stdout: expected }
-  })
+  expect_printed("explain lesson", "", expected)
+  expect_printed("explain -", lesson, expected)
 }
 
 test "explain ends with the guests that the script chooses" with scenarios {
@@ -79,9 +101,7 @@ test "explain ends with the guests that the script chooses" with scenarios {
 
     """
   input = "a guest\nfollow arrival 1 guest 1 as Ada\ntrace room 1000"
-  with_tool(() => {
-    expect run_command("explain -", input: input).stdout.ends_with(expected)
-  })
+  expect_printed("explain -", input, output_of("explain -", "a guest") + expected)
 }
 
 test "explain traces a room from an earlier stage, and then follows its guest on" with scenarios {
@@ -92,9 +112,10 @@ test "explain traces a room from an earlier stage, and then follows its guest on
     trace room 4 after arrival 3
 
     """
-  with_tool(() => {
-    unchosen = run_command("explain -", input: "2 guests, a bus, a guest").stdout
-    expect run_command("explain -", input: input).stdout == unchosen + """
+  expect_printed(
+    "explain -",
+    input,
+    output_of("explain -", "2 guests, a bus, a guest") + """
 
       Emmy: room 3 after arrival 1
         after arrival 1   room 3
@@ -108,8 +129,8 @@ test "explain traces a room from an earlier stage, and then follows its guest on
         after arrival 2   room 3
         That's arrival 2, seat 2.
 
-      """
-  })
+      """,
+  )
 }
 
 test "explain heads an arrival with its name, and is otherwise the same" with scenarios {
@@ -137,34 +158,30 @@ test "explain heads an arrival with its name, and is otherwise the same" with sc
       ][..],
     ),
   )
-  with_tool(() => {
-    var expected = run_command("explain -", input: unnamed).stdout
-    for heading in headings {
-      plain = "\n{heading.cut_text(" (").0}\n"
-      expect expected.count(plain) == 1
-      expected = expected.replace(plain, "\n{heading}\n")
-    }
+  var expected = output_of("explain -", unnamed)
+  for heading in headings {
+    plain = "\n{heading.cut_text(" (").0}\n"
+    expect expected.count(plain) == 1
+    expected = expected.replace(plain, "\n{heading}\n")
+  }
 
-    expect run_command("explain -", input: named) == CommandResult { stdout: expected }
-  })
+  expect_printed("explain -", named, expected)
 }
 
 test "explain gives a name with its #, and without its comment" with scenarios {
   input = "5 guests#note\nfollow guest 1 as C#\nfollow arrival 1, guest 2 as Ada # the first\n"
-  with_tool(() => {
-    expect run_command("explain -", input: input).stdout.ends_with("""
-        original guest n          room n + 5
-        arrival 1, guest g        room g
+  expect output_of("explain -", input).ends_with("""
+      original guest n          room n + 5
+      arrival 1, guest g        room g
 
-      C#: original guest 1
-        at the start      room 1
-        after arrival 1   room 6
+    C#: original guest 1
+      at the start      room 1
+      after arrival 1   room 6
 
-      Ada: arrival 1, guest 2
-        after arrival 1   room 2
+    Ada: arrival 1, guest 2
+      after arrival 1   room 2
 
-      """)
-  })
+    """)
 }
 
 test "a name that only sounds like part of a lesson is kept" with scenarios {
@@ -175,43 +192,52 @@ test "a name that only sounds like part of a lesson is kept" with scenarios {
     trace room 7 as Room 7, after dark
 
     """
-  with_tool(() => {
-    expected = run_command("explain -", input: "five guests\na bus").stdout
-      .replace("1: 5 guests\n", "1: 5 guests (Paris, France)\n")
-      .replace("2: an endless bus\n", "2: an endless bus (the school bus)\n")
-    expect run_command("explain -", input: input) == CommandResult {
-      stdout: expected + """
+  rules = output_of("explain -", "five guests\na bus")
+    .replace("1: 5 guests\n", "1: 5 guests (Paris, France)\n")
+    .replace("2: an endless bus\n", "2: an endless bus (the school bus)\n")
+  expect_printed(
+    "explain -",
+    input,
+    rules + """
 
-        the guest of honour: original guest 1
-          at the start      room 1
-          after arrival 1   room 6
-          after arrival 2   room 12
+      the guest of honour: original guest 1
+        at the start      room 1
+        after arrival 1   room 6
+        after arrival 2   room 12
 
-        Room 7, after dark: room 7
-          after arrival 2   room 7
-          That's arrival 2, seat 4.
+      Room 7, after dark: room 7
+        after arrival 2   room 7
+        That's arrival 2, seat 4.
 
-        """,
-    }
-  })
+      """,
+  )
 }
 
 // The follow command.
 
 test "follow lists a guest's rooms" with scenarios {
-  expected = """
-    original guest 1
-      at the start      room 1
-      after arrival 1   room 6
-      after arrival 2   room 12
-      after arrival 3   room 24
-
+  expect_printed(
+    "follow lesson guest 1",
+    "",
     """
-  with_tool(() => {
-    expect run_command("follow lesson guest 1") == CommandResult { stdout: expected }
-    expect run_command("follow lesson 'arrival 2, seat 10^20'").stdout
-      .ends_with("after arrival 3   room 399,999,999,999,999,999,998\n")
-  })
+      original guest 1
+        at the start      room 1
+        after arrival 1   room 6
+        after arrival 2   room 12
+        after arrival 3   room 24
+
+      """,
+  )
+  expect_printed(
+    "follow lesson 'arrival 2, seat 10^20'",
+    "",
+    """
+      arrival 2, seat 100,000,000,000,000,000,000
+        after arrival 2   room 199,999,999,999,999,999,999
+        after arrival 3   room 399,999,999,999,999,999,998
+
+      """,
+  )
 }
 
 test "arrivals on one line are numbered from left to right" with scenarios {
@@ -241,16 +267,17 @@ test "a textbook's words can be followed" with scenarios {
 // The trace command.
 
 test "trace goes back to where the guest came in" with scenarios {
-  expected = """
-    room 2,026
-      after arrival 3   room 2,026
-      after arrival 2   room 1,013
-      That's arrival 2, seat 507.
-
+  expect_printed(
+    "trace lesson 2026",
+    "",
     """
-  with_tool(() => {
-    expect run_command("trace lesson 2026") == CommandResult { stdout: expected }
-  })
+      room 2,026
+        after arrival 3   room 2,026
+        after arrival 2   room 1,013
+        That's arrival 2, seat 507.
+
+      """,
+  )
 }
 
 test "trace goes back from the stage that's asked for" with scenarios {
@@ -270,10 +297,8 @@ test "trace goes back from the stage that's asked for" with scenarios {
 
 test "a trace at a stage is the trace of just the arrivals until then" with scenarios {
   (written, stage) = each(("0", 0), ("One", 1), ("2^1", 2), ("3", 3))
-  with_tool(() => {
-    shorter = run_command("trace - 12", input: lesson.lines()[..stage].join("\n"))
-    expect shorter.exit_code == 0 and run_command("trace lesson 12 --after {written}") == shorter
-  })
+  shorter = output_of("trace - 12", lesson.lines()[..stage].join("\n"))
+  expect_printed("trace lesson 12 --after {written}", "", shorter)
 }
 
 test "the spec's own list of arrivals can be traced" with scenarios {
@@ -356,12 +381,12 @@ test "a script with no arrivals has its rooms listed at the start" with scenario
 
 test "a bad count or first room exits with 1" with scenarios {
   (option, message) = each(
-    ("--count 0", "numbers start from 1"),
+    ("--count 0", "numbers start from 1, not 0"),
     ("--count 1,001", "--count has to be from 1 to 1,000"),
     ("--count 2^64", "--count has to be from 1 to 1,000"),
-    ("--count -1", "\"-1\" isn't a whole number"),
-    ("--from 0", "numbers start from 1"),
-    ("--from 1,00", "\"1,00\" isn't a whole number"),
+    ("--count -1", not_a_number("-1")),
+    ("--from 0", "numbers start from 1, not 0"),
+    ("--from 1,00", not_a_number("1,00")),
   )
   expect_mistake("rooms - {option}", lesson, message)
 }
@@ -375,10 +400,8 @@ test "draw prints its picture or saves it, but never over the script" with scena
     expect run_command("draw lesson -o hotel.svg") == CommandResult {}
     expect read_file("hotel.svg") == printed
 
-    expect run_command("draw lesson -o ./lesson") == CommandResult {
-      exit_code: 2,
-      stderr: "hotel: --out would overwrite the script \"./lesson\"\n",
-    }
+    expect run_command("draw lesson -o ./lesson")
+      == refusal(2, "--out would overwrite the script \"./lesson\"")
 
     expect read_file("lesson") == lesson
     expect run_command("draw lesson -o missing/hotel.svg").exit_code == 3
@@ -389,10 +412,8 @@ test "draw saves a still, but not of a stage that the script doesn't have" with 
   with_tool(() => {
     expect run_command("draw lesson --after two -o still.svg") == CommandResult {}
     expect read_file("still.svg") is some(saved) and saved.contains(">After arrival 2 of 3: ")
-    expect run_command("draw lesson --after 4 -o none.svg") == CommandResult {
-      exit_code: 1,
-      stderr: "hotel: --after: there's no arrival 4, as the script has 3 arrivals\n",
-    }
+    expect run_command("draw lesson --after 4 -o none.svg")
+      == refusal(1, "--after: there's no arrival 4, as the script has 3 arrivals")
 
     expect read_file("none.svg") is none
   })
@@ -410,10 +431,8 @@ test "a picture can't both step and be a still" with scenarios {
 
 test "draw doesn't replace a script that comes through a pipe, or another one" with scenarios {
   with_tool(() => {
-    expect run_command("draw - -o lesson", input: each(lesson, "a bus")) == CommandResult {
-      exit_code: 2,
-      stderr: "hotel: --out would overwrite \"lesson\", which doesn't begin with <svg\n",
-    }
+    expect run_command("draw - -o lesson", input: each(lesson, "a bus"))
+      == refusal(2, "--out would overwrite \"lesson\", which doesn't begin with <svg")
 
     expect run_command("trace lesson 6").stdout.ends_with("That's arrival 2, seat 2.\n")
   })
@@ -448,10 +467,8 @@ test "draw replaces its file all at once, whatever fails" with scenarios {
 // What several commands share.
 
 test "capitals don't matter on the command line" with scenarios {
-  with_tool(() => {
-    expect run_command("trace lesson Five") == run_command("trace lesson 5")
-    expect run_command("follow lesson GUEST Five") == run_command("follow lesson guest 5")
-  })
+  expect_printed("trace - Five", lesson, output_of("trace - 5", lesson))
+  expect_printed("follow - GUEST Five", lesson, output_of("follow - guest 5", lesson))
 }
 
 test "trace, rooms and follow never show an arrival's name" with scenarios {
@@ -477,35 +494,39 @@ test "trace, rooms and follow never show an arrival's name" with scenarios {
 }
 
 test "a guest or a room that doesn't exist exits with 1" with scenarios {
-  with_tool(() => {
-    expect run_command("follow lesson arrival 1 guest 6")
-      == CommandResult { exit_code: 1, stderr: "hotel: arrival 1 is only 5 guests\n" }
-    expect run_command("trace lesson 0")
-      == CommandResult { exit_code: 1, stderr: "hotel: numbers start from 1, not 0\n" }
-  })
+  expect_mistake("follow lesson arrival 1 guest 6", "", "arrival 1 is only 5 guests")
+  expect_mistake("trace lesson 0", "", "numbers start from 1, not 0")
 }
 
 const commands_with_stages: List<Text> = ["trace - 1", "rooms -", "draw -"]
 
 test "a stage that's badly written, or that the script doesn't have, exits with 1" with scenarios {
-  stage = each("4", "10^30", "-1", "1.5", "last", "''")
-  expect_mistake("{each(commands_with_stages)} --after {stage}", lesson, "--after: ")
+  (stage, message) = each(
+    ("4", "there's no arrival 4, as the script has 3 arrivals"),
+    ("10^30", "there's no arrival 1{",000".repeat(10)}, as the script has 3 arrivals"),
+    ("-1", not_a_number("-1")),
+    ("1.5", not_a_number("1.5")),
+    ("last", not_a_number("last")),
+    ("''", not_a_number("")),
+  )
+  expect_mistake("{each(commands_with_stages)} --after {stage}", lesson, "--after: {message}")
 }
 
 test "the whole script is checked, whatever the stage" with scenarios {
-  expect_mistake("{each(commands_with_stages)} --after 1", "{lesson}a train", "line 4: ")
+  expect_mistake(
+    "{each(commands_with_stages)} --after 1",
+    "{lesson}a train",
+    "line 4: {not_a_line}",
+  )
 }
 
 // Mistakes in a script, which every command reads in the same way.
 
 test "a bad script exits with 1, and a missing one with 2" with scenarios {
+  expect_mistake("explain -", "a bus\n0 guests", "line 2: numbers start from 1, not 0")
+  expect_mistake("explain -", [0xff], "the script isn't UTF-8 text")
   with_tool(() => {
-    expect run_command("explain -", input: "a bus\n0 guests")
-      == CommandResult { exit_code: 1, stderr: "hotel: line 2: numbers start from 1, not 0\n" }
-    expect run_command("explain -", input: [0xff])
-      == CommandResult { exit_code: 1, stderr: "hotel: the script isn't UTF-8 text\n" }
-    expect run_command("explain x")
-      == CommandResult { exit_code: 2, stderr: "hotel: \"x\": no such file or folder\n" }
+    expect run_command("explain x") == refusal(2, "\"x\": no such file or folder")
   })
 }
 
@@ -515,21 +536,21 @@ test "a bad list exits with 1, and gives only its line" with scenarios {
     ("a bus\n\nfive guests, follow guest 1\n", 3),
     ("five guests a bus\n", 1),
   )
-  with_tool(() => {
-    refused = run_command("trace - 1", input: input)
-    expect refused.exit_code == 1 and refused.stdout == ""
-    expect refused.stderr.starts_with("hotel: line {line}: ")
-  })
+  expect_mistake("trace - 1", input, "line {line}: {not_a_line}")
 }
 
 test "a trace after an arrival that doesn't exist is reported with its line" with scenarios {
   input = "five guests, a bus\n\ntrace room 7 after arrival 3\n"
-  expect_mistake("rooms - --after 1", input, "line 3: there's no arrival 3")
+  expect_mistake(
+    "rooms - --after 1",
+    input,
+    "line 3: there's no arrival 3, as the script has 2 arrivals",
+  )
 }
 
 test "an arrival's missing name is reported with its line" with scenarios {
   input = "five guests as the Smiths\nan endless bus as\n"
-  expect_mistake("draw -", input, "line 2: expected a name")
+  expect_mistake("draw -", input, "line 2: expected a name after \"as\"")
 }
 
 test "an arrival, a choice or a stage after a name is a mistake, in every command" with scenarios {
@@ -542,6 +563,6 @@ test "an arrival, a choice or a stage after a name is a mistake, in every comman
   expect_mistake(
     each("trace - 7", "draw -", "explain -", "rooms - --after 0", "follow - guest 1"),
     input,
-    "line {line}: a name can't have \"{words}\" in it, so move those words or reword the name\n",
+    "line {line}: a name can't have \"{words}\" in it, so move those words or reword the name",
   )
 }
