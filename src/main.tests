@@ -213,6 +213,46 @@ test "a name that only sounds like part of a lesson is kept" with scenarios {
   )
 }
 
+test "explain has no rule to print if nobody arrives" with scenarios {
+  expect_printed(
+    "explain -",
+    "# Nobody comes today.\nfollow guest seven as Ada\n",
+    """
+      The hotel starts full, with original guest n in room n.
+
+      Where everyone ends up
+        original guest n          room n
+
+      Ada: original guest 7
+        at the start      room 7
+
+      """,
+  )
+}
+
+test "explain keeps a misspelt arrival in a name, and replaces a direction mark" with scenarios {
+  input = "2 guests as 2.5 guests, an endles bus\nfollow guest 123 as \u{202e}Emmy\n"
+  expect_printed("explain -", input, """
+    The hotel starts full, with original guest n in room n.
+
+    Arrival 1: 2 guests (2.5 guests, an endles bus)
+      Shift everyone along, to free the first 2 rooms.
+      forward   room n moves to room n + 2
+                guest g takes room g
+      backward  a room r above 2 came from room r − 2
+                any other room r holds guest r
+
+    Where everyone ends up
+      original guest n          room n + 2
+      arrival 1, guest g        room g
+
+    \u{fffd}Emmy: original guest 123
+      at the start      room 123
+      after arrival 1   room 125
+
+    """)
+}
+
 // The follow command.
 
 test "follow lists a guest's rooms" with scenarios {
@@ -260,6 +300,17 @@ test "a textbook's words can be followed" with scenarios {
       after arrival 1   room 15
       after arrival 2   room 30
       after arrival 3   room 120
+
+    """)
+}
+
+test "follow keeps every digit of a huge room" with scenarios {
+  input = "endlessly many buses, six buses, 2^64 guests\n"
+  expect_printed("follow - arrival 1 bus 10^15 seat 10^12", input, """
+    arrival 1, bus 1,000,000,000,000,000, seat 1,000,000,000,000
+      after arrival 1   room 1,002,000,999,999,998,997,000,000,000,001
+      after arrival 2   room 7,014,006,999,999,992,979,000,000,000,007
+      after arrival 3   room 7,014,007,000,018,439,723,073,709,551,623
 
     """)
 }
@@ -328,6 +379,18 @@ test "a pasted list with no-break spaces can be traced" with scenarios {
 
       """,
   )
+}
+
+test "a script with a byte order mark and mixed line ends can be traced" with scenarios {
+  input = "\u{feff}# Monday\u{2028}3 guests\r\n# then\r2 buses\r\n"
+  expect_printed("trace - Twelve", input, """
+    room 12
+      after arrival 2   room 12
+      after arrival 1   room 4
+      at the start      room 1
+      That's original guest 1.
+
+    """)
 }
 
 // The rooms command.
@@ -429,6 +492,15 @@ test "a picture can't both step and be a still" with scenarios {
   })
 }
 
+test "draw doesn't replace its own script, even an empty one" with scenarios {
+  with_tool(() => {
+    write_file("empty", "")
+    expect run_command("draw empty -o empty")
+      == refusal(2, "--out would overwrite the script \"empty\"")
+    expect read_file("empty") == ""
+  })
+}
+
 test "draw doesn't replace a script that comes through a pipe, or another one" with scenarios {
   with_tool(() => {
     expect run_command("draw - -o lesson", input: each(lesson, "a bus"))
@@ -495,6 +567,11 @@ test "trace, rooms and follow never show an arrival's name" with scenarios {
 
 test "a guest or a room that doesn't exist exits with 1" with scenarios {
   expect_mistake("follow lesson arrival 1 guest 6", "", "arrival 1 is only 5 guests")
+  expect_mistake(
+    "follow - arrival 2 bus 4 seat 1",
+    "five guests, 3 buses\n",
+    "arrival 2 is only 3 endless buses",
+  )
   expect_mistake("trace lesson 0", "", "numbers start from 1, not 0")
 }
 
@@ -559,6 +636,7 @@ test "an arrival, a choice or a stage after a name is a mistake, in every comman
     ("a guest as Ada\nfive guests as well as 1,000 Endless Buses.\n", 2, "1,000 endless buses"),
     ("five guests, a bus, a bus\n\ntrace room 7 as Emmy after arrival 2\n", 3, "after arrival"),
     ("a bus as The Choir\nfollow guest 1 as Ada. Follow guest 2 as Bob\n", 2, "follow guest"),
+    ("a guest\nfollow arrival 2 seat 1\nfollow guest 1 as Ada,a bus\n", 3, "a bus"),
   )
   expect_mistake(
     each("trace - 7", "draw -", "explain -", "rooms - --after 0", "follow - guest 1"),

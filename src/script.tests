@@ -387,6 +387,21 @@ test "a mistake is reported with its line" {
   expect read("5 guests\n\n{line}\n") fails BadLine { number: 3, .. }
 }
 
+test "arrivals and what names hide are checked first, and then choices, each from the top" {
+  (text, number, start) = each(
+    ("a train\nfollow guest 1 as a bus", 1, "expected a line"),
+    ("follow guest 1 as a bus\na train", 1, "a name can't"),
+    ("a train as a bus.", 1, "a name can't"),
+    ("a train as.", 1, "expected a name"),
+    ("follow guest 1 as\na train", 2, "expected a line"),
+    ("follow guest 0\nfollow guest 1 as", 1, "numbers start"),
+    ("follow guest 0 as", 1, "expected a name"),
+  )
+  expect read(text) fails BadLine { number: found, message }
+    and found == number
+    and message.starts_with(start)
+}
+
 test "a guest who is chosen twice is followed once" {
   expect read("5 guests\nfollow guest 1\ntrace room 6 as Ada\nfollow guest 1 as Bob").followed
     == [Followed { guest: :original(positive(1)), name: "Ada", traced_at: 1 }]
