@@ -1,4 +1,5 @@
-// How guests are named. Whatever `describe` writes, `read` accepts.
+// How guests are described, as in "arrival 2 seat 7". Whatever `describe` writes, `read` accepts.
+// A name is something else: it's what follows "as" in a script.
 import big
 import ./arrivals { Arrival }
 import ./diagonals { Ticket }
@@ -17,21 +18,21 @@ pub fn words_of(phrase: Str) -> List<Text> {
   phrase.words().map(word => word.trim_suffix(",").lower_ascii())
 }
 
-// Whether these words are a name for this guest.
-pub spec fn names(words: [[u8]], history: [Arrival], guest: Guest) -> Bool {
+// Whether these words are a description of this guest.
+pub spec fn describes(words: [[u8]], history: [Arrival], guest: Guest) -> Bool {
   match words {
     ["guest", number] | ["original", "guest", number] =>
       guest is :original(room) and spells(number, room.value())
     ["arrival", number, ..] => guest is :newcomer(at, ticket)
       and at < history.size
       and spells(number, at + 1)
-      and names_ticket(words[2..], history[at], ticket)
+      and describes_ticket(words[2..], history[at], ticket)
     else => false
   }
 }
 
 // The bus can be left out only where there's no choice of one.
-spec fn names_ticket(words: [[u8]], arrival: Arrival, ticket: Ticket) -> Bool {
+spec fn describes_ticket(words: [[u8]], arrival: Arrival, ticket: Ticket) -> Bool {
   match words {
     ["guest", seat] => arrival is :party(_) and spells(seat, ticket.seat.value())
     ["seat", seat] =>
@@ -42,10 +43,11 @@ spec fn names_ticket(words: [[u8]], arrival: Arrival, ticket: Ticket) -> Bool {
   }
 }
 
-// Reads a name such as "guest 7" or "arrival 3 bus 2 seat 9", and checks that this guest exists.
+// Reads a description such as "guest 7" or "arrival 3 bus 2 seat 9", and checks that this guest
+// exists.
 pub fn read(history: [Arrival], phrase: Str) -> Guest {
   claim if succeeds {
-    hotel.is_staying(history, result) and names(words_in(phrase), history, result)
+    hotel.is_staying(history, result) and describes(words_in(phrase), history, result)
   }
 
   read_words(history, words_of(phrase))
@@ -53,7 +55,7 @@ pub fn read(history: [Arrival], phrase: Str) -> Guest {
 
 pub fn read_words(history: [Arrival], words: [Text]) -> Guest {
   claim if succeeds {
-    hotel.is_staying(history, result) and names(words, history, result)
+    hotel.is_staying(history, result) and describes(words, history, result)
   }
 
   match words {
@@ -110,7 +112,7 @@ fn read_ticket(arrival: Arrival, words: [Text]) -> Ticket? {
 
 pub fn is_one_bus(arrival: Arrival) -> Bool { arrival is :buses(count) and count == positive(1) }
 
-// Names a newcomer within their arrival. The bus and the seat may be numbers or letters.
+// Describes a newcomer within their arrival. The bus and the seat may be numbers or letters.
 pub fn describe_ticket(arrival: Arrival, bus: Str, seat: Str) -> Text {
   if arrival is :party(_) { return "guest {seat}" }
   if is_one_bus(arrival) { "seat {seat}" } else { "bus {bus}, seat {seat}" }

@@ -149,12 +149,13 @@ spec fn are_arrivals_of(history: [Arrival], names: [Text?], lines: [Text]) -> Bo
   }
 }
 
-// Whether this line names this guest, or their room at the end or after the arrival that it gives.
+// Whether this line describes this guest, or their room at the end or after the arrival that it
+// gives.
 spec fn chooses(line: [u8], history: [Arrival], guest: Guest) -> Bool {
   all = words_in(line)
   words = all[..all.find_where(word => word == "as") else all.size]
   match words {
-    ["follow", ..] => guests.names(words[1..], history, guest)
+    ["follow", ..] => guests.describes(words[1..], history, guest)
     ["trace", "room", room] => spells(room, hotel.final_room(history, guest))
     ["trace", "room", room, "after", "arrival", number] => any stage in 1..=history.size {
       spells(number, stage)
@@ -192,7 +193,7 @@ pub fn read(text: Str) -> Script {
 
   lines = lines_of(text)
 
-  // The arrivals come first, since a guest can be named above the line that brings them.
+  // The arrivals come first, since a guest can be chosen above the line that brings them.
   (history, names) = read_arrivals(lines)
   followed = read_choices(history, lines)
   Script { history, names, followed }
@@ -234,7 +235,7 @@ fn without_comment(line: Str) -> Str {
   if is_in_name { line[..line.find_bytes(" #") else line.size] } else { start }
 }
 
-fn names_a_guest(line: Str) -> Bool { guests.words_of(line) is ["follow" | "trace", ..] }
+fn chooses_a_guest(line: Str) -> Bool { guests.words_of(line) is ["follow" | "trace", ..] }
 
 // Returns the arrivals, and the name of each.
 fn read_arrivals(lines: [Text]) -> (List<Arrival>, List<Text?>) {
@@ -247,7 +248,7 @@ fn read_arrivals(lines: [Text]) -> (List<Arrival>, List<Text?>) {
 
     // A guest's name is checked here too, or the arrival that it hides would be missed elsewhere.
     check_name(line) catch e { fail BadLine { number: at + 1, message: e.message } }
-    if line.is_empty() or names_a_guest(line) { continue }
+    if line.is_empty() or chooses_a_guest(line) { continue }
     (listed, name) = read_list(line) catch e { fail BadLine { number: at + 1, message: e.message } }
     var new_names: List<Text?> = List.filled(listed.size - 1, none)
     new_names.push(name)
@@ -388,7 +389,7 @@ fn read_choices(history: [Arrival], lines: [Text]) -> List<Followed> {
 
   var followed = List<Followed>()
   for at, line in lines {
-    if not names_a_guest(line) { continue }
+    if not chooses_a_guest(line) { continue }
     next = read_followed(history, line) catch e {
       fail BadLine { number: at + 1, message: e.message }
     }

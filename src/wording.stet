@@ -93,7 +93,7 @@ pub fn name_suffix(name: Text?) -> Text {
   if name is some(given) { " ({shown_name(given)})" } else { "" }
 }
 
-// Names a room that's traced from this stage. The last stage goes without saying.
+// Describes a room that's traced from this stage. The last stage goes without saying.
 pub fn traced_room(room: Positive, stage: Int, last_stage: Int) -> Text {
   if stage == last_stage {
     "room {exact(room)}"

@@ -8,7 +8,7 @@ import xml.etree.ElementTree as xml
 
 from frames import SVG, end_of, is_hidden, keys_of, origin, points_on, shown_groups, value_at
 from frames import visible
-from reference import any_history, guest_in, hotel, moved, name_of, rooms_of, script_of, seated
+from reference import any_history, guest_in, hotel, moved, description_of, rooms_of, script_of, seated
 from reference import texts_for
 
 FLOOR_Y = 412
@@ -249,7 +249,7 @@ def check_card(card, stage, history, guest, tag, traced_at):
     if traced_at is not None and traced_at <= stage:
         traced = f", traced from room {rooms_of(history[:traced_at], guest)[-1]:,}"
         traced += f" after arrival {traced_at}" if traced_at < len(history) else ""
-    assert caption.text == abridged(f"{tag}: {name_of(history, guest)}{traced}"), caption.text
+    assert caption.text == abridged(f"{tag}: {description_of(history, guest)}{traced}"), caption.text
     if not rooms:
         assert body.text == "not here yet"
         return
@@ -467,7 +467,7 @@ def lesson_for(history, guests):
     """A script that follows these guests, with their tags and the stages that they're traced from.
     Every other guest is traced from the end, and some of the rest from their first arrival."""
     tags = {guest: f"T{at}" for at, guest in enumerate(guests)}
-    lines = [f"follow {name_of(history, who)} as {tag}\n" for who, tag in tags.items()]
+    lines = [f"follow {description_of(history, who)} as {tag}\n" for who, tag in tags.items()]
     traced = {who: len(history) for who in guests[1::2]}
     lines += [f"trace room {rooms_of(history, who)[-1]}\n" for who in traced]
     for who in guests[::4]:

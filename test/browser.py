@@ -8,7 +8,7 @@ import sys
 import xml.etree.ElementTree as xml
 from pathlib import Path
 
-from reference import guest_in, hotel, name_of, rooms_of, script_of, texts_for
+from reference import guest_in, hotel, description_of, rooms_of, script_of, texts_for
 
 # Times are in seconds. A still comes first, and then each arrival's scene and its still.
 STILL, SCENE, LAST_STILL = 4, 12, 8
@@ -48,7 +48,7 @@ def check_doors(frame, history, tags):
 def check_playing(history, guests):
     """Looks at each still, and at each scene before and after its walks, in the first two loops."""
     tags = {guest: f"T{at}" for at, guest in enumerate(guests)}
-    followed = "".join(f"follow {name_of(history, who)} as {tag}\n" for who, tag in tags.items())
+    followed = "".join(f"follow {description_of(history, who)} as {tag}\n" for who, tag in tags.items())
     stages = {1: 0}
     for stage in range(1, len(history) + 1):
         start = (STILL + SCENE) * stage - SCENE

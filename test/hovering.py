@@ -6,7 +6,7 @@ import sys
 from pathlib import Path
 
 from devtools import Browser
-from reference import name_of, script_of
+from reference import description_of, script_of
 from viewer import HOUR, Picture
 
 # Times are in seconds. A step is shorter than a card takes to fade in, and never lands on its ends.
@@ -34,7 +34,7 @@ def check_hovers(picture, seconds=STEP, may_be_silent=False):
 
 
 def check_every_picture(browser, history, guests):
-    script = script_of(history) + "".join(f"follow {name_of(history, who)}\n" for who in guests)
+    script = script_of(history) + "".join(f"follow {description_of(history, who)}\n" for who in guests)
     for stage in range(len(history) + 1):
         check_hovers(Picture(browser, script, "--after", str(stage)))
 

@@ -5,7 +5,7 @@ import random
 import re
 from fractions import Fraction
 
-from reference import any_history, guest_in, hotel, name_of, rooms_of, script_of
+from reference import any_history, description_of, guest_in, hotel, rooms_of, script_of
 
 
 def evaluate(formula, **letters):
@@ -90,11 +90,11 @@ def steps_of(history, guest):
 def check_text(history, room):
     script = script_of(history)
     stage, bus, seat = guest = guest_in(history, room)
-    name = name_of(history, guest)
+    description = description_of(history, guest)
     steps = steps_of(history, guest)
     assert steps[-1].endswith(f" room {room:,}\n")
-    assert hotel(script, "follow", name) == f"{name}\n{''.join(steps)}"
-    traced = f"room {room:,}\n{''.join(reversed(steps))}  That's {name}.\n"
+    assert hotel(script, "follow", description) == f"{description}\n{''.join(steps)}"
+    traced = f"room {room:,}\n{''.join(reversed(steps))}  That's {description}.\n"
     assert hotel(script, "trace", str(room)) == traced
 
     explained = hotel(script, "explain")
@@ -118,7 +118,7 @@ def check_list(history, stage, first, count):
     rooms = range(first, first + count)
     width = max(len(f"{room:,}") for room in rooms)
     lines = [f"after arrival {stage}" if stage else "at the start"] + [
-        f"  room {room:<{width},}  {name_of(history, guest_in(history[:stage], room))}"
+        f"  room {room:<{width},}  {description_of(history, guest_in(history[:stage], room))}"
         for room in rooms
     ]
     options = ["--from", str(first), "--count", str(count), "--after", str(stage)]

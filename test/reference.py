@@ -57,7 +57,7 @@ def has_one_row(history, stage):
     return stage == 0 or history[stage - 1][0] == "guests" or history[stage - 1][1] == 1
 
 
-def name_of(history, guest):
+def description_of(history, guest):
     stage, bus, seat = guest
     if stage == 0:
         return f"original guest {seat:,}"

@@ -8,7 +8,7 @@ import time
 from pathlib import Path
 
 from devtools import Browser
-from reference import guest_in, name_of, rooms_of, script_of, texts_for
+from reference import guest_in, description_of, rooms_of, script_of, texts_for
 from viewer import FRAME, HOUR, Picture
 
 # The seconds into each half of an arrival: just before anyone reaches a door, after everyone has,
@@ -74,7 +74,7 @@ def check_stepping(browser, history, guests):
     """Goes to the end, back to the start, and then on with a step back after each two forward."""
     tags = {guest: f"T{at}" for at, guest in enumerate(guests)}
     script = script_of(history)
-    script += "".join(f"follow {name_of(history, who)} as {tag}\n" for who, tag in tags.items())
+    script += "".join(f"follow {description_of(history, who)} as {tag}\n" for who, tag in tags.items())
     looks = {
         2 * stage: Picture(browser, script, "--after", str(stage)).pixels()
         for stage in range(len(history) + 1)
