@@ -1,4 +1,6 @@
 import unicode
+import ./formula { positive }
+import ./script/naming
 
 test "the spec's own words are a script" {
   between = each("\n", ", ")
@@ -183,7 +185,7 @@ fn NameWord.text(self) -> Text {
 
 // The pieces can spell an arrival, such as "1 bus".
 fn is_refused(name: Str) -> Bool {
-  check_name("as {name}") catch _ { return true }
+  naming.check_name("as {name}") catch _ { return true }
   false
 }
 
