@@ -1,10 +1,11 @@
-// Reads a teacher's script, which has arrivals or a guest to follow on each line.
+// Reads a teacher's script, which has arrivals or a guest to follow on each line. The modules in
+// script/ each read one part of a line, and this one puts the lines together.
 import ./arrivals { Arrival }
 import ./guests { words_in }
 import ./hotel { Guest }
 import ./numbers { spells }
 import ./script/arrival_lists
-import ./script/choices
+import ./script/choices { Choice }
 import ./script/cleaning
 import ./script/naming
 
@@ -17,13 +18,20 @@ pub data Script { history: List<Arrival>, names: List<Text?>, followed: List<Fol
 
 pub data BadLine { number: Int, message: Text }
 
+// A script whose arrivals have been read, but whose chosen guests are still to be looked up.
+data Draft { history: List<Arrival>, names: List<Text?>, choices: List<Choice> }
+
 // Every line that has words brings arrivals, unless it chooses a guest.
 spec fn has_arrivals(line: [u8]) -> Bool { words_in(line).size > 0 and not choices.is_choice(line) }
 
-// Whether the last of a line's arrivals has the name that the line gives, and the others have none.
-spec fn are_names_of(line: [u8], names: [Text?]) -> Bool {
-  names.size > 0
-    and naming.gives_name(line, names[names.size - 1])
+// Whether this line, without one full stop at its end, lists these arrivals and hides no others.
+// The last has the name that the line gives, and the others have none.
+spec fn is_line_of(line: [u8], listed: [Arrival], names: [Text?]) -> Bool {
+  list = line.strip_suffix(".") else line
+  arrival_lists.is_list_of(list, listed)
+    and not naming.hides_instruction(list)
+    and names.size == listed.size
+    and naming.gives_name(list, names[names.size - 1])
     and every at in 0..names.size - 1 { names[at] is none }
 }
 
@@ -33,12 +41,13 @@ spec fn are_arrivals_of(history: [Arrival], names: [Text?], lines: [Text]) -> Bo
   if names.size != history.size { return false }
   line = lines.last() else return history.size == 0
   above = lines[..lines.size - 1]
-  if naming.hides_instruction(line) { return false }
-  if not has_arrivals(line) { return are_arrivals_of(history, names, above) }
+  if not has_arrivals(line) {
+    return not naming.hides_instruction(line) and are_arrivals_of(history, names, above)
+  }
+
   any start in 0..history.size {
     are_arrivals_of(history[..start], names[..start], above)
-      and arrival_lists.is_list_of(line, history[start..])
-      and are_names_of(line, names[start..])
+      and is_line_of(line, history[start..], names[start..])
   }
 }
 
@@ -58,9 +67,9 @@ pub fn read(text: Str) -> Script {
   lines = cleaning.lines_of(text)
 
   // The arrivals come first, since a guest can be chosen above the line that brings them.
-  (history, names) = read_arrivals(lines)
-  followed = choices.read_choices(history, lines)
-  Script { history, names, followed }
+  draft = read_lines(lines)
+  followed = choices.read(draft.history, draft.choices)
+  Script { history: draft.history, names: draft.names, followed }
 }
 
 // Reads a stage of this script, which is 0 for the start or else the number of an arrival.
@@ -70,30 +79,46 @@ pub fn Script.read_stage(self, word: Str) -> Int {
   if word == "0" { 0 } else { guests.read_arrival_number(@history, word) }
 }
 
-// Returns the arrivals, and the name of each.
-fn read_arrivals(lines: [Text]) -> (List<Arrival>, List<Text?>) {
-  claim if succeeds { are_arrivals_of(result.0, result.1, lines) }
+fn read_lines(lines: [Text]) -> Draft {
+  claim if succeeds { are_arrivals_of(result.history, result.names, lines) }
+  claim if succeeds { choices.are_all_in(result.choices, lines) }
 
-  var history = List<Arrival>(), names = List<Text?>()
+  var history = List<Arrival>(), names = List<Text?>(), pending = List<Choice>()
   for at, line in lines {
-    // The lines that are done have given their arrivals, in order.
+    // The lines that are done have given their arrivals, in order, and their choices.
     invariant are_arrivals_of(history, names, lines[..at])
+    invariant choices.are_all_in(pending, lines[..at])
 
-    // A guest's name is checked here too, or the arrival that it hides would be missed elsewhere.
-    naming.check_name(line) catch e { fail BadLine { number: at + 1, message: e.message } }
-    if line.is_empty() or choices.chooses_a_guest(line) { continue }
-    (listed, name) = arrival_lists.read_list(line) catch e {
+    if line.is_empty() { continue }
+    {
+      if choices.chooses_a_guest(line) {
+        pending.push(Choice { line_number: at + 1, phrase: naming.read(line) })
+      } else {
+        (listed, new_names) = read_arrivals(line)
+        proof one_more_line(history, names, listed, new_names, lines[..at + 1])
+        history.append(listed)
+        names.append(new_names)
+      }
+    } catch e {
       fail BadLine { number: at + 1, message: e.message }
     }
-
-    var new_names: List<Text?> = List.filled(listed.size - 1, none)
-    new_names.push(name)
-    proof one_more_line(history, names, listed, new_names, lines[..at + 1])
-    history.append(listed)
-    names.append(new_names)
   }
 
-  (history, names)
+  Draft { history, names, choices: pending }
+}
+
+// Returns a line's arrivals, and the name of each. Only the last can have one.
+fn read_arrivals(line: Str) -> (List<Arrival>, List<Text?>) {
+  claim if succeeds {
+    words_in(line).size > 0 and is_line_of(line, result.0, result.1)
+  }
+
+  list = naming.read(line.trim_suffix("."))
+  name = list.given_name()
+  listed = arrival_lists.read(list)
+  var names: List<Text?> = List.filled(listed.size - 1, none)
+  names.push(name)
+  (listed, names)
 }
 
 proof fn one_more_line(
@@ -104,10 +129,7 @@ proof fn one_more_line(
   lines: [Text],
 ) {
   require lines.size > 0, are_arrivals_of(history, names, lines[..lines.size - 1])
-  require has_arrivals(lines[lines.size - 1]),
-    arrival_lists.is_list_of(lines[lines.size - 1], listed)
-  require not naming.hides_instruction(lines[lines.size - 1])
-  require new_names.size == listed.size, are_names_of(lines[lines.size - 1], new_names)
+  require has_arrivals(lines[lines.size - 1]), is_line_of(lines[lines.size - 1], listed, new_names)
   claim are_arrivals_of(history + listed, names + new_names, lines)
 
   prove (history + listed)[history.size..] == listed

@@ -185,7 +185,7 @@ fn NameWord.text(self) -> Text {
 
 // The pieces can spell an arrival, such as "1 bus".
 fn is_refused(name: Str) -> Bool {
-  naming.check_name("as {name}") catch _ { return true }
+  _ = naming.read("as {name}") catch _ { return true }
   false
 }
 

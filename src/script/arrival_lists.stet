@@ -3,7 +3,7 @@ import ../arrivals { Arrival }
 import ../formula { positive }
 import ../guests { words_in }
 import ../numbers { Mistake, spells }
-import ./naming
+import ./naming { Phrase }
 
 // Whether these words are a way to write this arrival.
 spec fn brings(words: [[u8]], arrival: Arrival) -> Bool {
@@ -34,12 +34,9 @@ spec fn lists(list: [u8], count: Int, listed: [Arrival]) -> Bool {
   }
 }
 
-// Whether all of this line's words, up to an "as" or a full stop at the end, are a list of these
-// arrivals.
-pub spec fn is_list_of(line: [u8], listed: [Arrival]) -> Bool {
-  list = line.strip_suffix(".") else line
-  words = words_in(list)
-  listed.size > 0 and lists(list, words.find_where(word => word == "as") else words.size, listed)
+// Whether all of these words, up to any "as", are a list of these arrivals.
+pub spec fn is_list_of(list: [u8], listed: [Arrival]) -> Bool {
+  listed.size > 0 and lists(list, naming.words_before_as(list).size, listed)
 }
 
 pub spec fn is_arrival(words: [[u8]]) -> Bool {
@@ -48,20 +45,16 @@ pub spec fn is_arrival(words: [[u8]]) -> Bool {
     and any arrival: Arrival { brings(words, arrival) }
 }
 
-// Reads a line of one or more arrivals, and any name for the last of them. Only a comma after an
-// arrival's last word ends it, so "5, guests" is one arrival.
-pub fn read_list(line: Str) -> (List<Arrival>, Text?) {
-  claim if succeeds { words_in(line).size > 0 and is_list_of(line, result.0) }
+// Reads one or more arrivals. Only a comma after an arrival's last word ends it, so "5, guests" is
+// one arrival.
+pub fn read(list: Phrase) -> List<Arrival> {
+  claim if succeeds { is_list_of(list.text, result) }
 
-  claim if succeeds { naming.gives_name(line, result.1) }
-
-  list = line.trim_suffix(".")
-  (written, words) = (list.words().list(), guests.words_of(list))
-  (end, name) = naming.read_name(written, words)
+  (written, words) = (list.text.words().list(), list.words)
   var listed = List<Arrival>(), start = 0
-  for next in 1..end {
+  for next in 1..words.size {
     // The words before `start` have given their arrivals.
-    invariant lists(list, start, listed)
+    invariant lists(list.text, start, listed)
     invariant start == 0 or written[start - 1].ends_with(",")
 
     is_last_word = words[next - 1] is "guest" | "guests" | "bus" | "buses"
@@ -71,8 +64,8 @@ pub fn read_list(line: Str) -> (List<Arrival>, Text?) {
     }
   }
 
-  listed.push(read_arrival(words[start..end]))
-  (listed, name)
+  listed.push(read_arrival(words[start..]))
+  listed
 }
 
 pub fn read_arrival(words: [Text]) -> Arrival {

@@ -4,15 +4,17 @@ import ../guests { words_in }
 import ../hotel { Guest }
 import ../numbers { Mistake, spells }
 import ../script { BadLine, Followed }
-import ./naming
+import ./naming { Phrase }
+
+// A line that chooses a guest, who can't be looked up until all the arrivals are known.
+pub data Choice { line_number: Int, phrase: Phrase }
 
 pub spec fn is_choice(line: [u8]) -> Bool { words_in(line) is ["follow" | "trace", ..] }
 
 // Whether this line describes this guest, or their room at the end or after the arrival that it
 // gives.
 spec fn chooses(line: [u8], history: [Arrival], guest: Guest) -> Bool {
-  all = words_in(line)
-  words = all[..all.find_where(word => word == "as") else all.size]
+  words = naming.words_before_as(line)
   match words {
     ["follow", ..] => guests.describes(words[1..], history, guest)
     ["trace", "room", room] => spells(room, hotel.final_room(history, guest))
@@ -37,19 +39,38 @@ pub spec fn are_choices_of(followed: [Followed], history: [Arrival], lines: [Tex
     }
 }
 
+// Whether these are all the lines that choose a guest, and no others.
+pub spec fn are_all_in(choices: [Choice], lines: [Text]) -> Bool {
+  (every line in lines {
+    if is_choice(line) {
+      any choice in choices { choice.phrase.text == line }
+    }
+  })
+    and every choice in choices {
+      any line in lines { choice.phrase.text == line }
+    }
+}
+
 pub fn chooses_a_guest(line: Str) -> Bool { guests.words_of(line) is ["follow" | "trace", ..] }
 
-pub fn read_choices(history: [Arrival], lines: [Text]) -> List<Followed> {
-  claim if succeeds { are_choices_of(result, history, lines) }
+pub fn read(history: [Arrival], choices: [Choice]) -> List<Followed> {
   claim if succeeds {
-    every chosen in result { hotel.is_staying(history, chosen.guest) }
+    every choice in choices {
+      any chosen in result { chooses(choice.phrase.text, history, chosen.guest) }
+    }
+  }
+
+  claim if succeeds {
+    every chosen in result {
+      hotel.is_staying(history, chosen.guest)
+        and any choice in choices { chooses(choice.phrase.text, history, chosen.guest) }
+    }
   }
 
   var followed = List<Followed>()
-  for at, line in lines {
-    if not chooses_a_guest(line) { continue }
-    next = read_followed(history, line) catch e {
-      fail BadLine { number: at + 1, message: e.message }
+  for choice in choices {
+    next = read_followed(history, choice.phrase) catch e {
+      fail BadLine { number: choice.line_number, message: e.message }
     }
 
     // A traced room may well turn out to hold a guest who's already followed.
@@ -66,15 +87,13 @@ pub fn read_choices(history: [Arrival], lines: [Text]) -> List<Followed> {
 
 // Reads "follow GUEST", "trace room NUMBER" or "trace room NUMBER after arrival NUMBER", any of
 // which may end with "as NAME".
-fn read_followed(history: [Arrival], line: Str) -> Followed {
+fn read_followed(history: [Arrival], phrase: Phrase) -> Followed {
   claim if succeeds {
-    hotel.is_staying(history, result.guest) and chooses(line, history, result.guest)
+    hotel.is_staying(history, result.guest) and chooses(phrase.text, history, result.guest)
   }
 
-  (written, words) = (line.words().list(), guests.words_of(line))
-  (end, name) = naming.read_name(written, words)
-
-  match words[..end] {
+  name = phrase.given_name()
+  match phrase.words {
     ["trace", "room", room] => {
       Followed { guest: hotel.guest_in(history, numbers.read(room)), name, traced_at: history.size }
     }
@@ -87,7 +106,7 @@ fn read_followed(history: [Arrival], line: Str) -> Followed {
       }
     }
     ["follow", ..] => {
-      Followed { guest: guests.read_words(history, words[1..end]), name, traced_at: none }
+      Followed { guest: guests.read_words(history, phrase.words[1..]), name, traced_at: none }
     }
     ["trace", "room", _, "after", ..] => {
       fail Mistake { message: "expected a line such as \"trace room 7 after arrival 2\"" }

@@ -1,5 +1,6 @@
 // Splits a script into lines, with plain spaces and no comments.
 import ../guests { words_in }
+import ./naming
 
 // A script's lines, without a byte order mark, comments or the spaces around them.
 spec fn lines_in(text: [u8]) -> List<List<u8>> {
@@ -49,7 +50,6 @@ fn without_comment(line: Str) -> Str {
   claim result == before_comment(line)
 
   (start, some(_)) = line.cut('#') else return line
-  words = guests.words_of(start)
-  is_in_name = words.size > 0 and words[..words.size - 1].has("as")
+  is_in_name = naming.cut(start).name is :given(_)
   if is_in_name { line[..line.find_bytes(" #") else line.size] } else { start }
 }

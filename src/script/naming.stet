@@ -3,12 +3,31 @@ import ../guests { words_in }
 import ../numbers { Mistake }
 import ./arrival_lists
 
-// Whether this is what follows the line's first "as", without one full stop at the end and with a
-// space between each word and the next. A line with no "as" gives no name.
+// It's `missing` if the "as" is the last word.
+pub type Name = unnamed | missing | given(Text)
+
+// A line's `text`, cut at its first "as". `words` are those before it, as `words_of` gives them.
+pub type Phrase { pub readonly text: Str, pub readonly words: List<Text>, pub readonly name: Name }
+  claim @words == words_before_as(@text) and is_after_as(@text, @name)
+
+pub spec fn words_before_as(line: [u8]) -> [List<u8>] {
+  words = words_in(line)
+  words[..words.find_where(word => word == "as") else words.size]
+}
+
+spec fn is_after_as(line: [u8], name: Name) -> Bool {
+  match name {
+    :unnamed => gives_name(line, none)
+    :missing => words_in(line).find_where(word => word == "as") == words_in(line).size - 1
+    :given(text) => gives_name(line, text)
+  }
+}
+
+// Whether this is what follows the line's first "as", with a space between each word and the next.
+// A line with no "as" gives no name.
 pub spec fn gives_name(line: [u8], name: Text?) -> Bool {
-  list = line.strip_suffix(".") else line
-  at = words_in(list).find_where(word => word == "as") else return name is none
-  words = list.word_list()[at + 1..]
+  at = words_in(line).find_where(word => word == "as") else return name is none
+  words = line.word_list()[at + 1..]
   words.size > 0 and name is some(given) and given == words.join(" ")
 }
 
@@ -44,21 +63,49 @@ pub spec fn hides_instruction(line: [u8]) -> Bool {
   has_instruction(words_in(without_pauses(line.word_list()[at + 1..].join(" "))))
 }
 
-// Returns how many of a line's words come before its first "as", and the name that follows it.
-// `written` has the same words, with their capitals and commas.
-pub fn read_name(written: [Str], words: [Text]) -> (Int, Text?) {
-  end = words.find_where(word => word == "as") else return (words.size, none)
-  if end == written.size - 1 { fail Mistake { message: "expected a name after \"as\"" } }
+// This is the only place that looks for the "as".
+pub fn cut(text: Str) -> Phrase {
+  claim result.text == text
 
-  (end, written[end + 1..].join(" "))
+  var words = guests.words_of(text)
+  at = words.find_where(word => word == "as") else return Phrase { text, words, name: :unnamed }
+  name: Name = if at == words.size - 1 {
+    :missing
+  } else {
+    :given(text.words().list()[at + 1..].join(" "))
+  }
+
+  words.truncate(at)
+  Phrase { text, words, name }
+}
+
+// Cuts a line at its "as", and checks its name, whether that's an arrival's or a guest's.
+pub fn read(text: Str) -> Phrase {
+  claim fails == hides_instruction(text)
+  claim if succeeds { result.text == text }
+
+  phrase = cut(text)
+  if phrase.name is :given(name) { check(name) }
+  phrase
+}
+
+// Fails if the name is missing. That's left until the words before the "as" are read, so that
+// mistakes in choices are reported from the top down.
+pub fn Phrase.given_name(self) -> Text? {
+  claim if succeeds { gives_name(@text, result) }
+
+  match @name {
+    :unnamed => none
+    :missing => fail Mistake { message: "expected a name after \"as\"" }
+    :given(name) => name
+  }
 }
 
 // A name is the rest of its line, so anything else that's written there would be lost in it.
-pub fn check_name(line: Str) {
-  claim fails == hides_instruction(line)
+fn check(name: Str) {
+  claim fails == has_instruction(words_in(without_pauses(name)))
 
-  at = guests.words_of(line).find_where(word => word == "as") else return
-  words = guests.words_of(with_spaces_for_pauses(line.words().list()[at + 1..].join(" ")))
+  words = guests.words_of(with_spaces_for_pauses(name))
   for start in 0..words.size {
     invariant every earlier in 0..start {
       every end in earlier..=words.size { not is_instruction(words[earlier..end]) }
