@@ -8,8 +8,8 @@ import xml.etree.ElementTree as xml
 
 from frames import SVG, end_of, is_hidden, keys_of, origin, points_on, shown_groups, value_at
 from frames import visible
-from reference import any_history, guest_in, hotel, moved, description_of, rooms_of, script_of, seated
-from reference import texts_for
+from reference import any_history, description_of, following, guest_in, hotel, moved, rooms_of
+from reference import script_of, seated, texts_for
 
 FLOOR_Y = 412
 TRAIL_HEIGHT = 24
@@ -466,15 +466,14 @@ def check_steps(script, picture, history, tags, traced):
 def lesson_for(history, guests):
     """A script that follows these guests, with their tags and the stages that they're traced from.
     Every other guest is traced from the end, and some of the rest from their first arrival."""
-    tags = {guest: f"T{at}" for at, guest in enumerate(guests)}
-    lines = [f"follow {description_of(history, who)} as {tag}\n" for who, tag in tags.items()]
+    script, tags = following(history, guests)
     traced = {who: len(history) for who in guests[1::2]}
-    lines += [f"trace room {rooms_of(history, who)[-1]}\n" for who in traced]
+    lines = [f"trace room {rooms_of(history, who)[-1]}\n" for who in traced]
     for who in guests[::4]:
         stage = max(who[0], 1)
         lines.append(f"trace room {rooms_of(history[:stage], who)[-1]} after arrival {stage}\n")
         traced.setdefault(who, stage)
-    return script_of(history) + "".join(lines), tags, traced
+    return script + "".join(lines), tags, traced
 
 
 def check_picture(history, guests):

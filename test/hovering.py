@@ -1,22 +1,17 @@
 #!/usr/bin/env python3
 """Checks in Chromium what hovering over the cards gives."""
-import os
-import shutil
-import sys
-from pathlib import Path
-
-from devtools import Browser
+from browser import Browser
 from reference import description_of, script_of
+from timing import HALF_LENGTHS, SCENE, STILL, loop_length, scene_start
 from viewer import HOUR, Picture
 
-# Times are in seconds. A step is shorter than a card takes to fade in, and never lands on its ends.
+# A step is shorter than a card takes to fade in, and never lands on its ends.
 STEP, OFFSET = 0.2, 0.05
-ARRIVAL, LAST_STILL, LONGER_HALF = 16, 8, 6.8
 
 
 def check_before_the_walks(browser):
     picture = Picture(browser, "five guests\nfollow guest 1\nfollow arrival 1 guest 2")
-    picture.wait(5)
+    picture.wait(scene_start(1) + 1)
     assert browser.evaluate("cardsShowing().map(tooltipsOver)") == [["room 1"], []]
 
 
@@ -34,30 +29,27 @@ def check_hovers(picture, seconds=STEP, may_be_silent=False):
 
 
 def check_every_picture(browser, history, guests):
-    script = script_of(history) + "".join(f"follow {description_of(history, who)}\n" for who in guests)
+    script = script_of(history)
+    script += "".join(f"follow {description_of(history, who)}\n" for who in guests)
     for stage in range(len(history) + 1):
         check_hovers(Picture(browser, script, "--after", str(stage)))
 
     # The whole loop, and its first arrival again.
     looping = Picture(browser, script)
-    browser.evaluate(f"picture.setCurrentTime({OFFSET})")
-    check_hovers(looping, ARRIVAL * (len(history) + 1) + LAST_STILL)
+    looping.seek(OFFSET)
+    check_hovers(looping, loop_length(history) + STILL + SCENE)
 
     # The stepping picture gives nothing while an arrival plays.
     stepping = Picture(browser, script, "--steps")
     for _ in range(2 * len(history)):
         check_hovers(stepping)
         stepping.click(stepping.next)
-        check_hovers(stepping, LONGER_HALF, may_be_silent=True)
+        check_hovers(stepping, max(HALF_LENGTHS), may_be_silent=True)
         stepping.wait(HOUR)
     for _ in range(2 * len(history)):
         check_hovers(stepping)
         stepping.click(stepping.back)
 
-
-if not shutil.which("chromium"):
-    Path(os.environ["SKIP_FILE"]).write_text("Chromium isn't installed")
-    sys.exit()
 
 with Browser() as chromium:
     check_before_the_walks(chromium)

@@ -1,5 +1,4 @@
-// Runs inside a picture, for browser.py. It stops the animation at each of `times`, and then
-// replaces the picture with what it saw, as JSON. stepping.py adds it later, and calls its functions.
+// Functions that measure what a picture shows. viewer.py runs this inside each one that it opens.
 const picture = document.documentElement;
 
 // Text is measured in whole pixels, so a wide picture mustn't be shrunk to fit the window.
@@ -94,8 +93,7 @@ function hovers() {
   }));
 }
 
-function frameAt(time) {
-  picture.setCurrentTime(time);
+function frame() {
   const guests = showing(".guest");
   const paths = showing("path[stroke-dasharray]");
   const cardTexts = cardsShowing().flatMap(card => [...card.querySelectorAll("text")]);
@@ -116,11 +114,3 @@ function frameAt(time) {
     spilled: showing(".door, .fold").filter(part => !fitsItsPlate(part)).map(textsOn),
   };
 }
-
-function report() {
-  picture.pauseAnimations();
-  picture.textContent = JSON.stringify(times.map(frameAt));
-}
-
-// The animation only starts once the load event is over.
-addEventListener("load", () => setTimeout(report));

@@ -84,6 +84,13 @@ def script_of(history):
     return "".join(f"{k or 'endlessly many'} {kind}\n" for kind, k in history)
 
 
+def following(history, guests):
+    """A script of these arrivals that follows these guests, and the tag that it gives each."""
+    tags = {guest: f"T{at}" for at, guest in enumerate(guests)}
+    lines = [f"follow {description_of(history, who)} as {tag}\n" for who, tag in tags.items()]
+    return script_of(history) + "".join(lines), tags
+
+
 def any_history(rng, sizes):
     kinds = [rng.choice(["guests", "buses", "endless"]) for _ in range(rng.randint(1, 5))]
     return [("buses", None) if kind == "endless" else (kind, rng.choice(sizes)) for kind in kinds]

@@ -1,19 +1,13 @@
 #!/usr/bin/env python3
 """Clicks through the stepping picture in Chromium, and checks what a class would see at each stop."""
-import os
 import random
-import shutil
-import sys
 import time
-from pathlib import Path
 
-from devtools import Browser
-from reference import guest_in, description_of, rooms_of, script_of, texts_for
+from browser import Browser
+from reference import following, guest_in, rooms_of, texts_for
+from timing import HALF_LENGTHS, HALF_WALKS, HALFWAY
 from viewer import FRAME, HOUR, Picture
 
-# The seconds into each half of an arrival: just before anyone reaches a door, after everyone has,
-# and its end.
-HALVES = [(4.7, 5.1, 5.2), (1.7, 5.4, 6.8)]
 CORRIDOR_Y = 196
 
 # The title's and the subtitle's baselines, each with the top and the bottom of its band.
@@ -57,7 +51,7 @@ def top_cards(frame):
 
 def play_on(picture, stop, history, tags):
     """Clicks Next at this stop, and then both buttons' places while the guests walk."""
-    before_arrivals, after_walks, end = HALVES[stop % 2]
+    before_arrivals, after_walks = HALF_WALKS[stop % 2]
     cards = top_cards(picture.frame())
     picture.click(picture.next)
     picture.wait(before_arrivals)
@@ -67,14 +61,12 @@ def play_on(picture, stop, history, tags):
     picture.wait(after_walks - before_arrivals)
     check_doors(picture.frame(), stop + 1, history, tags)
     assert picture.stop() > 2 * len(history)
-    picture.wait(end - after_walks)
+    picture.wait(HALF_LENGTHS[stop % 2] - after_walks)
 
 
 def check_stepping(browser, history, guests):
     """Goes to the end, back to the start, and then on with a step back after each two forward."""
-    tags = {guest: f"T{at}" for at, guest in enumerate(guests)}
-    script = script_of(history)
-    script += "".join(f"follow {description_of(history, who)} as {tag}\n" for who, tag in tags.items())
+    script, tags = following(history, guests)
     looks = {
         2 * stage: Picture(browser, script, "--after", str(stage)).pixels()
         for stage in range(len(history) + 1)
@@ -150,12 +142,8 @@ def check_real_time(browser):
     while picture.stop() != 1:
         assert time.monotonic() < clicked + 60
         time.sleep(0.1)
-    assert time.monotonic() > clicked + HALVES[0][-1] - 0.2
+    assert time.monotonic() > clicked + HALFWAY - 0.2
 
-
-if not shutil.which("chromium"):
-    Path(os.environ["SKIP_FILE"]).write_text("Chromium isn't installed")
-    sys.exit()
 
 with Browser() as chromium:
     arrivals = [("guests", 5), ("buses", None), ("buses", 3)]

@@ -20,6 +20,9 @@ class Picture:
         browser.evaluate(Path(__file__).with_name("measure.js").read_text())
         browser.evaluate("new Promise(requestAnimationFrame).then(() => picture.pauseAnimations())")
 
+    def seek(self, time):
+        self.browser.evaluate(f"picture.setCurrentTime({time})")
+
     def wait(self, seconds):
         self.browser.evaluate(f"picture.setCurrentTime(picture.getCurrentTime() + {seconds})")
 
@@ -28,7 +31,12 @@ class Picture:
         self.wait(FRAME)
 
     def frame(self):
-        return self.browser.evaluate("frameAt(picture.getCurrentTime())")
+        """What's showing now, as measure.js reports it."""
+        return self.browser.evaluate("frame()")
+
+    def frame_at(self, time):
+        self.seek(time)
+        return self.frame()
 
     def buttons(self):
         return self.browser.evaluate("buttons()")
