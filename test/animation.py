@@ -10,6 +10,7 @@ from frames import SVG, end_of, is_hidden, keys_of, origin, points_on, shown_gro
 from frames import visible
 from reference import any_history, description_of, following, guest_in, hotel, moved, rooms_of
 from reference import script_of, seated, texts_for
+from timing import BEFORE_FOLDING, BEFORE_WALKS, HALF_LENGTHS, SCENE
 
 FLOOR_Y = 412
 TRAIL_HEIGHT = 24
@@ -18,19 +19,15 @@ SHOWN_BUSES, SHOWN_SEATS = 4, 12
 DOORWAY, DISTANT_GUEST = "#3b2d4a", "#9d97b8"
 DOTS = "[@stroke='#ffcf4a'][@stroke-width='4']"
 
-# Times in an arrival's scene, while the corridor is unfolded.
-BEFORE_WALKS, AFTER_WALKS = 0.2, 0.9
-SECOND = 1 / 12
-
 
 def texts_on(drawing):
     return [text.text for text in drawing.iter(SVG + "text")]
 
 
-def guests_in_corridor(scene, fraction):
+def guests_in_corridor(scene, time):
     return sorted(
         (x, texts_on(drawing))
-        for kind, x, y, drawing in visible(scene, fraction)
+        for kind, x, y, drawing in visible(scene, time)
         if kind == "guest" and y == FLOOR_Y
     )
 
@@ -59,8 +56,8 @@ def corridor_for(history, stages, tags):
     return parts
 
 
-def walls(scene, fraction):
-    parts = [part for part in visible(scene, fraction) if part[0] != "guest"]
+def walls(scene, time):
+    parts = [part for part in visible(scene, time) if part[0] != "guest"]
     return sorted(parts, key=lambda part: part[1])
 
 
@@ -72,12 +69,12 @@ def middle_of(part):
     return int(part.find(SVG + "text")[0].get("x"))
 
 
-def check_corridor(scene, fraction, history, tags, parts, is_halfway=False):
+def check_corridor(scene, time, history, tags, parts, is_halfway=False):
     """Goes along the corridor, and expects the right guest, and only them, at each door. Halfway
     through the last arrival, its newcomers are at none."""
     inside = len(history) - is_halfway
     expected = []
-    for (kind, x, _, drawing), (first, last) in zip(walls(scene, fraction), parts, strict=True):
+    for (kind, x, _, drawing), (first, last) in zip(walls(scene, time), parts, strict=True):
         assert kind == ("door" if first == last else "fold")
         if kind == "fold":
             check_number(lines_on(drawing), last - first + 1, most_digits=18)
@@ -86,15 +83,15 @@ def check_corridor(scene, fraction, history, tags, parts, is_halfway=False):
         if (guest := guest_in(history, first))[0] <= inside:
             expected.append((x + middle_of(drawing), texts_for(history, guest, tags)))
 
-    assert guests_in_corridor(scene, fraction) == expected
+    assert guests_in_corridor(scene, time) == expected
     shown_tags = {texts[1] for _, texts in expected if len(texts) > 1}
     assert shown_tags == {tag for guest, tag in tags.items() if guest[0] <= inside}
 
 
-def check_no_jump(scene, fraction, still):
+def check_no_jump(scene, time, still):
     """At one of its ends, a scene has the guests, doors and folds of the still beside it."""
-    assert guests_in_corridor(scene, fraction) == guests_in_corridor(still, 0)
-    shown = [(kind, x, lines_on(drawing)) for kind, x, _, drawing in walls(scene, fraction)]
+    assert guests_in_corridor(scene, time) == guests_in_corridor(still, 0)
+    shown = [(kind, x, lines_on(drawing)) for kind, x, _, drawing in walls(scene, time)]
     assert all((kind, x, lines_on(drawing)) in shown for kind, x, _, drawing in walls(still, 0))
 
 
@@ -170,13 +167,13 @@ def check_walks(scene, history, tags, parts):
             continue
 
         (_, departs, arrives, _), progress = keys_of(motion)
-        assert progress == [0, 0, 1, 1] and BEFORE_WALKS < departs < arrives < AFTER_WALKS
+        assert progress == [0, 0, 1, 1] and BEFORE_WALKS < departs < arrives < BEFORE_FOLDING
         (hops if start[1] == FLOOR_Y else climbs).add((departs, arrives))
         assert not is_hidden(group, (departs + arrives) / 2)
 
         across, down = end_of(motion.get("path"))
-        x, y = origin(group, AFTER_WALKS)
-        seen = [not is_hidden(group, time) for time in [BEFORE_WALKS, AFTER_WALKS]]
+        x, y = origin(group, BEFORE_FOLDING)
+        seen = [not is_hidden(group, time) for time in [BEFORE_WALKS, BEFORE_FOLDING]]
         walks.append((start, (x + across, y + down), *seen, texts_on(group)))
         if len(texts_on(group)) > 1:
             routes.append((start, motion.get("path"), departs, arrives))
@@ -200,8 +197,8 @@ def abridged(text):
     return re.sub(r"\d{1,3}(,\d{3}){9,}", shorten, text)
 
 
-def lines_in(scene, fraction):
-    shown = shown_groups(scene, fraction)
+def lines_in(scene, time):
+    shown = shown_groups(scene, time)
     return [text.text or "" for _, _, group in shown for text in group.findall(SVG + "text")]
 
 
@@ -216,7 +213,7 @@ def check_formulas(still, scene, history):
 
     moving, seating = re.findall(r"forward +(.*)\n +(.*)", rules)[-1]
     captions = {abridged(f"1. {moving}"), abridged(f"2. {seating}")}
-    assert captions <= set(lines_in(scene, AFTER_WALKS))
+    assert captions <= set(lines_in(scene, BEFORE_FOLDING))
 
 
 def is_card(group):
@@ -289,7 +286,7 @@ def check_scene_cards(scene, stage, history, tags, traced):
         [([fade], card)] = newer
         (_, starts, ends, _), opacity = keys_of(fade)
         assert opacity == [0, 0, 1, 1]
-        assert arrivals[tag] <= starts <= ends <= arrivals[tag] + SECOND, (arrivals[tag], starts)
+        assert arrivals[tag] <= starts <= ends <= arrivals[tag] + 1, (arrivals[tag], starts)
         check_card(card, stage, history, guest, tag, traced.get(guest))
 
 
@@ -365,35 +362,35 @@ def half_of(scene, half):
     return alone
 
 
-def distant_outlines(scene, fraction, paint):
+def distant_outlines(scene, time, paint):
     """The paths with this paint that are showing in the endless end, even while people walk."""
     return [
         path.get("d")
         for part in scene.findall(SVG + "g")
         if part.find(f".//{SVG}path{paint}") is not None
-        for _, _, group in shown_groups(part, fraction)
+        for _, _, group in shown_groups(part, time)
         if not group.get("class")
         for path in group.findall(f"{SVG}path{paint}")
     ]
 
 
-def distant_paths(scene, fraction, color):
+def distant_paths(scene, time, color):
     """For each outline in these paths of the endless end, how far along the corridor it starts."""
-    outlines = distant_outlines(scene, fraction, f"[@fill='{color}']")
+    outlines = distant_outlines(scene, time, f"[@fill='{color}']")
     return [float(start) for start in re.findall(r"M([\d.]+) [\d.]+L", "".join(outlines))]
 
 
-def distant_doors(scene, fraction):
+def distant_doors(scene, time):
     """Where each distant door starts, and the places in that list of those that have a guest."""
-    doors = distant_paths(scene, fraction, DOORWAY)
-    guests = distant_paths(scene, fraction, DISTANT_GUEST)
+    doors = distant_paths(scene, time, DOORWAY)
+    guests = distant_paths(scene, time, DISTANT_GUEST)
     return doors, {bisect.bisect(doors, x) - 1 for x in guests}
 
 
-def check_distance(scene, fraction, arrival, first):
+def check_distance(scene, time, arrival, first):
     """Expects a guest at just the distant doors whose rooms have one. If the nearer half would have
     nobody, the second door has dots and the third is the next room that has a guest."""
-    doors, taken = distant_doors(scene, fraction)
+    doors, taken = distant_doors(scene, time)
     rooms = dict(enumerate(range(first, first + len(doors))))
     is_skipping = all(guest_in([arrival], first + at)[0] for at in range(len(doors) // 2))
     if is_skipping:
@@ -402,7 +399,7 @@ def check_distance(scene, fraction, arrival, first):
         rooms = {at: next_taken + at - 2 for at in range(2, len(doors))}
     assert taken == {at for at, room in rooms.items() if not guest_in([arrival], room)[0]}
     assert min(taken) < len(doors) // 2
-    assert len(distant_outlines(scene, fraction, DOTS)) == is_skipping
+    assert len(distant_outlines(scene, time, DOTS)) == is_skipping
 
 
 def check_distance_in_loop(scene, arrival, first):
@@ -412,9 +409,9 @@ def check_distance_in_loop(scene, arrival, first):
     (_, all_moved), (last_departs, _) = min(walks), max(walks)
     for step in range(9):
         check_distance(scene, all_moved + (last_departs - all_moved) * step / 8, arrival, first)
-    for fraction in [BEFORE_WALKS, AFTER_WALKS]:
-        doors, taken = distant_doors(scene, fraction)
-        assert len(taken) == len(doors) and not distant_outlines(scene, fraction, DOTS)
+    for time in [BEFORE_WALKS, BEFORE_FOLDING]:
+        doors, taken = distant_doors(scene, time)
+        assert len(taken) == len(doors) and not distant_outlines(scene, time, DOTS)
 
 
 def check_halfway(stop, stage, history, tags, traced):
@@ -456,10 +453,10 @@ def check_steps(script, picture, history, tags, traced):
         check_halfway(halfway, stage, history, tags, traced)
         first, second = half_of(scene, 0), half_of(scene, 1)
         check_no_jump(first, 0, before)
-        check_no_jump(second, 1, after)
-        for half, fraction in [(first, 1), (second, 0)]:
-            assert guests_in_corridor(half, fraction) == guests_in_corridor(halfway, 0)
-            distant = distant_paths(half, fraction, DISTANT_GUEST)
+        check_no_jump(second, HALF_LENGTHS[1], after)
+        for half, time in [(first, HALF_LENGTHS[0]), (second, 0)]:
+            assert guests_in_corridor(half, time) == guests_in_corridor(halfway, 0)
+            distant = distant_paths(half, time, DISTANT_GUEST)
             assert distant == distant_paths(halfway, 0, DISTANT_GUEST)
 
 
@@ -491,14 +488,14 @@ def check_picture(history, guests):
     for stage, scene in enumerate(scenes[1::2], 1):
         parts = corridor_for(history, [stage - 1, stage], tags)
         check_corridor(scene, BEFORE_WALKS, history[:stage - 1], tags, parts)
-        check_corridor(scene, AFTER_WALKS, history[:stage], tags, parts)
+        check_corridor(scene, BEFORE_FOLDING, history[:stage], tags, parts)
         check_walks(scene, history[:stage], tags, parts)
         check_distance_in_loop(scene, history[stage - 1], parts[-1][1] + 1)
         check_scene_cards(scene, stage, history, tags, traced)
         check_cards_are_clear(scene)
         check_formulas(scenes[2 * stage], scene, history[:stage])
         check_no_jump(scene, 0, scenes[2 * stage - 2])
-        check_no_jump(scene, 1, scenes[2 * stage])
+        check_no_jump(scene, SCENE, scenes[2 * stage])
 
 
 rng = random.Random(1924)
@@ -531,4 +528,5 @@ check_picture([("guests", 5), ("buses", 3), ("buses", None)] * 3, [(0, 1, 1), (8
 # Five guests free only five rooms, so at second 10, halfway through their scene, no distant door is
 # empty.
 five = xml.fromstring(hotel("five guests", "draw")).findall(SVG + "g")[1]
-assert len(distant_paths(five, 0.5, DISTANT_GUEST)) == 2 * len(distant_paths(five, 0.5, DOORWAY)) > 0
+outlines, doors = (distant_paths(five, SCENE / 2, color) for color in [DISTANT_GUEST, DOORWAY])
+assert len(outlines) == 2 * len(doors) > 0
