@@ -75,3 +75,7 @@ def visible(scene, time):
     """Each door, fold and guest that's showing at this time, with where it is."""
     shown = shown_groups(scene, time)
     return [(group.get("class"), x, y, group) for x, y, group in shown if group.get("class")]
+
+
+def texts_on(drawing):
+    return [text.text for text in drawing.iter(SVG + "text")]
