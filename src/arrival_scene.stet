@@ -5,7 +5,7 @@ import ./arrivals { Arrival }
 import ./cast
 import ./corridor { Slot, Span }
 import ./diagonals { Ticket }
-import ./distance
+import ./distance { Crowd }
 import ./film { Film }
 import ./formula { Positive }
 import ./motion { Curve, Key, Scene }
@@ -67,7 +67,7 @@ pub fn draw(plan: Film, stage: Int, scene: Scene) -> Html {
   Html.join([
     captions(plan, stage, scene),
     walls(corridors, scene),
-    distant_moved(arrival, corridors.open, scene),
+    moved_crowd(arrival, corridors.open, scene),
     vehicles(plan, arrival, stage, scene),
     people(plan, stage, corridors, scene),
   ])
@@ -81,14 +81,9 @@ pub fn draw_halfway(plan: Film, stage: Int) -> Html {
   arrival = plan.history[stage - 1]
   rule = wording.rule(arrival)
   corridors = corridors_for(plan, stage)
+  crowd = Crowd.moved_for(arrival)
   parts = corridors.open.map(slot => {
-    part = if slot.part is :rest(_) {
-      scenery.rest(slot.span.width, distant_halfway(arrival, slot))
-    } else {
-      scenery.corridor_part(slot.part, slot.span.width)
-    }
-
-    placed(slot.span.left, 0, part)
+    placed(slot.span.left, 0, scenery.corridor_part(slot.part, slot.span.width, crowd))
   })
 
   waiting = street.draw(arrival, scenery.group_color(stage))
@@ -108,6 +103,8 @@ pub fn draw_halfway(plan: Film, stage: Int) -> Html {
 }
 
 fn appearing(time: Int) -> List<Key> { [(time - fade_duration, 0.0), (time, 1.0)] }
+
+fn disappearing(time: Int) -> List<Key> { [(time - fade_duration, 1.0), (time, 0.0)] }
 
 fn heading(plan: Film, stage: Int, rule: Rule) -> Html {
   title = plan.about_arrival(stage, "Arrival {stage} of {plan.history.size}:")
@@ -163,30 +160,28 @@ fn moving_part(slot: Slot, spans: [(Int, Span)], opacity: [Key], scene: Scene) -
   home = slot.span
   slide = scene.slide(spans.map(((time, span)) => (time, F64(span.left - home.left))))
   stretch = scene.stretch(spans.map(((time, span)) => (time, F64(span.width) / F64(home.width))))
-
-  // The guests in the distance leave their doors too, and `distant_moved` shows where they get to.
-  away = scene.fade([
-    (moving_time, 1.0),
-    (moving_time + fade_duration, 0.0),
-    (last_seating_time, 0.0),
-    (folding_time, 1.0),
-  ])
-  part = scenery.corridor_part(slot.part, home.width, away)
+  part = scenery.corridor_part(slot.part, home.width, :everyone, crowd_fade(:everyone, scene))
   placed(home.left, 0, "{slide}{stretch}{scene.fade(opacity)}{part}")
 }
 
-// The guests at the doors of the corridor's endless end, once those inside have moved.
-fn distant_halfway(arrival: Arrival, rest: Slot, fade: Html = "") -> Html {
-  width = rest.span.width
-  doorways = distance.doorways(arrival, rest.part.first_room(), scenery.distant_door_count(width))
-  scenery.distant_guests(width, doorways, fade)
+// This goes over the endless end, whose own crowd is hidden while it shows.
+fn moved_crowd(arrival: Arrival, open: [Slot], scene: Scene) -> Html {
+  rest = open[open.size - 1]
+  crowd = Crowd.moved_for(arrival)
+  fade = crowd_fade(crowd, scene)
+  guests = scenery.distant_guests(rest.part.first_room(), rest.span.width, crowd, fade)
+  placed(rest.span.left, 0, guests)
 }
 
-// Those guests are shown from when they've moved until the newcomers join them.
-fn distant_moved(arrival: Arrival, open: [Slot], scene: Scene) -> Html {
-  rest = open[open.size - 1]
-  fade = scene.fade(appearing(moved_time) + [(last_seating_time, 1.0), (folding_time, 0.0)])
-  placed(rest.span.left, 0, distant_halfway(arrival, rest, fade))
+// The guests in the distance leave their doors and reach their new ones when the others do. As the
+// newcomers join them, the one crowd fades into the other.
+fn crowd_fade(crowd: Crowd, scene: Scene) -> Html {
+  (moving, once_moved) = match crowd {
+    :everyone => (disappearing(moving_time + fade_duration), 0.0)
+    :moved_for(_) => (appearing(moved_time), 1.0)
+  }
+
+  scene.fade(moving + [(last_seating_time, once_moved), (folding_time, 1.0 - once_moved)])
 }
 
 fn vehicles(plan: Film, arrival: Arrival, stage: Int, scene: Scene) -> Html {
@@ -254,7 +249,7 @@ fn people(plan: Film, stage: Int, corridors: Corridors, scene: Scene) -> Html {
     drawn = walker(plan.person(walk.guest), start, end, way, departs, arrives, scene)
     if plan.stars.find_where(star => star.guest == walk.guest) is some(at) {
       stars.push(drawn)
-      shown = appearing(departs) + [(folding_time - fade_duration, 1.0), (folding_time, 0.0)]
+      shown = appearing(departs) + disappearing(folding_time)
       trails.push(trail(start, way, scene.fade(shown)))
       cards[at] = changing_card(cards[at], new_cards[at], arrives, scene)
     } else {

@@ -1,9 +1,19 @@
-// What's seen at the endless end's doors once the guests inside have moved, before newcomers come.
+// Who is seen at the doors of the corridor's endless end.
 import ./arrivals { Arrival }
 import ./formula { Positive }
 
 // `skipped` stands for a run of free rooms that's too long to show.
 pub type Doorway = taken | free | skipped
+
+// Every door is taken, or else the guests inside have moved for an arrival that hasn't come in yet.
+pub type Crowd = everyone | moved_for(Arrival)
+
+pub fn Crowd.doorways(self, first: Positive, count: Size) -> List<Doorway> {
+  match self {
+    :everyone => List.filled(count, Doorway.taken)
+    :moved_for(arrival) => doorways(arrival, first, count)
+  }
+}
 
 spec fn is_taken(arrival: Arrival, room: Int) -> Bool {
   any before: Positive { arrival.moved(before.value()) == room }
@@ -16,8 +26,8 @@ spec fn show_rooms(row: [Doorway], arrival: Arrival, first: Int) -> Bool {
   }
 }
 
-// The `count` doorways from room `first` on. The farther half are too small to make out, so if the
-// nearer half would have nobody, they skip to the next guest.
+// The `count` doorways from room `first` on, once the guests inside have moved. The farther half
+// are too small to make out, so if the nearer half would have nobody, they skip to the next guest.
 pub fn doorways(arrival: Arrival, first: Positive, count: Size) -> List<Doorway> {
   require count >= 6
   claim result.size == count

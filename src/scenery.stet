@@ -2,7 +2,7 @@
 import big
 import markup
 import ./corridor { Part }
-import ./distance { Doorway }
+import ./distance { Crowd }
 import ./formula { Positive, positive }
 import ./numbers
 
@@ -51,16 +51,13 @@ fn name_flag(name: Str) -> Html {
     """
 }
 
-// Draws a part of the corridor from x = 0 to `width`. `distant_motion` animates the guests who are
-// seen in the distance.
-pub fn corridor_part(part: Part, width: Int, distant_motion: Html = "") -> Html {
+// Draws a part of the corridor from x = 0 to `width`. The endless end has `crowd` at its doors, and
+// `fade` animates them.
+pub fn corridor_part(part: Part, width: Int, crowd: Crowd = :everyone, fade: Html = "") -> Html {
   match part {
     :door(room) => "<g class=\"door\">{door(room, width)}</g>"
     :fold(first, last) => "<g class=\"fold\">{fold(last.sub(first).add_int(1), width)}</g>"
-    :rest(_) => {
-      everyone = List.filled(distant_door_count(width), Doorway.taken)
-      rest(width, distant_guests(width, everyone, distant_motion))
-    }
+    :rest(first) => rest(width, distant_guests(first, width, crowd, fade))
   }
 }
 
@@ -143,13 +140,13 @@ fn distant_doors(depth: Int) -> List<(F64, F64)> {
   doors
 }
 
-pub fn distant_door_count(width: Int) -> Size { distant_doors(distant_depth(width)).size }
-
-// Whoever is in these doorways of a `rest` of this width. `motion` animates them.
-pub fn distant_guests(width: Int, doorways: [Doorway], motion: Html = "") -> Html {
+// This crowd, at the doors of an endless end that starts with room `first`. `fade` animates them.
+pub fn distant_guests(first: Positive, width: Int, crowd: Crowd, fade: Html) -> Html {
   depth = distant_depth(width)
+  doors = distant_doors(depth)
+  doorways = crowd.doorways(first, doors.size)
   var people = "", dots = List<Html>()
-  for at, (near, far) in distant_doors(depth) {
+  for at, (near, far) in doors {
     match doorways[at] {
       :taken => people.add(
         arch(depth, near, far, 0.6, 0.0, 33.0) + arch(depth, near, far, 0.34, 35.0, 52.0)
@@ -166,11 +163,11 @@ pub fn distant_guests(width: Int, doorways: [Doorway], motion: Html = "") -> Htm
     }
   }
 
-  "<g>{motion}<path d=\"{people}\" fill=\"#9d97b8\"/>{dots}</g>"
+  "<g>{fade}<path d=\"{people}\" fill=\"#9d97b8\"/>{dots}</g>"
 }
 
 // The corridor running on to a vanishing point, with these `distant_guests` at its doors.
-pub fn rest(width: Int, people: Html) -> Html {
+fn rest(width: Int, people: Html) -> Html {
   depth = distant_depth(width)
   doors =
     distant_doors(depth).map(((near, far)) => arch(depth, near, far, 0.78, 0.0, 112.0)).join("")
