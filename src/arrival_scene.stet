@@ -1,105 +1,58 @@
 // The scene in which one arrival comes in. It starts just as the still before it looks, and ends
 // as the next one does.
 import markup
-import ./arrivals { Arrival }
-import ./cast
 import ./corridor { Slot, Span }
-import ./diagonals { Ticket }
 import ./distance { Crowd }
 import ./film { Film }
-import ./formula { Positive }
-import ./motion { Curve, Key, Scene }
+import ./motion { Key, Scene }
 import ./panels { Sentence }
-import ./scenery { floor_y, placed }
+import ./scenery { placed }
+import ./staging { Corridors, Staging, Trip, drive_distance }
 import ./street
-import ./walks { Walk }
+import ./timeline {
+  fade_duration, folding_time, halfway_time, last_seating_time, length, moved_time, moving_time,
+  seating_time, unfolded_time,
+}
 import ./wording { Rule }
 
-// The corridor unfolds, the guests inside all move at once, the newcomers follow in order, and
-// then the corridor folds up again.
-const unfolded_time = 1400
-const moving_time = 2800
-const moved_time = 4800
-const seating_time = 5800
-const last_seating_time = 9000
-const folding_time = 10_800
-pub const length = 12_000
-
-// The guests inside have moved and their cards say so, and the newcomers' formula is about to show.
-pub const halfway_time = 5200
-
-const seating_duration = 1200
-const fade_duration = 300
-const drive_distance = 160.0
-
-// How far a walker's feet stay from the cards, as they pass to the left of them and above them.
-const gap_beside_cards = 30
-const gap_above_cards = 6
-
-// The corridor while people walk (`open`), and as it is before and after.
-data Corridors {
-  before: List<Slot>,
-  open: List<Slot>,
-  after: List<Slot>,
-  spans_before: List<Span>,
-  spans_after: List<Span>,
-}
-
-fn corridors_for(plan: Film, stage: Int) -> Corridors {
-  before = plan.slots(stage - 1, stage - 1)
-  open = plan.slots(stage - 1, stage)
-  after = plan.slots(stage, stage)
-  Corridors {
-    spans_before: corridor.squeezed(open, before),
-    spans_after: corridor.squeezed(open, after),
-    before,
-    open,
-    after,
-  }
-}
-
-// Draws the arrival that leads to this stage.
-pub fn draw(plan: Film, stage: Int, scene: Scene) -> Html {
-  require 1 <= stage <= plan.history.size
-
-  arrival = plan.history[stage - 1]
-  corridors = corridors_for(plan, stage)
+pub fn draw(plan: Film, staged: Staging, scene: Scene) -> Html {
   Html.join([
-    captions(plan, stage, scene),
-    walls(corridors, scene),
-    moved_crowd(arrival, corridors.open, scene),
-    vehicles(plan, arrival, stage, scene),
-    people(plan, stage, corridors, scene),
+    captions(plan, staged, scene),
+    walls(staged.corridors, scene),
+    moved_crowd(staged, scene),
+    vehicles(plan, staged, driving(scene)),
+    changing_cards(plan, staged, scene),
+    dotted_paths(staged.trips, scene),
+    walkers(plan, staged.trips, scene),
   ])
 }
 
 // What that scene shows at `halfway_time`. It has nothing that's only hidden then, since hovering
 // over a hidden card would give its room away.
-pub fn draw_halfway(plan: Film, stage: Int) -> Html {
-  require 1 <= stage <= plan.history.size
-
-  arrival = plan.history[stage - 1]
-  rule = wording.rule(arrival)
-  corridors = corridors_for(plan, stage)
-  crowd = Crowd.moved_for(arrival)
-  parts = corridors.open.map(slot => {
+pub fn draw_halfway(plan: Film, staged: Staging) -> Html {
+  rule = wording.rule(staged.arrival)
+  crowd = Crowd.moved_for(staged.arrival)
+  parts = staged.corridors.open.map(slot => {
     placed(slot.span.left, 0, scenery.corridor_part(slot.part, slot.span.width, crowd))
   })
 
-  waiting = street.draw(arrival, scenery.group_color(stage))
-  (old_cards, new_cards) = (plan.cards(stage - 1), plan.cards(stage))
-  cards: List<Html> = List.filled_by(plan.stars.size, at => {
-    if plan.stars[at].guest.first_stage() < stage { new_cards[at] } else { old_cards[at] }
-  })
+  new_cards = plan.cards(staged.stage)
+  var cards = plan.cards(staged.stage - 1), paths = List<Html>(), standing = List<Html>()
+  for trip in staged.trips {
+    is_over = trip.arrives <= halfway_time
+    spot = if is_over { trip.end } else { trip.start }
+    if spot.is_seen {
+      standing.push(placed(spot.x, spot.y, plan.person(trip.guest)))
+    }
 
-  Html.join([
-    heading(plan, stage, rule),
-    moving_caption(rule),
-    Html.join(parts),
-    placed(plan.lower_left(), film.lower_top, waiting),
-    Html.join(cards),
-    people_halfway(plan, stage, corridors),
-  ])
+    if is_over and trip.star is some(at) {
+      cards[at] = new_cards[at]
+      paths.push(dotted_path(trip))
+    }
+  }
+
+  title = heading(plan, staged.stage, rule)
+  "{title}{moving_caption(rule)}{parts}{vehicles(plan, staged)}{cards}{paths}{standing}"
 }
 
 fn appearing(time: Int) -> List<Key> { [(time - fade_duration, 0.0), (time, 1.0)] }
@@ -115,8 +68,8 @@ fn moving_caption(rule: Rule) -> Html {
   panels.line("1. {rule.moving}", film.margin, 168, 24, scenery.paper, 490)
 }
 
-fn captions(plan: Film, stage: Int, scene: Scene) -> Html {
-  rule = wording.rule(plan.history[stage - 1])
+fn captions(plan: Film, staged: Staging, scene: Scene) -> Html {
+  (stage, rule) = (staged.stage, wording.rule(staged.arrival))
   seating = panels.line("2. {rule.seating}", 560, 168, 24, scenery.group_color(stage), 1010)
   """
     {heading(plan, stage, rule)}
@@ -165,9 +118,9 @@ fn moving_part(slot: Slot, spans: [(Int, Span)], opacity: [Key], scene: Scene) -
 }
 
 // This goes over the endless end, whose own crowd is hidden while it shows.
-fn moved_crowd(arrival: Arrival, open: [Slot], scene: Scene) -> Html {
-  rest = open[open.size - 1]
-  crowd = Crowd.moved_for(arrival)
+fn moved_crowd(staged: Staging, scene: Scene) -> Html {
+  rest = staged.corridors.open[staged.corridors.open.size - 1]
+  crowd = Crowd.moved_for(staged.arrival)
   fade = crowd_fade(crowd, scene)
   guests = scenery.distant_guests(rest.part.first_room(), rest.span.width, crowd, fade)
   placed(rest.span.left, 0, guests)
@@ -184,80 +137,27 @@ fn crowd_fade(crowd: Crowd, scene: Scene) -> Html {
   scene.fade(moving + [(last_seating_time, once_moved), (folding_time, 1.0 - once_moved)])
 }
 
-fn vehicles(plan: Film, arrival: Arrival, stage: Int, scene: Scene) -> Html {
+// The buses or the sidewalk. `animation` moves them.
+fn vehicles(plan: Film, staged: Staging, animation: Html = "") -> Html {
+  drawing = street.draw(staged.arrival, scenery.group_color(staged.stage))
+  placed(plan.lower_left(), film.lower_top, "{animation}{drawing}")
+}
+
+fn driving(scene: Scene) -> Html {
   slide = scene.slide([(0, drive_distance), (unfolded_time, 0.0)])
   fade = scene.fade([(0, 0.0), (unfolded_time, 1.0), (folding_time, 1.0), (length, 0.0)])
-  drawing = street.draw(arrival, scenery.group_color(stage))
-  placed(plan.lower_left(), film.lower_top, "{slide}{fade}{drawing}")
+  "{slide}{fade}"
 }
 
-// Where a walk starts or ends. `drift` is how far to the right of that it is at the nearer end of
-// the scene, and `is_seen_at_rest` whether someone there can be seen then.
-data Spot { x: Int, y: Int, is_seen: Bool, drift: F64, is_seen_at_rest: Bool }
-
-fn room_spot(room: Positive, open: [Slot], folded: [Slot], squeezed: [Span]) -> Spot {
-  at = corridor.find(open, room)
-  span = open[at].span
-  x = if open[at].part is :rest(_) { span.left + 40 } else { span.middle() }
-  Spot {
-    x,
-    y: floor_y,
-    is_seen: open[at].part is :door(_),
-    drift: F64(squeezed[at].middle() - x),
-    is_seen_at_rest: folded[corridor.find(folded, room)].part is :door(_),
-  }
-}
-
-// Where this walk starts and ends. `tickets` are those of the newcomers who can be seen waiting.
-fn ends_of(plan: Film, walk: Walk, corridors: Corridors, tickets: [Ticket]) -> (Spot, Spot) {
-  start = match walk.source {
-    :moved_from(room) => room_spot(room, corridors.open, corridors.before, corridors.spans_before)
-    :arrived(ticket) => {
-      (x, y) = street.spot(ticket)
-      Spot {
-        x: plan.lower_left() + x,
-        y: film.lower_top + y,
-        is_seen: tickets.has(ticket),
-        drift: drive_distance,
-        is_seen_at_rest: false,
-      }
-    }
+fn changing_cards(plan: Film, staged: Staging, scene: Scene) -> Html {
+  new_cards = plan.cards(staged.stage)
+  var cards = plan.cards(staged.stage - 1)
+  for trip in staged.trips {
+    at = trip.star else continue
+    cards[at] = changing_card(cards[at], new_cards[at], trip.arrives, scene)
   }
 
-  (start, room_spot(walk.room, corridors.open, corridors.after, corridors.spans_after))
-}
-
-// Everyone who walks, with the followed guests' paths and cards.
-fn people(plan: Film, stage: Int, corridors: Corridors, scene: Scene) -> Html {
-  tickets = street.shown_tickets(plan.history[stage - 1])
-  doors = corridor.doors(corridors.open)
-  all = walks.during_last(plan.history[..stage], doors, tickets)
-  whole_queue = all.sum(walk => turn_length(walk, doors))
-  new_cards = plan.cards(stage)
-  var cards = plan.cards(stage - 1)
-  var queue = 0, trails = List<Html>(), crowd = List<Html>(), stars = List<Html>()
-  for walk in all {
-    var departs = moving_time, arrives = moved_time
-    if walk.source is :arrived(_) {
-      departs = seating_time + (last_seating_time - seating_time) * queue / whole_queue
-      arrives = departs + seating_duration
-    }
-
-    queue += turn_length(walk, doors)
-    (start, end) = ends_of(plan, walk, corridors, tickets)
-    way = route(start, end, plan.cards_x())
-    drawn = walker(plan.person(walk.guest), start, end, way, departs, arrives, scene)
-    if plan.stars.find_where(star => star.guest == walk.guest) is some(at) {
-      stars.push(drawn)
-      shown = appearing(departs) + disappearing(folding_time)
-      trails.push(trail(start, way, scene.fade(shown)))
-      cards[at] = changing_card(cards[at], new_cards[at], arrives, scene)
-    } else {
-      crowd.push(drawn)
-    }
-  }
-
-  "{cards}{trails}{crowd}{stars}"
+  Html.join(cards)
 }
 
 // A card mustn't give the room away, so the new one only starts to cover the old once its guest is
@@ -270,62 +170,36 @@ fn changing_card(before: Html, after: Html, arrives: Int, scene: Scene) -> Html 
     """
 }
 
-// The guests inside at the ends of their walks, and the newcomers at the starts of theirs.
-fn people_halfway(plan: Film, stage: Int, corridors: Corridors) -> Html {
-  tickets = street.shown_tickets(plan.history[stage - 1])
-  var trails = List<Html>(), standing = List<Html>()
-  for walk in walks.during_last(plan.history[..stage], corridor.doors(corridors.open), tickets) {
-    (start, end) = ends_of(plan, walk, corridors, tickets)
-    has_moved = walk.source is :moved_from(_)
-    spot = if has_moved { end } else { start }
-    if spot.is_seen {
-      standing.push(placed(spot.x, spot.y, plan.person(walk.guest)))
-    }
-
-    if has_moved and plan.stars.any(star => star.guest == walk.guest) {
-      trails.push(trail(start, route(start, end, plan.cards_x())))
-    }
+fn dotted_paths(trips: [Trip], scene: Scene) -> Html {
+  var paths = List<Html>()
+  for trip in trips {
+    if trip.star is none { continue }
+    paths.push(dotted_path(trip, scene.fade(appearing(trip.departs) + disappearing(folding_time))))
   }
 
-  "{trails}{standing}"
+  Html.join(paths)
 }
 
-// Newcomers come in one by one, and those who are bound for a fold hurry.
-fn turn_length(walk: Walk, doors: [Positive]) -> Int {
-  if walk.source is :moved_from(_) { 0 } else if doors.has(walk.room) { 6 } else { 1 }
+// Shows where a followed guest goes.
+fn dotted_path(trip: Trip, fade: Html = "") -> Html {
+  placed(trip.start.x, trip.start.y - 24, """
+    {fade}<path d="{motion.path(trip.way)}" fill="none" stroke="#e8890c" stroke-width="4" stroke-linecap="round" stroke-dasharray="0 9"/>
+    """)
 }
 
-// Along the corridor that's a hop, and from the street it's a climb that ends straight at the door.
-// For a door that's over the cards or beyond them, the climb goes around their top left corner.
-fn route(start: Spot, end: Spot, cards_x: Int) -> List<Curve> {
-  (x, y) = (end.x - start.x, end.y - start.y)
-  if y == 0 {
-    return [Curve { bend_x: x / 2, bend_y: -min(60 + x / 2, 260), x, y }]
+// The followed guests are drawn in front of the others.
+fn walkers(plan: Film, trips: [Trip], scene: Scene) -> Html {
+  var others = List<Html>(), stars = List<Html>()
+  for trip in trips {
+    drawn = walker(plan.person(trip.guest), trip, scene)
+    if trip.star is none { others.push(drawn) } else { stars.push(drawn) }
   }
 
-  corner_x = cards_x - gap_beside_cards - start.x
-  if x <= corner_x { return [Curve { bend_x: x, bend_y: y / 4, x, y }] }
-
-  corner_y = film.lower_top - gap_above_cards - start.y
-  [
-    Curve { bend_x: 0, bend_y: corner_y, x: corner_x, y: corner_y },
-    Curve { bend_x: x, bend_y: corner_y, x, y },
-  ]
+  "{others}{stars}"
 }
 
-fn opacity(is_seen: Bool) -> F64 {
-  if is_seen { 1.0 } else { 0.0 }
-}
-
-fn walker(
-  person: Html,
-  start: Spot,
-  end: Spot,
-  way: [Curve],
-  departs: Int,
-  arrives: Int,
-  scene: Scene,
-) -> Html {
+fn walker(person: Html, trip: Trip, scene: Scene) -> Html {
+  (start, end, departs, arrives) = (trip.start, trip.end, trip.departs, trip.arrives)
   slide =
     scene.slide([(0, start.drift), (unfolded_time, 0.0), (folding_time, 0.0), (length, end.drift)])
   fade = scene.fade([
@@ -338,13 +212,10 @@ fn walker(
     (folding_time, opacity(end.is_seen)),
     (length, opacity(end.is_seen_at_rest)),
   ])
-  travel = scene.travel(way, departs, arrives)
+  travel = scene.travel(trip.way, departs, arrives)
   placed(start.x, start.y, "{slide}{fade}<g>{travel}{person}</g>")
 }
 
-// A dotted line that shows where a followed guest goes.
-fn trail(start: Spot, way: [Curve], fade: Html = "") -> Html {
-  placed(start.x, start.y - 24, """
-    {fade}<path d="{motion.path(way)}" fill="none" stroke="#e8890c" stroke-width="4" stroke-linecap="round" stroke-dasharray="0 9"/>
-    """)
+fn opacity(is_seen: Bool) -> F64 {
+  if is_seen { 1.0 } else { 0.0 }
 }

@@ -7,6 +7,8 @@ import ./motion { Scene }
 import ./panels { Sentence }
 import ./scenery { placed }
 import ./script { Script }
+import ./staging { Staging }
+import ./timeline
 
 const still_length = 4000
 const last_still_length = 8000
@@ -31,14 +33,11 @@ pub fn draw_steps(lesson: Script) -> Text {
   plan = film.plan(lesson)
   var stops: List<Html> = [still(plan, 0)], between = List<(Scene, Html)>()
   for stage in 1..=plan.history.size {
-    scene = Scene {
-      number: stops.size - 1,
-      length: arrival_scene.length,
-      pause: arrival_scene.halfway_time,
-    }
+    scene = Scene { number: stops.size - 1, length: timeline.length, pause: timeline.halfway_time }
 
-    between.push((scene, arrival_scene.draw(plan, stage, scene)))
-    stops.push(arrival_scene.draw_halfway(plan, stage))
+    staged = Staging(plan, stage)
+    between.push((scene, arrival_scene.draw(plan, staged, scene)))
+    stops.push(arrival_scene.draw_halfway(plan, staged))
     stops.push(still(plan, stage))
   }
 
@@ -69,8 +68,8 @@ fn scenes(plan: Film) -> List<(Scene, Html)> {
   var drawn = List<(Scene, Html)>()
   for stage in 0..=plan.history.size {
     if stage > 0 {
-      scene = Scene { number: drawn.size, length: arrival_scene.length }
-      drawn.push((scene, arrival_scene.draw(plan, stage, scene)))
+      scene = Scene { number: drawn.size, length: timeline.length }
+      drawn.push((scene, arrival_scene.draw(plan, Staging(plan, stage), scene)))
     }
 
     length = if stage == plan.history.size { last_still_length } else { still_length }

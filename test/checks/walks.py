@@ -5,7 +5,7 @@ from frames import SVG, end_of, is_hidden, keys_of, origin, texts_on, value_at
 from reference import guest_in, moved, seated, texts_for
 from timing import BEFORE_FOLDING, BEFORE_WALKS
 
-TRAIL_HEIGHT = 24
+DOTTED_PATH_HEIGHT = 24
 
 
 def room_spot(shown_walls, parts, room):
@@ -39,13 +39,13 @@ def expected_walks(scene, history, tags, parts):
 def check_walks(scene, history, tags, parts):
     """Expects each guest to walk from their own door or seat to their own room, and the followed
     guests to do so along their dotted paths."""
-    walks, routes, trails = [], [], []
+    walks, routes, dotted = [], [], []
     hops, climbs = set(), set()
     for group in scene.findall(SVG + "g"):
         start = origin(group, BEFORE_WALKS)
         if (path := group.find(SVG + "path[@stroke-dasharray]")) is not None:
-            foot = start[0], start[1] + TRAIL_HEIGHT
-            trails.append((foot, path.get("d"), group.find(SVG + "animate")))
+            foot = start[0], start[1] + DOTTED_PATH_HEIGHT
+            dotted.append((foot, path.get("d"), group.find(SVG + "animate")))
         if (motion := group.find(f"{SVG}g/{SVG}animateMotion")) is None:
             continue
 
@@ -62,8 +62,8 @@ def check_walks(scene, history, tags, parts):
             routes.append((start, motion.get("path"), departs, arrives))
 
     assert sorted(walks) == sorted(expected_walks(scene, history, tags, parts))
-    for (*route, departs, arrives), (*trail, fade) in zip(routes, trails, strict=True):
-        assert trail == route and value_at(fade, departs) == value_at(fade, arrives) == 1
+    for (*route, departs, arrives), (*dots, fade) in zip(routes, dotted, strict=True):
+        assert dots == route and value_at(fade, departs) == value_at(fade, arrives) == 1
 
     # So that no room ever holds two, those inside move at once, and before any newcomer sets out.
     [(_, all_moved)] = hops
