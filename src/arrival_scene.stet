@@ -5,8 +5,9 @@ import ./corridor { Slot, Span }
 import ./distance { Crowd }
 import ./film { Film }
 import ./motion { Key, Scene }
-import ./panels { Sentence }
+import ./panels
 import ./scenery { placed }
+import ./sentence { Sentence }
 import ./staging { Corridors, Staging, Trip, drive_distance }
 import ./street
 import ./timeline {
@@ -61,7 +62,7 @@ fn disappearing(time: Int) -> List<Key> { [(time - fade_duration, 1.0), (time, 0
 
 fn heading(plan: Film, stage: Int, rule: Rule) -> Html {
   title = plan.about_arrival(stage, "Arrival {stage} of {plan.history.size}:")
-  plan.heading(title, Sentence { start: rule.idea })
+  plan.heading(title, Sentence(rule.idea))
 }
 
 fn moving_caption(rule: Rule) -> Html {

@@ -3,12 +3,12 @@ import ./arrivals { Arrival }
 import ./formula { Positive, positive }
 import ./guests
 import ./hotel { Guest }
-import ./numbers { abridge }
 import ./script { Followed, Script }
+import ./sentence { Sentence }
 import ./wording
 
 // `tag` is short enough to float above the guest's head. `rooms` starts at their first stage.
-pub data Star { guest: Guest, tag: Text, who: Text, rooms: List<Positive>, traced_at: Int? }
+pub data Star { guest: Guest, tag: Text, who: Sentence, rooms: List<Positive>, traced_at: Int? }
 
 const max_tag_chars = 6
 
@@ -51,7 +51,7 @@ fn free_tag(lesson: Script, followed: Followed, earlier: [Star]) -> Text {
   claim every other in earlier { other.tag != result }
 
   if followed.name is some(name) {
-    tag = shortened(wording.shown_name(name))
+    tag = tag_for(name)
     if not earlier.any(other => other.tag == tag) { return tag }
   }
 
@@ -70,10 +70,14 @@ fn star(lesson: Script, followed: Followed, tag: Str) -> Star {
   claim hotel.is_journey(lesson.history, result.guest, result.rooms)
 
   rooms = hotel.journey(lesson.history, followed.guest)
-  name = wording.shown_name(followed.name else tag)
-  title = if shortened(name) == tag { name } else { "{tag} ({name})" }
-  who = "{title}: {abridge(guests.describe(lesson.history, followed.guest))}"
+  who = title(followed.name else tag, tag)
+    .then(": {guests.describe(lesson.history, followed.guest)}")
   Star { guest: followed.guest, tag, who, rooms, traced_at: followed.traced_at }
+}
+
+// A card calls a guest by their name, and by their tag too if that's something else.
+fn title(name: Str, tag: Str) -> Sentence {
+  if tag_for(name) == tag { Sentence.of_name(name) } else { Sentence(tag).then_name(name) }
 }
 
 // A to Z, then AA, AB and so on.
@@ -82,9 +86,10 @@ fn letters(position: Int) -> Text {
   if position < 26 { last } else { letters(position / 26 - 1) + last }
 }
 
-fn shortened(name: Str) -> Text {
-  if name.char_count() <= max_tag_chars { return name }
-  name.char_list()[..max_tag_chars - 1].map(char => "{char}").join("") + "…"
+fn tag_for(name: Str) -> Text {
+  shown = wording.shown_name(name)
+  if shown.char_count() <= max_tag_chars { return shown }
+  shown.char_list()[..max_tag_chars - 1].map(char => "{char}").join("") + "…"
 }
 
 // The rooms that this guest has had, up to and including this stage.
@@ -92,15 +97,14 @@ pub fn Star.rooms_until(self, stage: Int) -> [Positive] {
   @rooms[..max(stage + 1 - @guest.first_stage(), 0)]
 }
 
-// The first line of this guest's card, with long numbers shortened except in their name. A traced
-// room waits until the stage at which they have it.
-pub fn Star.caption(self, stage: Int) -> Text {
+// The first line of this guest's card. A traced room waits until the stage at which they have it.
+pub fn Star.caption(self, stage: Int) -> Sentence {
   traced_at = @traced_at else return @who
   if stage < traced_at { return @who }
 
   first = @guest.first_stage()
   room = wording.traced_room(@rooms[traced_at - first], traced_at, first + @rooms.size - 1)
-  "{@who}, traced from {abridge(room)}"
+  @who.then(", traced from {room}")
 }
 
 pub fn rooms_at(cast: [Star], stage: Int) -> List<Positive> {

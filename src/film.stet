@@ -5,9 +5,10 @@ import ./cast { Star }
 import ./corridor { Part, Slot, Span }
 import ./guests
 import ./hotel { Guest }
-import ./panels { Sentence }
+import ./panels
 import ./scenery
 import ./script { Script }
+import ./sentence { Sentence }
 
 pub const margin = 30
 const least_width = 1600
@@ -87,12 +88,12 @@ fn Film.badge(self, guest: Guest) -> Text {
   if written.char_count() <= 4 { written } else { "…" }
 }
 
-// A sentence with the arrival that leads to this stage in the middle.
-pub fn Film.about_arrival(self, stage: Int, start: Str, end: Str = "") -> Sentence {
+// These words, and then the arrival that leads to this stage, with its name.
+pub fn Film.about_arrival(self, stage: Int, start: Str) -> Sentence {
   require 1 <= stage <= @history.size
 
   described = guests.describe_arrival(@history[stage - 1])
-  Sentence { start: "{start} {described}", name: @names[stage - 1], end }
+  Sentence("{start} {described}").then_name(@names[stage - 1])
 }
 
 pub fn Film.heading(self, title: Sentence, subtitle: Sentence) -> Html {

@@ -6,6 +6,7 @@ import ./formula { Positive }
 import ./hotel
 import ./numbers { exact }
 import ./scenery { digits_font, gold, muted, paper }
+import ./sentence { Sentence }
 import ./wording
 
 const card_color = "#24284a"
@@ -19,10 +20,13 @@ const summary_arrivals = 6
 
 // A line of text, which shrinks if it wouldn't fit in `width`.
 pub fn line(text: Str, x: Int, y: Int, font_size: Int, color: Str, width: Int) -> Html {
-  short = numbers.abridge(text)
-  fitting_size = F64(width) / (0.6 * F64(max(short.char_count(), 1)))
+  plain_line(Sentence(text), x, y, font_size, color, width)
+}
+
+fn plain_line(words: Sentence, x: Int, y: Int, font_size: Int, color: Str, width: Int) -> Html {
+  fitting_size = F64(width) / (0.6 * F64(max(words.text.char_count(), 1)))
   size = min(F64(font_size), fitting_size).to_fixed(1)
-  "<text x=\"{x}\" y=\"{y}\" font-size=\"{size}\" fill=\"{color}\">{short}</text>\n"
+  "<text x=\"{x}\" y=\"{y}\" font-size=\"{size}\" fill=\"{color}\">{words.text}</text>\n"
 }
 
 // The lines that may have a name in them. `clip` is the id of the path that cuts one off.
@@ -34,30 +38,25 @@ table Row  | x: Int | y: Int | font_size: Int | color: Str | clip: Literal {
 
 // A name may have any letters, in whatever font the viewer finds for them, so their width is only a
 // guess. The viewer is told to fit the line to that.
-fn fitted_line(row: Row, text: Str, width: Int) -> Html {
-  ems = F64(text.char_list().sum(char => usual_width(char))) / 100.0
+fn fitted_line(row: Row, words: Sentence, width: Int) -> Html {
+  ems = F64(words.text.char_list().sum(char => usual_width(char))) / 100.0
   size = min(F64(row.font_size), F64(width) / ems)
   """
-    <text x="{row.x}" y="{row.y}" font-size="{size.to_fixed(2)}" textLength="{(size * ems).to_fixed(1)}" lengthAdjust="spacingAndGlyphs" clip-path="url(#{row.clip})" fill="{row.color}">{text}</text>
+    <text x="{row.x}" y="{row.y}" font-size="{size.to_fixed(2)}" textLength="{(size * ems).to_fixed(1)}" lengthAdjust="spacingAndGlyphs" clip-path="url(#{row.clip})" fill="{row.color}">{words.text}</text>
 
     """
 }
-
-// The words for a line of the heading. An arrival's name goes between `start` and `end`, and is
-// kept apart so that a long number in it isn't shortened.
-pub data Sentence { start: Text, name: Text? = none, end: Text = "" }
 
 pub fn heading(title: Sentence, subtitle: Sentence, width: Int) -> Html {
   "{heading_line(:title, title, width)}{heading_line(:subtitle, subtitle, width)}"
 }
 
-fn heading_line(row: Row, sentence: Sentence, width: Int) -> Html {
-  if sentence.name is none {
-    return line(sentence.start + sentence.end, row.x, row.y, row.font_size, row.color, width)
+fn heading_line(row: Row, words: Sentence, width: Int) -> Html {
+  if words.has_name {
+    fitted_line(row, words, width - 2 * (button_width + button_gap))
+  } else {
+    plain_line(words, row.x, row.y, row.font_size, row.color, width)
   }
-
-  text = numbers.abridge(sentence.start) + wording.name_suffix(sentence.name) + sentence.end
-  fitted_line(row, text, width - 2 * (button_width + button_gap))
 }
 
 // These keep a name's pile of accents off the lines above and below. A picture that names an
@@ -147,7 +146,7 @@ pub fn cards(cast: [Star], stage: Int) -> List<Html> {
 }
 
 // A card's first line.
-fn caption(text: Str) -> Html { fitted_line(:caption, text, card_width - 56) }
+fn caption(words: Sentence) -> Html { fitted_line(:caption, words, card_width - 56) }
 
 // Accents can be piled on a letter to any height, so a caption is cut off at the top of its card
 // and above the rooms. The picture has to hold this once.

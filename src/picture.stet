@@ -4,9 +4,10 @@ import ./arrival_scene
 import ./film { Film }
 import ./hotel
 import ./motion { Scene }
-import ./panels { Sentence }
+import ./panels
 import ./scenery { placed }
 import ./script { Script }
+import ./sentence { Sentence }
 import ./staging { Staging }
 import ./timeline
 
@@ -93,13 +94,14 @@ fn still(plan: Film, stage: Int) -> Html {
 
   heading = if stage > 0 {
     plan.heading(
-      Sentence { start: "After arrival {stage} of {plan.history.size}: every room is full again" },
-      plan.about_arrival(stage, "The hotel made room for", ". Nobody left, and nobody shares."),
+      Sentence("After arrival {stage} of {plan.history.size}: every room is full again"),
+      plan.about_arrival(stage, "The hotel made room for")
+        .then(". Nobody left, and nobody shares."),
     )
   } else {
     plan.heading(
-      Sentence { start: "Every room is full" },
-      Sentence { start: "The corridor never ends, and room n holds guest n." },
+      Sentence("Every room is full"),
+      Sentence("The corridor never ends, and room n holds guest n."),
     )
   }
 
