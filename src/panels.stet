@@ -10,7 +10,7 @@ import ./sentence { Sentence }
 import ./wording
 
 const card_color = "#24284a"
-pub const summary_width = 850
+const summary_width = 850
 const card_width = 660
 const card_gap = 10
 const card_groups_per_line = 17
@@ -29,11 +29,29 @@ fn plain_line(words: Sentence, x: Int, y: Int, font_size: Int, color: Str, width
   "<text x=\"{x}\" y=\"{y}\" font-size=\"{size}\" fill=\"{color}\">{words.text}</text>\n"
 }
 
-// The lines that may have a name in them. `clip` is the id of the path that cuts one off.
-table Row  | x: Int | y: Int | font_size: Int | color: Str | clip: Literal {
+// The lines that may have a name in them. `clip_id` is the id of the path that cuts one off.
+table Row  | x: Int | y: Int | font_size: Int | color: Str | clip_id: Literal {
   title    | 0      | 88     | 36             | paper      | "title"
   subtitle | 0      | 124    | 20             | muted      | "subtitle"
   caption  | 44     | 27     | 16             | paper      | "caption"
+}
+
+fn Row.clip(self, width: Int) -> Html {
+  band: Html = match self {
+    :title => "<rect y=\"52\" width=\"{width}\" height=\"50\"/>"
+    :subtitle => "<rect y=\"102\" width=\"{width}\" height=\"40\"/>"
+    :caption => "<rect width=\"{width}\" height=\"40\"/>"
+  }
+
+  "<clipPath id=\"{@clip_id}\">{band}</clipPath>"
+}
+
+// Accents can be piled on a letter to any height, so these keep a name off the lines above and
+// below. A picture has to hold them once. A heading only needs one if it has an arrival's name.
+pub fn clips(arrival_names: [Text?], width: Int) -> Html {
+  for_cards = Row.caption.clip(card_width)
+  if arrival_names.all(name => name is none) { return for_cards }
+  "{for_cards}{Row.title.clip(width)}\n{Row.subtitle.clip(width)}"
 }
 
 // A name may have any letters, in whatever font the viewer finds for them, so their width is only a
@@ -42,7 +60,7 @@ fn fitted_line(row: Row, words: Sentence, width: Int) -> Html {
   ems = F64(words.text.char_list().sum(char => usual_width(char))) / 100.0
   size = min(F64(row.font_size), F64(width) / ems)
   """
-    <text x="{row.x}" y="{row.y}" font-size="{size.to_fixed(2)}" textLength="{(size * ems).to_fixed(1)}" lengthAdjust="spacingAndGlyphs" clip-path="url(#{row.clip})" fill="{row.color}">{words.text}</text>
+    <text x="{row.x}" y="{row.y}" font-size="{size.to_fixed(2)}" textLength="{(size * ems).to_fixed(1)}" lengthAdjust="spacingAndGlyphs" clip-path="url(#{row.clip_id})" fill="{row.color}">{words.text}</text>
 
     """
 }
@@ -57,15 +75,6 @@ fn heading_line(row: Row, words: Sentence, width: Int) -> Html {
   } else {
     plain_line(words, row.x, row.y, row.font_size, row.color, width)
   }
-}
-
-// These keep a name's pile of accents off the lines above and below. A picture that names an
-// arrival has to hold them once.
-pub fn heading_clips(width: Int) -> Html {
-  """
-    <clipPath id="title"><rect y="52" width="{width}" height="50"/></clipPath>
-    <clipPath id="subtitle"><rect y="102" width="{width}" height="40"/></clipPath>
-    """
 }
 
 pub const button_width = 130
@@ -130,7 +139,7 @@ pub fn cards(cast: [Star], stage: Int) -> List<Html> {
     body = if rooms.is_empty() {
       line("not here yet", 44, 52, 15, muted, card_width)
     } else {
-      trail(rooms)
+      rooms_line(rooms)
     }
 
     height = card_height(star)
@@ -148,12 +157,6 @@ pub fn cards(cast: [Star], stage: Int) -> List<Html> {
 // A card's first line.
 fn caption(words: Sentence) -> Html { fitted_line(:caption, words, card_width - 56) }
 
-// Accents can be piled on a letter to any height, so a caption is cut off at the top of its card
-// and above the rooms. The picture has to hold this once.
-pub fn caption_clip() -> Html {
-  "<clipPath id=\"caption\"><rect width=\"{card_width}\" height=\"40\"/></clipPath>"
-}
-
 // Roughly how wide a character is, in hundredths of the font's size.
 table usual_width(char: Char) -> Int {
   ' ' or ',' or '.' or ':' or '\'' or 'I' or 'i' or 'j' or 'l' => 30
@@ -167,7 +170,7 @@ table usual_width(char: Char) -> Int {
 
 // The latest room, after as many of the earlier ones as fit on its line. Hovering shows every
 // digit.
-fn trail(rooms: [Positive]) -> Html {
+fn rooms_line(rooms: [Positive]) -> Html {
   room = rooms[rooms.size - 1]
   lines = numbers.in_three_lines(room, card_groups_per_line)
   space = 4 * card_groups_per_line - lines[0].size - "… → ".char_count()

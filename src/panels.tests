@@ -10,7 +10,7 @@ test "a card lists the guest's rooms so far" {
   expect card_at(lesson, 2).contains(">1 → 6 → </tspan>12<")
 }
 
-test "a long trail keeps its latest rooms" {
+test "a long list of rooms keeps the latest" {
   expect card_at("a bus\n".repeat(30), 30)
     .contains(">… → 134,217,728 → 268,435,456 → 536,870,912 → </tspan>1,073,741,824<")
 }

@@ -49,12 +49,10 @@ pub fn draw_steps(lesson: Script) -> Text {
 }
 
 fn framed(plan: Film, drawings: [Html]) -> Text {
-  has_names = plan.names.any(name => name is not none)
-  heading_clips: Html = if has_names { panels.heading_clips(plan.width) } else { "" }
   page: Html = """
     <svg xmlns="http://www.w3.org/2000/svg" viewBox="0 0 {plan.width} {plan.height}" style="background: #171a33" font-family="DejaVu Sans, Verdana, sans-serif">
     <title>Room at the Infinite Hotel</title>
-    {panels.caption_clip()}{heading_clips}
+    {panels.clips(plan.names, plan.width)}
     <rect width="{plan.width}" height="{plan.height}" fill="{scenery.night}"/>
     <text x="{film.margin}" y="40" font-size="15" letter-spacing="4" fill="{scenery.gold}">ROOM AT THE INFINITE HOTEL</text>
     {drawings}

@@ -44,6 +44,12 @@ test "a pile of accents in an arrival's name is clipped to its line of the headi
   expect drawn.count("<clipPath id=\"{clip}\">") == 1
 }
 
+test "a picture has just the clips that it uses" {
+  drawn = draw(script.read(each("a bus", "a bus\nfollow guest 1 as Ada", "a bus\na bus as X")))
+  id = each("title", "subtitle", "caption")
+  expect drawn.contains("<clipPath id=\"{id}\">") == drawn.contains("url(#{id})")
+}
+
 test "a name is in its own arrival's headings, and nowhere else" {
   named = script.read("a guest, five guests as the Smiths\na bus\nfollow arrival 2 guest 2")
   title = ">Arrival 2 of 3: 5 guests (the Smiths)<"
