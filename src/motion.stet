@@ -11,7 +11,8 @@ pub type Key = (Int, F64)
 
 const ease = ".4 0 .2 1"
 
-// Html's templates refuse any data in an animation's values. Only numbers get into these.
+// Html's templates refuse any data in an animation's values. Only numbers and literals get into
+// these.
 fn element(source: Str) -> Html { markup.any_html(source) }
 
 fn number(value: F64) -> Text { "{(value * 1000.0).round() / 1000.0}" }
@@ -31,7 +32,8 @@ fn Scene.through(self, keys: [Key], name: Literal, suffix: Literal) -> Text {
     """
 }
 
-fn Scene.halves(self, pause: Int) -> (Scene, Scene) {
+pub fn Scene.halves(self) -> (Scene, Scene) {
+  pause = @pause else panic("only a scene with a pause has halves")
   (Scene { number: @number, length: pause }, Scene { number: @number + 1, length: @length - pause })
 }
 
@@ -45,7 +47,7 @@ fn Scene.runs(self, keys: [Key]) -> List<(Scene, List<Key>)> {
   held = (before.last() else after[0]).1
   if after.first() is some(next) and next.1 != held { panic("nothing changes during a pause") }
 
-  (first, second) = @halves(pause)
+  (first, second) = @halves()
   [(first, before + [(pause, held)]), (second, [(0, held)] + after)]
 }
 
@@ -76,14 +78,12 @@ pub fn Scene.fade(self, keys: [Key]) -> Html {
 }
 
 // Even what's transparent or faint can be hovered over. This lets the pointer through the parent
-// between these times. A scene with a pause needs none of it, since `step` has it ignore the
+// between these times. A scene with a pause needs none of it, since its player has it ignore the
 // pointer.
 pub fn Scene.ignore_pointer(self, from: Int, until: Int) -> Html {
   if @pause is not none { return "" }
 
-  element("""
-    <set attributeName="pointer-events" to="none" begin="scene{@number}.begin+{from}ms" dur="{until - from}ms"/>
-    """)
+  set_for("pointer-events", "none", start_of(@number).after(from), until - from)
 }
 
 // Moves the parent sideways from where it's been placed.
@@ -111,102 +111,40 @@ pub fn Scene.travel(self, curves: [Curve], departs: Int, arrives: Int) -> Html {
   @animate("animateMotion path=\"{path(curves)}\"", keys, 0.0, "keyPoints")
 }
 
-// Plays the drawings one after another, forever. Each has to be made for the scene beside it. A
-// viewer that doesn't animate shows only the last.
-pub fn play(scenes: [(Scene, Html)]) -> List<Html> {
-  require scenes.size > 0
+// Something that can begin or end a `set`.
+pub type Event { source: Text }
 
-  if scenes.size == 1 { return [scenes[0].1] }
+// When the picture is opened.
+pub fn opening() -> Event { Event { source: "0s" } }
 
-  last = scenes.size - 1
-  wait = scenes[..last].sum(((scene, _)) => scene.length)
-  scenes.map(((scene, drawing)) => {
-    begin = if scene.number == 0 { "0s;scene{last}.end" } else { "scene{scene.number - 1}.end" }
-    show = element("""
-      <set id="scene{scene.number}" attributeName="display" to="inline" begin="{begin}" dur="{scene.length}ms"/>
-      """)
-    if scene.number < last { return "<g display=\"none\">{show}{drawing}</g>\n" }
+pub fn start_of(scene: Int) -> Event { Event { source: "scene{scene}.begin" } }
+pub fn end_of(scene: Int) -> Event { Event { source: "scene{scene}.end" } }
 
-    hide = element(
-      "<set attributeName=\"display\" to=\"none\" begin=\"scene0.begin\" dur=\"{wait}ms\"/>"
-    )
-    "<g>{hide}{show}{drawing}</g>\n"
-  })
-}
+// A click on the element whose id is this prefix and then this number.
+pub fn click_on(prefix: Literal, id: Int) -> Event { Event { source: "{prefix}{id}.click" } }
 
-// Shows one stop at a time, until one of its buttons is clicked. `next` plays half a scene, which
-// leads to the next stop, and `back` jumps to the one before. Half n starts from stop n.
-//
-// Only a click ends a stop, and the buttons are part of it, so there are none while a scene plays.
-// No animation outlasts its own half, so a stop looks the same however it's reached. A viewer that
-// doesn't animate shows only the first.
-pub fn step(stops: [Html], scenes: [(Scene, Html)], back: Html, next: Html) -> List<Html> {
-  require stops.size == 2 * scenes.size + 1
+pub fn Event.after(self, delay: Int) -> Event { Event { source: "{@source}+{delay}ms" } }
 
-  if stops.size == 1 { return [stops[0]] }
+fn any_of(events: [Event]) -> Text { events.map(event => event.source[..]).join(";") }
 
-  var groups = List<Html>()
-  for at, drawing in stops {
-    var buttons = List<Html>(), arrive = List<Text>(), leave = List<Text>()
-    if at > 0 {
-      buttons.push(button("back{at}", back))
-      arrive.push("scene{at - 1}.end")
-      leave.append(ending_click("back{at}"))
-    }
-
-    if at < stops.size - 1 {
-      buttons.push(button("next{at}", next))
-      arrive.push("back{at + 1}.click")
-      leave.append(ending_click("next{at}"))
-    }
-
-    // Both of the next stop's buttons can be clicked before they've gone. Then `next` wins, so this
-    // stop is hidden while that scene plays, and ends with it.
-    var give_way: Html = ""
-    if at < stops.size - 2 {
-      give_way = set("visibility", "hidden", ["scene{at + 1}.begin"], ["scene{at + 1}.end"])
-      leave.push("scene{at + 1}.end")
-    }
-
-    // The first stop shows from the start, so it's hidden while the teacher is elsewhere.
-    content: Html = "{give_way}{drawing}{buttons}"
-    groups.push(
-      if at == 0 {
-        "<g>{set("display", "none", leave, arrive)}{content}</g>\n"
-      } else {
-        "<g display=\"none\">{set("display", "inline", arrive, leave)}{content}</g>\n"
-      }
-    )
-  }
-
-  // A scene ignores the pointer, or hovering would find the rooms on its hidden cards.
-  for (scene, drawing) in scenes {
-    (first, second) = scene.halves(scene.pause else panic("a stepped scene has a pause"))
-    groups.push("""
-      <g display="none" pointer-events="none">{first.show_on_click()}{second.show_on_click()}{drawing}</g>
-
-      """)
-  }
-
-  groups
-}
-
-// Sets an attribute of the parent, from any of the events in `begin` until any of those in `end`.
-fn set(name: Literal, value: Literal, begin: [Text], end: [Text]) -> Html {
+// Plays this scene from any of these events, and displays the parent while it lasts.
+pub fn Scene.show(self, begin: [Event], may_restart: Bool = true) -> Html {
+  restart = if may_restart { "" } else { ` restart="whenNotActive"` }
   element("""
-    <set attributeName="{name}" to="{value}" begin="{begin.join(";")}" end="{end.join(";")}"/>
+    <set id="scene{@number}" attributeName="display" to="inline" begin="{any_of(begin)}" dur="{@length}ms"{restart}/>
     """)
 }
 
-// Chromium ignores an end that comes at the very time of the beginning, as when two clicks fall in
-// one frame. So a click ends its stop a moment later too.
-fn ending_click(id: Str) -> List<Text> { ["{id}.click", "{id}.click+1ms"] }
-
-fn button(id: Str, drawing: Html) -> Html { "<g id=\"{id}\" cursor=\"pointer\">{drawing}</g>" }
-
-// A double click can come before the button has gone, and mustn't start the scene again.
-fn Scene.show_on_click(self) -> Html {
+// Sets an attribute of the parent, for this long after an event.
+pub fn set_for(name: Literal, value: Literal, begin: Event, duration: Int) -> Html {
   element("""
-    <set id="scene{@number}" attributeName="display" to="inline" begin="next{@number}.click" dur="{@length}ms" restart="whenNotActive"/>
+    <set attributeName="{name}" to="{value}" begin="{begin.source}" dur="{duration}ms"/>
+    """)
+}
+
+// Sets an attribute of the parent, from any of the events in `begin` until any of those in `end`.
+pub fn set_between(name: Literal, value: Literal, begin: [Event], end: [Event]) -> Html {
+  element("""
+    <set attributeName="{name}" to="{value}" begin="{any_of(begin)}" end="{any_of(end)}"/>
     """)
 }

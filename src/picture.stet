@@ -3,12 +3,14 @@ import markup
 import ./arrival_scene
 import ./film { Film }
 import ./hotel
+import ./looping
 import ./motion { Scene }
 import ./panels
 import ./scenery { placed }
 import ./script { Script }
 import ./sentence { Sentence }
 import ./staging { Staging }
+import ./stepping
 import ./timeline
 
 const still_length = 4000
@@ -19,7 +21,7 @@ const button_top = 10
 
 pub fn draw(lesson: Script) -> Text {
   plan = film.plan(lesson)
-  framed(plan, motion.play(scenes(plan)))
+  framed(plan, looping.play(scenes(plan)))
 }
 
 // What the animation shows at rest at this stage. It's planned for the whole lesson too, so that
@@ -45,7 +47,7 @@ pub fn draw_steps(lesson: Script) -> Text {
   next_x = plan.width - film.margin - panels.button_width
   back = placed(next_x - panels.button_gap - panels.button_width, button_top, panels.button("Back"))
   next = placed(next_x, button_top, panels.button("Next"))
-  framed(plan, motion.step(stops, between, back, next))
+  framed(plan, stepping.play(stops, between, stepping.Controls { back, next }))
 }
 
 fn framed(plan: Film, drawings: [Html]) -> Text {
