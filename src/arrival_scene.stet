@@ -4,6 +4,7 @@ import markup
 import ./corridor { Slot, Span }
 import ./distance { Crowd }
 import ./film { Film }
+import ./hovering
 import ./motion { Key, Scene }
 import ./panels
 import ./scenery { placed }
@@ -28,8 +29,7 @@ pub fn draw(plan: Film, staged: Staging, scene: Scene) -> Html {
   ])
 }
 
-// What that scene shows at `halfway_time`. It has nothing that's only hidden then, since hovering
-// over a hidden card would give its room away.
+// What that scene shows at `halfway_time`, as a still.
 pub fn draw_halfway(plan: Film, staged: Staging) -> Html {
   rule = wording.rule(staged.arrival)
   crowd = Crowd.moved_for(staged.arrival)
@@ -150,25 +150,17 @@ fn driving(scene: Scene) -> Html {
   "{slide}{fade}"
 }
 
+// A card mustn't give the room away, so it only starts to change once its guest is there.
 fn changing_cards(plan: Film, staged: Staging, scene: Scene) -> Html {
   new_cards = plan.cards(staged.stage)
   var cards = plan.cards(staged.stage - 1)
   for trip in staged.trips {
     at = trip.star else continue
-    cards[at] = changing_card(cards[at], new_cards[at], trip.arrives, scene)
+    changed = trip.arrives + fade_duration
+    cards[at] = hovering.change_card(scene, cards[at], new_cards[at], trip.arrives, changed)
   }
 
   Html.join(cards)
-}
-
-// A card mustn't give the room away, so the new one only starts to cover the old once its guest is
-// there. Each can be hovered over only while it's the one that's seen.
-fn changing_card(before: Html, after: Html, arrives: Int, scene: Scene) -> Html {
-  changed = arrives + fade_duration
-  """
-    <g>{scene.ignore_pointer(arrives, length)}{before}</g>
-    <g>{scene.ignore_pointer(0, changed)}{scene.fade(appearing(changed))}{after}</g>
-    """
 }
 
 fn dotted_paths(trips: [Trip], scene: Scene) -> Html {

@@ -1,5 +1,6 @@
 // The player that shows every scene in turn, and then starts again.
 import markup
+import ./hovering
 import ./motion { Scene, end_of, start_of }
 
 // Each drawing has to be made for the scene beside it. A viewer that doesn't animate shows only the
@@ -18,7 +19,7 @@ pub fn play(scenes: [(Scene, Html)]) -> List<Html> {
       scene.show([end_of(scene.number - 1)])
     }
 
-    if scene.number < last { return "<g display=\"none\">{show}{drawing}</g>\n" }
+    if scene.number < last { return hovering.scene_group(scene, "{show}{drawing}") }
 
     hide = motion.set_for("display", "none", start_of(0), wait)
     "<g>{hide}{show}{drawing}</g>\n"

@@ -3,8 +3,9 @@
 import markup
 
 // The scenes play in turn, numbered from 0. One with a `pause` is played in two halves, which take
-// its number and the next. Nothing may be changing at the time of the pause.
-pub data Scene { number: Int, length: Int, pause: Int? = none }
+// its number and the next. Nothing may be changing at the time of the pause. hovering.stet acts on
+// `can_be_hovered`.
+pub data Scene { number: Int, length: Int, pause: Int? = none, can_be_hovered: Bool = true }
 
 // A time and the value then. Values ease from one key to the next, and hold at both ends.
 pub type Key = (Int, F64)
@@ -75,15 +76,6 @@ fn Scene.animate(
 
 pub fn Scene.fade(self, keys: [Key]) -> Html {
   @animate(`animate attributeName="opacity"`, keys, 1.0)
-}
-
-// Even what's transparent or faint can be hovered over. This lets the pointer through the parent
-// between these times. A scene with a pause needs none of it, since its player has it ignore the
-// pointer.
-pub fn Scene.ignore_pointer(self, from: Int, until: Int) -> Html {
-  if @pause is not none { return "" }
-
-  set_for("pointer-events", "none", start_of(@number).after(from), until - from)
 }
 
 // Moves the parent sideways from where it's been placed.

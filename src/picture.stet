@@ -36,8 +36,7 @@ pub fn draw_steps(lesson: Script) -> Text {
   plan = film.plan(lesson)
   var stops: List<Html> = [still(plan, 0)], between = List<(Scene, Html)>()
   for stage in 1..=plan.history.size {
-    scene = Scene { number: stops.size - 1, length: timeline.length, pause: timeline.halfway_time }
-
+    scene = stepping.scene_from(stops.size - 1, timeline.length, timeline.halfway_time)
     staged = Staging(plan, stage)
     between.push((scene, arrival_scene.draw(plan, staged, scene)))
     stops.push(arrival_scene.draw_halfway(plan, staged))

@@ -4,6 +4,7 @@
 // Only a click ends a stop, and the buttons are part of it, so there are none while a scene plays.
 // No animation outlasts its own half, so a stop looks the same however it's reached.
 import markup
+import ./hovering
 import ./motion { Event, Scene, end_of, set_between, start_of }
 
 table Button | id: Literal {
@@ -13,6 +14,12 @@ table Button | id: Literal {
 
 // How the buttons are drawn.
 pub data Controls { back: Html, next: Html }
+
+// The scene that starts from this stop, and has another at its pause. Only stops can be hovered
+// over.
+pub fn scene_from(stop: Int, length: Int, pause: Int) -> Scene {
+  Scene { number: stop, length, pause, can_be_hovered: false }
+}
 
 // Each drawing has to be made for the scene beside it. A viewer that doesn't animate shows only the
 // first stop.
@@ -70,13 +77,9 @@ fn draw_button(button: Button, stop: Int, controls: Controls) -> Html {
 
 fn click(button: Button, stop: Int) -> Event { motion.click_on(button.id, stop) }
 
-// A scene ignores the pointer, or hovering would find the rooms on its hidden cards.
 fn scene_group(scene: Scene, drawing: Html) -> Html {
   (first, second) = scene.halves()
-  """
-    <g display="none" pointer-events="none">{show_on_click(first)}{show_on_click(second)}{drawing}</g>
-
-    """
+  hovering.scene_group(scene, "{show_on_click(first)}{show_on_click(second)}{drawing}")
 }
 
 // The rest of this file is for hasty clicks, which come before the buttons have gone.
