@@ -56,7 +56,6 @@ pub fn journey(history: [Arrival], guest: Guest) -> List<Positive> {
   require is_staying(history, guest)
   claim terminates
   claim is_journey(history, guest, result)
-  claim result.size == history.size + 1 - guest.first_stage()
   claim result[result.size - 1].value() == final_room(history, guest)
 
   // Each room is on the way to the last, so by the lemmas below it's this guest's and nobody

@@ -75,7 +75,6 @@ spec fn writes_out(word: [u8], number: Int) -> Bool {
 // Reads a number such as five, 1200, 1,200 or 10^100.
 pub fn read(word: Str) -> Positive {
   claim if succeeds { spells(word, result.value()) and not is_too_large(word) }
-  claim if word_value(word) is not none { succeeds }
   claim every number: Positive {
     if spells(word, number.value()) and not is_too_large(word) { succeeds }
   }

@@ -50,5 +50,5 @@ expect in_three_lines(read("2^60"), 2) == ["1,152…", "19 digits", "…846,976"
 expect abridge("bus 1,000, seat {exact(read("2^100"))} → 2n")
   == "bus 1,000, seat [1,267…376: 31 digits] → 2n"
 
-// A list in a guest's name isn't one long number.
+// Digits are one long number only if their commas are between the thousands.
 expect abridge("Class 1,2,3,4,5,6,7,8,9,10") == "Class 1,2,3,4,5,6,7,8,9,10"
