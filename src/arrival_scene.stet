@@ -82,6 +82,7 @@ fn captions(plan: Film, staged: Staging, scene: Scene) -> Html {
 // The open corridor is squeezed at each end of the scene, and covered then by the folds of the
 // corridor before or after.
 fn walls(corridors: Corridors, scene: Scene) -> Html {
+  distant_fade = crowd_fade(:everyone, scene)
   var drawn = List<Html>()
   for at, slot in corridors.open {
     spans = [
@@ -90,31 +91,37 @@ fn walls(corridors: Corridors, scene: Scene) -> Html {
       (folding_time, slot.span),
       (length, corridors.spans_after[at]),
     ]
-    drawn.push(moving_part(slot, spans, [], scene))
+    drawn.push(moving_part(slot, spans, [], distant_fade, scene))
   }
 
   for at, wide in corridor.stretched(corridors.before, corridors.open) {
     slot = corridors.before[at]
     if slot.part is :door(_) { continue }
     spans = [(0, slot.span), (unfolded_time, wide)]
-    drawn.push(moving_part(slot, spans, [(0, 1.0), (unfolded_time, 0.0)], scene))
+    drawn.push(moving_part(slot, spans, [(0, 1.0), (unfolded_time, 0.0)], distant_fade, scene))
   }
 
   for at, wide in corridor.stretched(corridors.after, corridors.open) {
     slot = corridors.after[at]
     if slot.part is :door(_) { continue }
     spans = [(folding_time, wide), (length, slot.span)]
-    drawn.push(moving_part(slot, spans, [(folding_time, 0.0), (length, 1.0)], scene))
+    drawn.push(moving_part(slot, spans, [(folding_time, 0.0), (length, 1.0)], distant_fade, scene))
   }
 
   Html.join(drawn)
 }
 
-fn moving_part(slot: Slot, spans: [(Int, Span)], opacity: [Key], scene: Scene) -> Html {
+fn moving_part(
+  slot: Slot,
+  spans: [(Int, Span)],
+  opacity: [Key],
+  distant_fade: Html,
+  scene: Scene,
+) -> Html {
   home = slot.span
   slide = scene.slide(spans.map(((time, span)) => (time, F64(span.left - home.left))))
   stretch = scene.stretch(spans.map(((time, span)) => (time, F64(span.width) / F64(home.width))))
-  part = scenery.corridor_part(slot.part, home.width, :everyone, crowd_fade(:everyone, scene))
+  part = scenery.corridor_part(slot.part, home.width, :everyone, distant_fade)
   placed(home.left, 0, "{slide}{stretch}{scene.fade(opacity)}{part}")
 }
 

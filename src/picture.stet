@@ -21,14 +21,14 @@ const button_top = 10
 
 pub fn draw(lesson: Script) -> Text {
   plan = film.plan(lesson)
-  framed(plan, looping.play(scenes(plan)))
+  framed(plan, looping.play(scenes(plan))).xml()
 }
 
 // What the animation shows at rest at this stage. It's planned for the whole lesson too, so that
 // its size, tags and cards are the animation's.
 pub fn draw_still(lesson: Script, stage: Int) -> Text {
   plan = film.plan(lesson)
-  framed(plan, [still(plan, stage)])
+  framed(plan, [still(plan, stage)]).xml()
 }
 
 // A picture that waits for a click at each stage, and halfway through each arrival.
@@ -46,11 +46,11 @@ pub fn draw_steps(lesson: Script) -> Text {
   next_x = plan.width - film.margin - panels.button_width
   back = placed(next_x - panels.button_gap - panels.button_width, button_top, panels.button("Back"))
   next = placed(next_x, button_top, panels.button("Next"))
-  framed(plan, stepping.play(stops, between, stepping.Controls { back, next }))
+  framed(plan, stepping.play(stops, between, stepping.Controls { back, next })).xml()
 }
 
-fn framed(plan: Film, drawings: [Html]) -> Text {
-  page: Html = """
+fn framed(plan: Film, drawings: [Html]) -> Html {
+  """
     <svg xmlns="http://www.w3.org/2000/svg" viewBox="0 0 {plan.width} {plan.height}" style="background: #171a33" font-family="DejaVu Sans, Verdana, sans-serif">
     <title>Room at the Infinite Hotel</title>
     {panels.clips(plan.names, plan.width)}
@@ -60,7 +60,6 @@ fn framed(plan: Film, drawings: [Html]) -> Text {
     </svg>
 
     """
-  page.xml()
 }
 
 // A still of each stage, with each arrival's scene between two of them.
