@@ -85,8 +85,10 @@ fn read_lines(lines: [Text]) -> Draft {
 
   var history = List<Arrival>(), names = List<Text?>(), pending = List<Choice>()
   for at, line in lines {
-    // The lines that are done have given their arrivals, in order, and their choices.
+    // The lines that are done have given their arrivals, in order.
     invariant are_arrivals_of(history, names, lines[..at])
+
+    // Those of them that choose a guest are waiting.
     invariant choices.are_all_in(pending, lines[..at])
 
     if line.is_empty() { continue }

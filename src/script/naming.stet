@@ -107,6 +107,7 @@ fn check(name: Str) {
 
   words = guests.words_of(with_spaces_for_pauses(name))
   for start in 0..words.size {
+    // No instruction starts at an earlier word.
     invariant every earlier in 0..start {
       every end in earlier..=words.size { not is_instruction(words[earlier..end]) }
     }
